@@ -1,0 +1,52 @@
+// Says where the last lines of some bytes begin. A line ends with LF, and no other byte is special.
+
+pub const newline: u8 = '\n'
+
+pub type LineCount = Int where it >= 0
+
+pub spec fn newlines_in(bytes: [u8]) -> Int { bytes.count(byte => byte == '\n') }
+
+pub fn count_newlines(bytes: [u8]) -> Size {
+  claim result == newlines_in(bytes)
+
+  bytes.count(byte => byte == newline)
+}
+
+// Whether the last line has no newline yet.
+pub fn ends_mid_line(bytes: [u8]) -> Bool {
+  claim result == (bytes.size > 0 and bytes[bytes.size - 1] != '\n')
+
+  bytes.last() is some(last) and last != newline
+}
+
+// Returns where the last `count` finished lines begin, or 0 if there aren't that many. They're
+// followed by the unfinished line, if there is one.
+pub fn start_of_last(bytes: [u8], count: LineCount) -> Size {
+  claim result <= bytes.size
+  claim newlines_in(bytes[result..]) == min(count, newlines_in(bytes))
+  claim if newlines_in(bytes) <= count { result == 0 }
+
+  // The output never begins in the middle of a line.
+  claim result == 0 or bytes[result - 1] == '\n'
+
+  var end: Size = bytes.size, passed = 0
+  while bytes[..end].find_last(newline) is some(at) {
+    invariant end <= bytes.size and passed == newlines_in(bytes[end..]) and passed <= count
+
+    if passed == count { return at + 1 }
+    passed += 1
+    end = at
+  }
+
+  0
+}
+
+expect start_of_last("a\nb\nc\n", 2) == 2
+expect start_of_last("a\nb\nc\n", 0) == 6
+expect start_of_last("a\nb\nc\n", 3) == 0
+expect start_of_last("a\nb\nc", 1) == 2
+expect start_of_last("a\nb\nc", 0) == 4
+expect start_of_last("\n\n\n", 1) == 2
+expect start_of_last("", Int.max_value()) == 0
+expect count_newlines("a\r\n\rb\n") == 2
+expect ends_mid_line("a\nb") and not ends_mid_line("a\n") and not ends_mid_line("")
