@@ -41,6 +41,15 @@ pub fn start_of_last(bytes: [u8], count: LineCount) -> Size {
   0
 }
 
+// Returns how many of the last `count` lines are finished, given that an unfinished one counts as a
+// line. It's none if nothing at all is wanted.
+pub fn finished_among(count: LineCount, has_unfinished: Bool) -> LineCount? {
+  claim (result is none) == (count == 0)
+  claim if result is some(finished) { finished + Int(has_unfinished) == count }
+
+  if count == 0 { none } else { count - Int(has_unfinished) }
+}
+
 expect start_of_last("a\nb\nc\n", 2) == 2
 expect start_of_last("a\nb\nc\n", 0) == 6
 expect start_of_last("a\nb\nc\n", 3) == 0

@@ -1,0 +1,31 @@
+import system { FakeDisk }
+import ./model { SmallChunk, SmallCount, Symbol }
+
+with Fs, Disk, FileInfo, FileControl = FakeDisk.new()
+
+fn open_log(log: [u8]) -> io.File {
+  Fs.files["log"] = copy log
+  io.open("log")
+}
+
+test "the last lines are exact, wherever chunk edges fall" (
+  symbols: List<Symbol>,
+  count: SmallCount,
+  chunk_size: SmallChunk,
+) {
+  log = model.bytes_of(symbols)
+  chain = read_backward(open_log(log), log.size, count, chunk_size) else panic("it didn't shrink")
+  var shown = List<u8>()
+  chain.drain(count, piece => shown.extend(piece))
+  expect shown == model.last_finished_lines(log, count) + model.unfinished_line(log)
+}
+
+test "reading stops at the chunk with the newline before the first line" {
+  log = "123\n".repeat(1000)
+  expect read_backward(open_log(log), log.size, 4, 8) is some(chain) and chain.newlines == 6
+  expect Disk.read_at.calls.size == 3
+}
+
+test "a file that has shrunk gives no lines" {
+  expect read_backward(open_log("a\n"), 3, 1, 2) is none
+}
