@@ -1,5 +1,6 @@
 // These tests run the real main on a simulated machine.
-import server/scenarios { CommandResult, run_command, write_file }
+import server/scenarios { CommandResult, run_command, start_command }
+import ./model { SmallCount, Symbol }
 
 fn with_files(files: [(Str, [u8])], scene: fn()) {
   scenarios.run(main, autostart: false, files: files, scene)
@@ -19,6 +20,18 @@ test "it shows ten lines, or as many as are asked for" with scenarios {
     expect run_command("-n 0 torn") == CommandResult {}
     expect run_command("-n {Int.max_value()} torn") == CommandResult { stdout: "x\ny\nz" }
     expect run_command("empty") == CommandResult {}
+  })
+}
+
+test "a file and a pipe both match the model" (symbols: List<Symbol>, count: SmallCount)
+    with scenarios {
+  log = model.bytes_of(symbols)
+  with_files([("a", log)], () => {
+    for arguments in ["-n {count} a", "-n {count}", "-n {count} -"] {
+      process = start_command(arguments, piped_input: log)
+      expect process.wait_for_exit(1m) == 0
+      expect process.stdout_bytes() == model.last_lines(log, count)
+    }
   })
 }
 

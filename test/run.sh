@@ -12,5 +12,19 @@ for file in numbers torn long empty; do
     tail -n $count $file > expected
     "$PROGRAM" -n $count $file > out
     cmp expected out
+    "$PROGRAM" -n $count < $file > out
+    cmp expected out
+    cat $file | "$PROGRAM" -n $count > out
+    cmp expected out
   done
+done
+
+mkfifo fifo
+seq 100000 > fifo &
+[ "$("$PROGRAM" -n 1 fifo)" = 100000 ]
+
+# These files don't report their real sizes.
+for file in /proc/filesystems /sys/devices/system/cpu/possible; do
+  [ -r $file ] || continue
+  [ "$("$PROGRAM" -n 2 $file)" = "$(cat $file | tail -n 2)" ]
 done

@@ -1,0 +1,31 @@
+// Finds the last lines of input that can only be read forward.
+import io
+import ./chain { Chain, ChunkSize }
+import ./lines { LineCount }
+
+pub type Pipe { input: io.Reader, count: LineCount, chunk_size: ChunkSize, chain: Chain }
+
+pub fn Pipe.new(take input: io.Reader, count: LineCount, chunk_size: ChunkSize) -> Pipe {
+  Pipe { input, count, chunk_size, chain: Chain() }
+}
+
+// If a time limit interrupts this, it loses nothing, and can be called again.
+pub fn Pipe.read_to_end(edit self) {
+  while @input.fill(1) > 0 {
+    keep_last(edit @chain, @input.buffered(), @count, @chunk_size)
+    @input.skip(@input.buffered().size)
+  }
+}
+
+// Passes on the last lines of what has been read, in pieces.
+pub fn Pipe.drain<E>(take self, f: fn([u8]) fails E) {
+  finished = lines.finished_among(@count, @chain.ends_mid_line()) else return
+  (take @chain).drain(finished, f)
+}
+
+// Later input can only move the start of the last lines forward, so what's before it now can go.
+fn keep_last(edit chain: Chain, bytes: [u8], count: LineCount, chunk_size: ChunkSize) {
+  finished = lines.finished_among(count, lines.ends_mid_line(bytes)) else return
+  chain.append(bytes, chunk_size)
+  chain.recycle_before(finished)
+}
