@@ -1,50 +1,52 @@
-// logtail [-n N] [FILE]
+// logtail [-n N] [FILE...]
 import cli
 import io
 import ./lines { LineCount }
-import ./opening
-import ./pipe { Pipe }
+import ./output { Label, Printer }
+import ./source { Session, Source }
 
-const chunk_size = 64 * 1024
-
-// Prints the last lines of a file, or of standard input.
+// Prints the last lines of each file, or of standard input.
 data Options {
-  file: cli.FileOrDash?,
-  lines: LineCount = 10,  // how many lines to show
+  files: List<cli.FileOrDash>,
+  lines: LineCount = 10,  // how many lines to show from each file
 }
 
-Options is cli.Cli { file as "FILE", lines as "-n --lines N" }
+Options is cli.Cli { files as "FILE", lines as "-n --lines N" }
 
-fn show(path: Path?, count: LineCount) {
-  file = if path is some(named) {
-    io.open(named)
-  } else {
-    io.open_stdin() else return show_piped(io.stdin(), count)
+fn sources_for(files: [cli.FileOrDash]) -> List<Source> {
+  stdin_name = "standard input"
+  var sources = List<Source>()
+  for position, file in files {
+    name = if file.path() is none { stdin_name } else { file.text() }
+    sources.push(Source(Label { position, name }, file.path()))
   }
 
-  if opening.can_read_backward(file) {
-    show_file(file, count)
-  } else {
-    show_piped(file.into_reader(), count)
+  if files.is_empty() {
+    sources.push(Source(Label { position: 0, name: stdin_name }, none))
   }
+
+  sources
 }
 
-fn show_piped(take input: io.Reader, count: LineCount) {
-  var pipe = Pipe(input, count, chunk_size)
-  pipe.read_to_end()
-  pipe.drain(io.write_stdout)
-}
+// Returns the exit code.
+fn run(options: Options) -> u8 {
+  var session = Session(options.lines, Printer(has_headers: options.files.size > 1))
+  var sources = sources_for(options.files)
+  for edit source in sources {
+    while not source.is_done() { source.take_turn(edit session) }
+  }
 
-fn show_file(file: io.File, count: LineCount) {
-  size = file.size()
-  last_byte = file.read_exact(max(size - 1, 0), min(size, 1)) else fail file.error(:changed)
-  finished = lines.finished_among(count, lines.ends_mid_line(last_byte)) else return
-  chain = opening.read_backward(file, size, finished, chunk_size) else fail file.error(:changed)
-  chain.drain(finished, io.write_stdout)
+  if session.has_failed { 1 } else { 0 }
 }
 
 fn main() -> u8 {
   options = cli.read<Options>("logtail") catch e { return cli.report(e) }
-  show(options.file?.path(), options.lines) catch e { return io.report(1, "logtail: {e}") }
-  0
+  if options.files.count(file => file.path() is none) > 1 {
+    return cli.report(cli.invalid("logtail", "standard input can only be read once"))
+  }
+
+  run(options) catch lost {
+    if lost.cause.reason is :closed { return 141 }  // The reader has had enough, as with `| head`.
+    io.report(3, "logtail: the output is incomplete: {lost.cause}")
+  }
 }

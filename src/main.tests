@@ -35,8 +35,37 @@ test "a file and a pipe both match the model" (symbols: List<Symbol>, count: Sma
   })
 }
 
+test "each input's lines are under its name, and never joined to another's" with scenarios {
+  with_files([("a", "1\n2"), ("b", "3\n"), ("empty", "")], () => {
+    expect run_command("a b empty - a", input: "4") == CommandResult {
+      stdout: "==> a <==\n1\n2\n\n==> b <==\n3\n\n==> empty <==\n"
+        + "\n==> standard input <==\n4\n\n==> a <==\n1\n2",
+    }
+  })
+}
+
+test "an input that can't be read is reported, and the rest are shown" with scenarios {
+  with_files([("a", "1\n"), ("folder/b", "")], () => {
+    expect run_command("missing folder a") == CommandResult {
+      exit_code: 1,
+      stdout: "==> a <==\n1\n",
+      stderr: "logtail: missing: no such file or folder\nlogtail: folder: it's a folder\n",
+    }
+  })
+}
+
+test "a reader that goes away ends the tool quietly with 141" with scenarios {
+  with_files([("a", "1\n")], () => {
+    process = start_command("a")
+    process.close_output()
+    expect process.wait_for_exit(1m) == 141 and process.stderr() == ""
+  })
+}
+
 test "a wrong command line exits with 2" with scenarios {
   with_files([("a", "")], () => {
-    expect run_command(each("-n -1 a", "-n x a", "-n 9223372036854775808 a", "-x a")).exit_code == 2
+    expect run_command(
+      each("-n -1 a", "-n x a", "-n 9223372036854775808 a", "-x a", "- -")
+    ).exit_code == 2
   })
 }

@@ -28,3 +28,14 @@ for file in /proc/filesystems /sys/devices/system/cpu/possible; do
   [ -r $file ] || continue
   [ "$("$PROGRAM" -n 2 $file)" = "$(cat $file | tail -n 2)" ]
 done
+
+tail -n 3 numbers empty long > expected
+"$PROGRAM" -n 3 numbers empty long > out
+cmp expected out
+
+if [ -w /dev/full ]; then
+  code=0
+  "$PROGRAM" numbers > /dev/full 2> err || code=$?
+  [ $code = 3 ]
+  grep -q 'the output is incomplete' err
+fi

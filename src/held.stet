@@ -1,0 +1,39 @@
+// Holds an input's unfinished line, so that only whole lines are passed on.
+import ./lines { newline }
+
+pub type HeldLine { pub readonly bytes: List<u8> = [] }
+  // A finished line is never held back.
+  claim not @bytes.has('\n')
+
+pub fn HeldLine.new() -> HeldLine { HeldLine {} }
+
+// Takes in the input's next bytes, and returns the lines that they finish.
+pub fn HeldLine.add(edit self, fresh: [u8]) -> List<u8> {
+  // No byte is lost, repeated or moved.
+  claim result + @bytes == old @bytes + fresh
+  claim result.is_empty() or result[result.size - 1] == '\n'
+
+  last = fresh.find_last(newline) else {
+    @bytes.extend(fresh)
+    return []
+  }
+
+  var finished = replace(edit @bytes, copy fresh[last + 1..])
+  finished.extend(fresh[..=last])
+  finished
+}
+
+// Gives up the unfinished line, once nothing can finish it.
+pub fn HeldLine.release(edit self) -> List<u8> {
+  claim result == old @bytes and @bytes.is_empty()
+
+  replace(edit @bytes, [])
+}
+
+test "a line is held until its newline comes" {
+  var held = HeldLine()
+  expect held.add("ab").is_empty() and held.add("").is_empty()
+  expect held.add("c\nd\ne") == "abc\nd\n".bytes
+  expect held.release() == "e".bytes
+  expect held.add("f\n") == "f\n".bytes
+}
