@@ -3,7 +3,10 @@ import io
 
 const remembered_size = 4096
 
-pub type Change = shrank | rewritten
+pub table Change | message: Str {
+  shrank         | "it has shrunk"
+  rewritten      | "its contents have changed"
+}
 
 pub type Bookmark {
   pub readonly offset: Size,

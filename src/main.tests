@@ -1,9 +1,14 @@
 // These tests run the real main on a simulated machine.
-import server/scenarios { CommandResult, run_command, start_command }
+import io
+import server/scenarios { CommandResult, HostProcess, main_host, wait, run_command, start_command }
 import ./model { SmallCount, Symbol }
 
 fn with_files(files: [(Str, [u8])], scene: fn()) {
   scenarios.run(main, autostart: false, files: files, scene)
+}
+
+fn run_once(arguments: Str, input: Str = "") -> CommandResult {
+  run_command("--no-follow {arguments}", input: input)
 }
 
 fn numbered(from: Int, to: Int) -> Text {
@@ -14,12 +19,12 @@ fn numbered(from: Int, to: Int) -> Text {
 
 test "it shows ten lines, or as many as are asked for" with scenarios {
   with_files([("a", numbered(1, 30_000)), ("torn", "x\ny\nz"), ("empty", "")], () => {
-    expect run_command("a") == CommandResult { stdout: numbered(29_991, 30_000) }
-    expect run_command("-n 25000 a") == CommandResult { stdout: numbered(5001, 30_000) }
-    expect run_command("-n 2 torn") == CommandResult { stdout: "y\nz" }
-    expect run_command("-n 0 torn") == CommandResult {}
-    expect run_command("-n {Int.max_value()} torn") == CommandResult { stdout: "x\ny\nz" }
-    expect run_command("empty") == CommandResult {}
+    expect run_once("a") == CommandResult { stdout: numbered(29_991, 30_000) }
+    expect run_once("-n 25000 a") == CommandResult { stdout: numbered(5001, 30_000) }
+    expect run_once("-n 2 torn") == CommandResult { stdout: "y\nz" }
+    expect run_once("-n 0 torn") == CommandResult {}
+    expect run_once("-n {Int.max_value()} torn") == CommandResult { stdout: "x\ny\nz" }
+    expect run_once("empty") == CommandResult {}
   })
 }
 
@@ -27,7 +32,7 @@ test "a file and a pipe both match the model" (symbols: List<Symbol>, count: Sma
     with scenarios {
   log = model.bytes_of(symbols)
   with_files([("a", log)], () => {
-    for arguments in ["-n {count} a", "-n {count}", "-n {count} -"] {
+    for arguments in ["--no-follow -n {count} a", "-n {count}", "-n {count} -"] {
       process = start_command(arguments, piped_input: log)
       expect process.wait_for_exit(1m) == 0
       expect process.stdout_bytes() == model.last_lines(log, count)
@@ -37,7 +42,7 @@ test "a file and a pipe both match the model" (symbols: List<Symbol>, count: Sma
 
 test "each input's lines are under its name, and never joined to another's" with scenarios {
   with_files([("a", "1\n2"), ("b", "3\n"), ("empty", "")], () => {
-    expect run_command("a b empty - a", input: "4") == CommandResult {
+    expect run_once("a b empty - a", input: "4") == CommandResult {
       stdout: "==> a <==\n1\n2\n\n==> b <==\n3\n\n==> empty <==\n"
         + "\n==> standard input <==\n4\n\n==> a <==\n1\n2",
     }
@@ -46,7 +51,7 @@ test "each input's lines are under its name, and never joined to another's" with
 
 test "an input that can't be read is reported, and the rest are shown" with scenarios {
   with_files([("a", "1\n"), ("folder/b", "")], () => {
-    expect run_command("missing folder a") == CommandResult {
+    expect run_once("missing folder a") == CommandResult {
       exit_code: 1,
       stdout: "==> a <==\n1\n",
       stderr: "logtail: missing: no such file or folder\nlogtail: folder: it's a folder\n",
@@ -67,5 +72,69 @@ test "a wrong command line exits with 2" with scenarios {
     expect run_command(
       each("-n -1 a", "-n x a", "-n 9223372036854775808 a", "-x a", "- -")
     ).exit_code == 2
+  })
+}
+
+// Runs `f` as another program on the same machine, and then gives the follower time to notice.
+fn meanwhile(f: fn()) {
+  main_host().run_function(f)
+  wait(1s)
+}
+
+fn append(path: Path, bytes: [u8]) { io.open_to_write(path).add(bytes) }
+
+// Truncates the file in place, and writes it again.
+fn rewrite(path: Path, bytes: [u8]) {
+  file = io.open_to_write(path)
+  file.resize(0)
+  file.add(bytes)
+}
+
+fn start_following(arguments: Str) -> HostProcess {
+  process = start_command(arguments)
+  wait(1s)
+  process
+}
+
+test "unfinished lines are held, while other files' lines go by" with scenarios {
+  with_files([("a", "1\n2\n3\nfo"), ("b", "x\n")], () => {
+    process = start_following("-n 2 a b")
+    opening = "==> a <==\n2\n3\n\n==> b <==\nx\n"
+    expect process.stdout() == opening
+    meanwhile(() => {
+      append("a", "u")
+      append("b", "y\nz")
+    })
+
+    expect process.stdout() == "{opening}y\n"
+    meanwhile(() => append("a", "r\n5"))
+    meanwhile(() => append("b", "z\n"))
+    expect process.stdout() == "{opening}y\n\n==> a <==\nfour\n\n==> b <==\nzz\n"
+    expect process.stderr() == ""
+  })
+}
+
+test "with -n 0, the first new line is still whole" with scenarios {
+  with_files([("a", "old\nha")], () => {
+    process = start_following("-n 0 a")
+    meanwhile(() => append("a", "lf\n"))
+    expect process.stdout() == "half\n"
+  })
+}
+
+test "a file that shrinks or is rewritten starts again" with scenarios {
+  (contents, message) = each(
+    ("", "it has shrunk"),
+    ("x\n", "it has shrunk"),
+    ("same\n", "its contents have changed"),
+    ("longer\nthan before\n", "its contents have changed"),
+  )
+
+  with_files([("a", "1\ncut")], () => {
+    process = start_following("-n 1 a")
+    meanwhile(() => rewrite("a", contents))
+    meanwhile(() => append("a", "more\n"))
+    expect process.stdout() == "1\ncut\n{contents}more\n"
+    expect process.stderr() == "logtail: a: {message}; starting it again\n"
   })
 }

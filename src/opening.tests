@@ -11,13 +11,19 @@ fn open_log(log: [u8]) -> io.File {
 test "the last lines are exact, wherever chunk edges fall" (
   symbols: List<Symbol>,
   count: SmallCount,
+  holds_unfinished: Bool,
   chunk_size: SmallChunk,
 ) {
   log = model.bytes_of(symbols)
-  chain = read_backward(open_log(log), log.size, count, chunk_size) else panic("it didn't shrink")
+  Opening { chain, finished, end } = read(open_log(log), count, holds_unfinished, chunk_size)
   var shown = List<u8>()
-  chain.drain(count, piece => shown.extend(piece))
-  expect shown == model.last_finished_lines(log, count) + model.unfinished_line(log)
+  chain.drain(finished, piece => shown.extend(piece))
+  expect end.offset == log.size
+  if holds_unfinished {
+    expect shown == model.last_finished_lines(log, count) + model.unfinished_line(log)
+  } else {
+    expect shown == model.last_lines(log, count)
+  }
 }
 
 test "reading stops at the chunk with the newline before the first line" {

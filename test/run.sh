@@ -10,9 +10,9 @@ head -c 300000 /dev/zero | cat - numbers > long
 for file in numbers torn long empty; do
   for count in 0 1 10 9362 9363 199999 200000 200001 200002; do
     tail -n $count $file > expected
-    "$PROGRAM" -n $count $file > out
+    "$PROGRAM" --no-follow -n $count $file > out
     cmp expected out
-    "$PROGRAM" -n $count < $file > out
+    "$PROGRAM" --no-follow -n $count < $file > out
     cmp expected out
     cat $file | "$PROGRAM" -n $count > out
     cmp expected out
@@ -30,7 +30,7 @@ for file in /proc/filesystems /sys/devices/system/cpu/possible; do
 done
 
 tail -n 3 numbers empty long > expected
-"$PROGRAM" -n 3 numbers empty long > out
+"$PROGRAM" --no-follow -n 3 numbers empty long > out
 cmp expected out
 
 if [ -w /dev/full ]; then
