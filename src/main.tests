@@ -138,3 +138,49 @@ test "a file that shrinks or is rewritten starts again" with scenarios {
     expect process.stderr() == "logtail: a: {message}; starting it again\n"
   })
 }
+
+test "a rotated log is read to its end before the new one starts" with scenarios {
+  with_files([("a", "1\n")], () => {
+    process = start_following("a")
+    meanwhile(() => io.rename("a", "a.1"))
+    meanwhile(() => append("a.1", "2\n"))
+    meanwhile(() => append("a", ""))
+    meanwhile(() => append("a.1", "3\ncut"))
+    meanwhile(() => append("a", "new\n"))
+    expect process.stdout() == "1\n2\n3\ncut\nnew\n"
+    expect process.stderr().lines() == [
+      "logtail: a: no such file or folder; still following the old file",
+      "logtail: a: it has been replaced by an empty file; still following the old file",
+      "logtail: a: it has been replaced; starting it again",
+    ]
+  })
+}
+
+test "another file starts again, even if it begins with the same bytes" with scenarios {
+  with_files([("a", "started\n")], () => {
+    process = start_following("a")
+    meanwhile(() => io.save("a", "started\nready\n"))
+    expect process.stdout() == "started\nstarted\nready\n"
+    expect process.stderr() == "logtail: a: it has been replaced; starting it again\n"
+  })
+}
+
+test "a file that's moved away and back doesn't start again" with scenarios {
+  with_files([("a", "1\n2")], () => {
+    process = start_following("a")
+    meanwhile(() => {
+      io.rename("a", "away")
+      io.make_folders("a")
+    })
+
+    meanwhile(() => {
+      io.remove("a")
+      io.rename("away", "a")
+      append("a", "2\n")
+    })
+
+    expect process.stdout() == "1\n22\n"
+    expect process.stderr().contains("no longer a regular file")
+    expect not process.stderr().contains("starting it again")
+  })
+}

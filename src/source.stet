@@ -88,7 +88,7 @@ fn Source.show_opening(edit self, take file: io.File, edit session: Session) -> 
 
   session.printer.show(@feed.label, [])  // Its name is shown even if it has no lines.
   chain.drain(finished, piece => @feed.add(piece, edit session.printer))
-  if session.follows { return :followed(Follower(file, end)) }
+  if session.follows { return :followed(Follower(@path, file, end)) }
   @feed.flush(edit session.printer)
   :done
 }

@@ -1,0 +1,68 @@
+#!/usr/bin/env python3
+"""Follows real files with the built program, $PROGRAM. It runs in an empty folder."""
+import contextlib
+import os
+import subprocess
+import time
+from pathlib import Path
+
+
+@contextlib.contextmanager
+def following(*arguments, **options):
+    with open("out", "wb") as out, open("err", "wb") as err:
+        command = [os.environ["PROGRAM"], *arguments]
+        process = subprocess.Popen(command, stdout=out, stderr=err, **options)
+    try:
+        yield process
+    finally:
+        process.kill()
+        process.wait()
+
+
+def wait_for(ending, name="out"):
+    deadline = time.monotonic() + 30
+    while not Path(name).read_text().endswith(ending):
+        assert time.monotonic() < deadline, (ending, Path("out").read_text()[-500:], errors())
+        time.sleep(0.01)
+
+
+def errors():
+    return Path("err").read_text().splitlines()
+
+
+def append(name, text):
+    with open(name, "a") as file:
+        file.write(text)
+
+
+def test_truncation_and_rotation():
+    append("app.log", "old\nlast\n")
+    with following("-n", "1", "app.log"):
+        wait_for("last\n")
+        os.truncate("app.log", 0)
+        wait_for("it has shrunk; starting it again\n", "err")
+        append("app.log", "short\n")
+        wait_for("short\n")
+        os.rename("app.log", "app.log.1")
+        append("app.log.1", "late")
+        append("app.log", "new\n")
+        wait_for("new\n")
+    assert Path("out").read_text() == "last\nshort\nlate\nnew\n"
+    assert errors()[-1] == "logtail: app.log: it has been replaced; starting it again"
+
+
+def test_a_link_that_is_pointed_elsewhere():
+    os.mkdir("logs")
+    append("logs/monday", "monday\n")
+    os.symlink("logs/monday", "current")
+    with following("current"):
+        wait_for("monday\n")
+        append("logs/tuesday", "tuesday\n")
+        os.symlink("logs/tuesday", "next")
+        os.rename("next", "current")
+        wait_for("monday\ntuesday\n")
+
+
+for name, test in list(globals().items()):
+    if name.startswith("test_"):
+        test()
