@@ -184,3 +184,29 @@ test "a file that's moved away and back doesn't start again" with scenarios {
     expect not process.stderr().contains("starting it again")
   })
 }
+
+test "a missing file is waited for, and then shown from its start" with scenarios {
+  with_files([("b", "x\n")], () => {
+    process = start_following("-n 1 a b")
+    expect process.stdout() == "==> b <==\nx\n"
+    meanwhile(() => append("a", "1\n2\n"))
+    expect process.stdout() == "==> b <==\nx\n\n==> a <==\n1\n2\n"
+    expect process.stderr()
+      == "logtail: a: no such file or folder; waiting for it\nlogtail: a: it has appeared\n"
+  })
+}
+
+test "a file that becomes readable shows only its last lines" with scenarios {
+  with_files([("a", "1\n2\n")], () => {
+    main_host().edit_disk(disk => { disk.denied = ["a"] })
+    process = start_following("-n 1 a")
+    main_host().edit_disk(disk => { disk.denied = [] })
+    wait(1s)
+    expect process.stdout() == "2\n"
+    expect process.stderr() == "logtail: a: access is denied; waiting for it\n"
+  })
+}
+
+test "it exits once there's nothing left to follow" with scenarios {
+  with_files([("folder/a", "")], () => { expect run_command("folder").exit_code == 1 })
+}

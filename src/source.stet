@@ -1,6 +1,7 @@
 // One input on the command line, from opening it to its end.
 import io
-import ./bookmark { Change }
+import system { FsError }
+import ./bookmark { Bookmark, Change }
 import ./feed { Feed }
 import ./follower { Activity, Follower }
 import ./lines { LineCount }
@@ -27,11 +28,12 @@ pub fn Session.new(count: LineCount, follows: Bool, take printer: Printer) -> Se
 pub type Source {
   path: Path?,  // none for standard input
   feed: Feed,
-  state: State = :unopened,
+  state: State = :unopened(was_missing: false),
+  delay: FsError? = none,  // what it's waiting out, so that it's reported only once
 }
 
 type State =
-  | unopened
+  | unopened(was_missing: Bool)
   | opened(io.File)  // Its last lines haven't been shown yet.
   | piped(Pipe)
   | followed(Follower)
@@ -45,33 +47,40 @@ pub fn Source.is_done(self) -> Bool { @state is :done }
 
 // Does the next piece of work. A problem with the input is reported, so only lost output fails.
 pub fn Source.take_turn(edit self, edit session: Session) -> Activity {
-  @advance(edit session) catch io.Error(e) {
-    session.printer.notify(@feed.label, "{e.reason}")
-    session.has_failed = true
-    @state = :done
-    :idle
-  }
-}
-
-fn Source.advance(edit self, edit session: Session) -> Activity {
-  if edit @state is :followed(follower) {
-    return follower.take_turn(edit @feed, edit session.printer, edit session.buffer)
-  }
-
-  @state = match replace(edit @state, :done) {
-    :unopened => @open(session.count)
+  next = match replace(edit @state, :done) {
+    :unopened(was_missing) => @open(was_missing, edit session)
     :opened(file) => @show_opening(file, edit session)
     :piped(pipe) => @read_pipe(pipe, edit session.printer)
-    :followed(_) | :done => return :idle
+    :followed(follower) => return @follow(follower, edit session)
+    :done => return :idle
+  } catch io.Error(e) {
+    session.printer.notify(@feed.label, "{e.reason}")
+    session.has_failed = true
+    State.done
   }
 
-  :busy
+  @state = next
+  if @state is :unopened(_) { :idle } else { :busy }
 }
 
-fn Source.open(self, count: LineCount) -> State {
-  if @path is some(path) { return :opened(io.open(path)) }
-  file = io.open_stdin() else return :piped(Pipe(io.stdin(), count, chunk_size))
-  :opened(file)
+fn Source.open(edit self, was_missing: Bool, edit session: Session) -> State {
+  path = @path else {
+    file = io.open_stdin() else return :piped(Pipe(io.stdin(), session.count, chunk_size))
+    return :opened(file)
+  }
+
+  file = io.open(path) catch e {
+    if not session.follows { fail e }
+    @report_delay(e.reason, edit session.printer)
+    return :unopened(was_missing: was_missing or e.reason is :missing)
+  }
+
+  @delay = none
+  if not was_missing or not opening.can_read_backward(file) { return :opened(file) }
+
+  // All of its lines were written since the command began, so none is skipped.
+  session.printer.notify(@feed.label, "it has appeared")
+  :followed(Follower(@path, file, Bookmark.at_start()))
 }
 
 fn Source.show_opening(edit self, take file: io.File, edit session: Session) -> State {
@@ -99,4 +108,25 @@ fn Source.read_pipe(edit self, take pipe: Pipe, edit printer: Printer) -> State 
   pipe.drain(piece => @feed.add(piece, edit printer))
   @feed.flush(edit printer)
   :done
+}
+
+fn Source.follow(edit self, take follower: Follower, edit session: Session) -> Activity {
+  activity = follower.take_turn(
+    edit @feed,
+    edit session.printer,
+    edit session.buffer,
+  ) catch io.Error(e) {
+    @report_delay(e.reason, edit session.printer)
+    @state = :followed(follower)
+    return :idle
+  }
+
+  @delay = none
+  @state = :followed(follower)
+  activity
+}
+
+fn Source.report_delay(edit self, reason: FsError, edit printer: Printer) {
+  if @delay != reason { printer.notify(@feed.label, "{reason}; waiting for it") }
+  @delay = reason
 }

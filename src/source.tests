@@ -1,0 +1,51 @@
+// These tests give a source its turns by hand, so that they can choose what each read finds.
+import system { FakeDisk, FakeLog, FakeStdout }
+
+with Fs, Disk, FileInfo, FileControl = FakeDisk.new()
+with Stdout, Console = FakeStdout.new(), Log = FakeLog.new()
+
+fn take_turns(edit source: Source, edit session: Session) {
+  for _ in 0..5 { _ = source.take_turn(edit session) }
+}
+
+fn new_source() -> Source { Source(Label { position: 0, name: "log" }, "log") }
+
+fn new_session() -> Session {
+  Session(1, follows: true, printer: Printer(has_headers: false))
+}
+
+test "a failing read is reported once, and loses nothing" {
+  Fs.files["log"] = copy "1\n2".bytes
+  var source = new_source(), session = new_session()
+  take_turns(edit source, edit session)
+  io.open_to_write("log").add("2\n")
+  for _ in 0..3 { Disk.read_at_yielding.answer_next(:failed(:other)) }
+  take_turns(edit source, edit session)
+  expect Stdout.out == "1\n22\n".bytes
+  expect Log.lines.size == 1 and Log.lines[0].ends_with("; waiting for it")
+}
+
+test "an old file that can't be read doesn't hold up the new one" {
+  Fs.files["log"] = copy "1\n".bytes
+  var source = new_source(), session = new_session()
+  take_turns(edit source, edit session)
+  io.save("log", "new\n")
+  Disk.read_at_yielding.answer_next(:failed(:other))
+  take_turns(edit source, edit session)
+  expect Stdout.out == "1\nnew\n".bytes
+  expect Log.lines.size == 2 and Log.lines[0].contains("the rest of the old file can't be read")
+}
+
+test "a file that changes while it's read backward is read again" {
+  Fs.files["log"] = copy "1\n2\n".bytes
+  var source = new_source(), session = new_session()
+  change = each(Change.all)
+  match change {
+    :shrank => Disk.size.answer_next(:ok(100))
+    :rewritten => Disk.read_at.answer_next(:ok(4))  // The first read sees four zeros.
+  }
+
+  take_turns(edit source, edit session)
+  expect Stdout.out == "2\n".bytes
+  expect Log.lines == ["logtail: log: {change.message}; starting it again"]
+}
