@@ -210,3 +210,18 @@ test "a file that becomes readable shows only its last lines" with scenarios {
 test "it exits once there's nothing left to follow" with scenarios {
   with_files([("folder/a", "")], () => { expect run_command("folder").exit_code == 1 })
 }
+
+test "files are followed while a pipe is still open" with scenarios {
+  with_files([("a", "1\n")], () => {
+    process = start_following("-n 2 - a")
+    process.type_text("x\ny\nha")
+    meanwhile(() => append("a", "2\n"))
+    expect process.stdout() == "==> a <==\n1\n2\n"
+    process.type_text("lf")
+    process.close_input()
+    wait(1s)
+    meanwhile(() => append("a", "3\n"))
+    expect process.stdout()
+      == "==> a <==\n1\n2\n\n==> standard input <==\ny\nhalf\n\n==> a <==\n3\n"
+  })
+}

@@ -1,5 +1,6 @@
 // Finds the last lines of input that can only be read forward.
 import io
+import tasks
 import ./chain { Chain, ChunkSize }
 import ./lines { LineCount }
 
@@ -9,11 +10,18 @@ pub fn Pipe.new(take input: io.Reader, count: LineCount, chunk_size: ChunkSize) 
   Pipe { input, count, chunk_size, chain: Chain() }
 }
 
-// If a time limit interrupts this, it loses nothing, and can be called again.
-pub fn Pipe.read_to_end(edit self) {
-  while @input.fill(1) > 0 {
-    keep_last(edit @chain, @input.buffered(), @count, @chunk_size)
-    @input.skip(@input.buffered().size)
+// Reads for about this long at most, and returns whether the input has ended.
+pub fn Pipe.read_for(edit self, time: Duration) -> Bool {
+  tasks.limit_waits(time, () => {
+    while @input.fill(1) > 0 {
+      keep_last(edit @chain, @input.buffered(), @count, @chunk_size)
+      @input.skip(@input.buffered().size)
+      if not tasks.yield_now() { return false }  // Input that's always ready never times out.
+    }
+
+    true
+  }) catch io.Error { reason: :busy | :canceled, .. } {
+    false
   }
 }
 

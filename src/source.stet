@@ -12,6 +12,10 @@ import ./pipe { Pipe }
 const chunk_size = 64 * 1024
 const buffer_size = 128 * 1024
 
+// A pipe gives way to the other sources after this long. It counts as busy even if it's quiet,
+// since sleeping instead of reading would hold up its writer.
+const pipe_turn = 25ms
+
 // What all the sources share.
 pub type Session {
   count: LineCount,
@@ -103,7 +107,7 @@ fn Source.show_opening(edit self, take file: io.File, edit session: Session) -> 
 }
 
 fn Source.read_pipe(edit self, take pipe: Pipe, edit printer: Printer) -> State {
-  pipe.read_to_end()
+  if not pipe.read_for(pipe_turn) { return :piped(pipe) }
   printer.show(@feed.label, [])
   pipe.drain(piece => @feed.add(piece, edit printer))
   @feed.flush(edit printer)

@@ -63,6 +63,22 @@ def test_a_link_that_is_pointed_elsewhere():
         wait_for("monday\ntuesday\n")
 
 
+def test_open_pipes_do_not_hold_up_a_file():
+    os.mkfifo("fifo")
+    append("beside", "before\n")
+    with following("-n", "2", "fifo", "-", "beside", stdin=subprocess.PIPE) as process:
+        wait_for("before\n")
+        with open("fifo", "wb", buffering=0) as fifo:
+            fifo.write(b"1\n2\nha")
+            append("beside", "during\n")
+            wait_for("during\n")
+            fifo.write(b"lf\n")
+        wait_for("==> fifo <==\n2\nhalf\n")
+        process.stdin.write(b"piped\n")
+        process.stdin.close()
+        wait_for("==> standard input <==\npiped\n")
+
+
 for name, test in list(globals().items()):
     if name.startswith("test_"):
         test()
