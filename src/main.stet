@@ -1,12 +1,15 @@
 // logtail [-n N] [--no-follow] [FILE...]
 import cli
 import io
+import sockets
 import tasks
+import ./follower { Activity }
 import ./lines { LineCount }
 import ./output { Label, Printer }
 import ./source { Session, Source }
 
 const poll_interval = 100ms
+const stop_grace = 1s  // After this long, a signal ends the program wherever it is.
 
 // Prints the last lines of each file, or of standard input, and then the lines that are added.
 data Options {
@@ -38,16 +41,36 @@ fn show_in_order(edit sources: [Source], edit session: Session) {
   }
 }
 
-// Gives the sources turns until all are done, which a file that's followed never is.
+// Gives each source a turn.
+fn take_round(edit sources: [Source], edit session: Session) -> Activity {
+  var activity = Activity.idle
+  for edit source in sources {
+    if source.take_turn(edit session) is :busy { activity = :busy }
+  }
+
+  activity
+}
+
+// Runs until it's canceled or all the sources are done, which a followed file never is.
 fn follow(edit sources: [Source], edit session: Session) {
   while not sources.all(source => source.is_done()) {
-    var is_idle = true
-    for edit source in sources {
-      if source.take_turn(edit session) is :busy { is_idle = false }
+    // A cancel waits for the round to end, or it could drop lines that have been read.
+    activity = tasks.uncanceled(forever, () => take_round(edit sources, edit session))
+    if tasks.sleep(if activity is :idle { poll_interval } else { 0s }) is not :woke {
+      return as_cleanup(() => stop(edit sources, edit session))
     }
-
-    if is_idle and tasks.sleep(poll_interval) is not :woke { return }
   }
+}
+
+fn stop(edit sources: [Source], edit session: Session) {
+  for edit source in sources { source.stop(edit session) }
+  session.printer.end_line()
+}
+
+fn follow_until_signal(edit sources: [Source], edit session: Session) {
+  (_, received) =
+    sockets.until_signal([:int, :term], stop_grace, () => follow(edit sources, edit session))
+  if received is some(signal) { Signals.exit_with_signal(signal) }
 }
 
 // Returns the exit code.
@@ -58,7 +81,7 @@ fn run(options: Options) -> u8 {
   if options.no_follow {
     show_in_order(edit sources, edit session)
   } else {
-    follow(edit sources, edit session)
+    follow_until_signal(edit sources, edit session)
   }
 
   if session.has_failed { 1 } else { 0 }

@@ -1,5 +1,6 @@
 // These tests run the real main on a simulated machine.
 import io
+import unix { SignalKind }
 import server/scenarios { CommandResult, HostProcess, main_host, wait, run_command, start_command }
 import ./model { SmallCount, Symbol }
 
@@ -223,5 +224,19 @@ test "files are followed while a pipe is still open" with scenarios {
     meanwhile(() => append("a", "3\n"))
     expect process.stdout()
       == "==> a <==\n1\n2\n\n==> standard input <==\ny\nhalf\n\n==> a <==\n3\n"
+  })
+}
+
+test "a signal shows what was being held back" with scenarios {
+  (signal, exit_code) = each((SignalKind.int, 130), (SignalKind.term, 143))
+  with_files([("a", "1\ndying wo"), ("b", "cut")], () => {
+    process = start_following("-n 1 a - b")
+    process.type_text("x\ny\n")
+    wait(1s)
+    process.signal(signal)
+    expect process.wait_for_exit(1m) == exit_code and process.stderr() == ""
+    expect process.stdout()
+      == "==> a <==\n1\n\n==> b <==\n"
+        + "\n==> a <==\ndying wo\n\n==> standard input <==\ny\n\n==> b <==\ncut\n"
   })
 }

@@ -20,7 +20,7 @@ const pipe_turn = 25ms
 pub type Session {
   count: LineCount,
   follows: Bool,
-  printer: Printer,
+  pub printer: Printer,
   buffer: List<u8>,
   pub readonly has_failed: Bool = false,
 }
@@ -67,6 +67,15 @@ pub fn Source.take_turn(edit self, edit session: Session) -> Activity {
   if @state is :unopened(_) { :idle } else { :busy }
 }
 
+// Shows what has been read and is still being held back.
+pub fn Source.stop(edit self, edit session: Session) {
+  match replace(edit @state, :done) {
+    :piped(pipe) => @show_piped(pipe, edit session.printer)
+    :followed(_) => @feed.flush(edit session.printer)
+    :unopened(_) | :opened(_) | :done => {}
+  }
+}
+
 fn Source.open(edit self, was_missing: Bool, edit session: Session) -> State {
   path = @path else {
     file = io.open_stdin() else return :piped(Pipe(io.stdin(), session.count, chunk_size))
@@ -108,10 +117,14 @@ fn Source.show_opening(edit self, take file: io.File, edit session: Session) -> 
 
 fn Source.read_pipe(edit self, take pipe: Pipe, edit printer: Printer) -> State {
   if not pipe.read_for(pipe_turn) { return :piped(pipe) }
+  @show_piped(pipe, edit printer)
+  :done
+}
+
+fn Source.show_piped(edit self, take pipe: Pipe, edit printer: Printer) {
   printer.show(@feed.label, [])
   pipe.drain(piece => @feed.add(piece, edit printer))
   @feed.flush(edit printer)
-  :done
 }
 
 fn Source.follow(edit self, take follower: Follower, edit session: Session) -> Activity {

@@ -2,6 +2,7 @@
 """Follows real files with the built program, $PROGRAM. It runs in an empty folder."""
 import contextlib
 import os
+import signal
 import subprocess
 import time
 from pathlib import Path
@@ -77,6 +78,28 @@ def test_open_pipes_do_not_hold_up_a_file():
         process.stdin.write(b"piped\n")
         process.stdin.close()
         wait_for("==> standard input <==\npiped\n")
+
+
+def test_a_signal_shows_the_held_line():
+    append("held", "whole\nhalf")
+    with following("held") as process:
+        wait_for("whole\n")
+        process.terminate()
+        assert process.wait(30) == -signal.SIGTERM
+    assert Path("out").read_text() == "whole\nhalf\n" and errors() == []
+
+
+def test_a_stalled_or_closed_reader():
+    append("wide", "line\n" * 1_000_000)
+    command = [os.environ["PROGRAM"], "-n", "1000000", "wide"]
+    for stop, code in [(lambda p: p.terminate(), -signal.SIGTERM), (lambda p: p.stdout.close(), 141)]:
+        process = subprocess.Popen(command, stdout=subprocess.PIPE)
+        try:
+            assert process.stdout.readline() == b"line\n"
+            stop(process)
+            assert process.wait(30) == code, process.returncode
+        finally:
+            process.kill()
 
 
 for name, test in list(globals().items()):
