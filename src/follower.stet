@@ -72,6 +72,7 @@ fn Follower.look_up(self) -> Lookup {
   named = io.stat(path) else fail io.error(path, :missing)
   if named.is_same_file(@file.stat()) { return :same }
   if named.kind is not :file { return :problem("it's no longer a regular file") }
+  if output.is_written_to(named) { return :problem("it's now the output") }
 
   // After a rotation, the log's writer keeps adding to the old file until it opens the new one.
   if named.size == 0 { return :problem("it has been replaced by an empty file") }

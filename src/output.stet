@@ -37,6 +37,14 @@ pub fn Printer.end_line(edit self) {
   @is_mid_line = false
 }
 
+// Whether standard output is redirected to this file. Following it would feed the command its own
+// output until the disk was full. It's false on a system that doesn't let us ask.
+pub fn is_written_to(file: io.Stat) -> Bool {
+  if file.kind is not :file { return false }
+  output = io.stat("/dev/stdout") catch _ { return false }
+  output is some(stat) and stat.is_same_file(file)
+}
+
 // Returns what goes between the output so far and the lines of this input.
 fn Printer.lead_in(self, label: Label) -> Text {
   // What follows always begins a line of its own.

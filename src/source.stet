@@ -58,9 +58,7 @@ pub fn Source.take_turn(edit self, edit session: Session) -> Activity {
     :followed(follower) => return @follow(follower, edit session)
     :done => return :idle
   } catch io.Error(e) {
-    session.printer.notify(@feed.label, "{e.reason}")
-    session.has_failed = true
-    State.done
+    @give_up("{e.reason}", edit session)
   }
 
   @state = next
@@ -77,18 +75,18 @@ pub fn Source.stop(edit self, edit session: Session) {
 }
 
 fn Source.open(edit self, was_missing: Bool, edit session: Session) -> State {
-  path = @path else {
-    file = io.open_stdin() else return :piped(Pipe(io.stdin(), session.count, chunk_size))
-    return :opened(file)
-  }
-
-  file = io.open(path) catch e {
-    if not session.follows { fail e }
-    @report_delay(e.reason, edit session.printer)
-    return :unopened(was_missing: was_missing or e.reason is :missing)
+  file = if @path is some(path) {
+    io.open(path) catch e {
+      if not session.follows { fail e }
+      @report_delay(e.reason, edit session.printer)
+      return :unopened(was_missing: was_missing or e.reason is :missing)
+    }
+  } else {
+    io.open_stdin() else return :piped(Pipe(io.stdin(), session.count, chunk_size))
   }
 
   @delay = none
+  if output.is_written_to(file.stat()) { return @give_up("it's also the output", edit session) }
   if not was_missing or not opening.can_read_backward(file) { return :opened(file) }
 
   // All of its lines were written since the command began, so none is skipped.
@@ -146,4 +144,10 @@ fn Source.follow(edit self, take follower: Follower, edit session: Session) -> A
 fn Source.report_delay(edit self, reason: FsError, edit printer: Printer) {
   if @delay != reason { printer.notify(@feed.label, "{reason}; waiting for it") }
   @delay = reason
+}
+
+fn Source.give_up(self, reason: Str, edit session: Session) -> State {
+  session.printer.notify(@feed.label, reason)
+  session.has_failed = true
+  :done
 }

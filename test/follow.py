@@ -102,6 +102,17 @@ def test_a_stalled_or_closed_reader():
             process.kill()
 
 
+def test_its_own_output_is_never_followed():
+    append("input", "line\n")
+    with following("input", "out"):
+        wait_for("line\n")
+        wait_for("logtail: out: it's also the output\n", "err")
+        os.link("out", "moved")
+        os.rename("moved", "input")
+        wait_for("logtail: input: it's now the output; still following the old file\n", "err")
+    assert Path("out").read_text() == "==> input <==\nline\n"
+
+
 for name, test in list(globals().items()):
     if name.startswith("test_"):
         test()
