@@ -240,3 +240,64 @@ test "a signal shows what was being held back" with scenarios {
         + "\n==> a <==\ndying wo\n\n==> standard input <==\ny\n\n==> b <==\ncut\n"
   })
 }
+
+type Name = a | b
+type Edit = appends | rewrites | replaces
+data Step { name: Name, action: Edit, symbols: List<Symbol> }
+
+// What one file holds, and what the operator should have been given of it, finished or not.
+data Expected { contents: List<u8>, given: List<u8>, restarts: Int = 0 }
+
+fn Expected.apply(edit self, action: Edit, bytes: [u8]) {
+  contents = if action is :appends { concat([@contents, bytes]) } else { copy bytes }
+  if action is not :replaces and contents.starts_with(@contents) {
+    @given.extend(contents[@contents.size..])
+  } else {
+    if not model.unfinished_line(@given).is_empty() { @given.push('\n') }
+    @given.extend(contents)
+    @restarts += 1
+  }
+
+  @contents = contents
+}
+
+// Returns the lines that are under this name's headers, less the blank line before each header.
+fn lines_under(name: Name, stdout: [u8]) -> List<u8> {
+  var found = List<u8>()
+  for section in concat(["\n", stdout]).split_bytes("\n==> ") {
+    if section.strip_prefix("{name} <==\n") is some(lines) { found.extend(lines) }
+  }
+
+  found
+}
+
+test "following two files matches the model" (
+  first: List<Symbol>,
+  count: SmallCount,
+  steps: List<Step>,
+) with scenarios {
+  log = model.bytes_of(first)
+  given = model.last_finished_lines(log, count) + model.unfinished_line(log)
+  var expected = List.filled(2, Expected { contents: log, given })
+  with_files([("a", log), ("b", log)], () => {
+    process = start_following("-n {count} a b")
+    for step in steps {
+      // An empty file doesn't take over until it's written to, which another test covers.
+      bytes = model.bytes_of(step.symbols) + if step.action is :replaces { ['r'] } else { [] }
+      path: Path = "./{step.name}"
+      meanwhile(() => match step.action {
+        :appends => append(path, bytes)
+        :rewrites => rewrite(path, bytes)
+        :replaces => io.save(path, bytes)
+      })
+
+      expected[Int(step.name)].apply(step.action, bytes)
+      for name in Name.all {
+        file = expected[Int(name)]
+        expect lines_under(name, process.stdout_bytes())
+          == model.split_lines(file.given).0.flatten()
+        expect process.stderr().count("logtail: {name}: ") == file.restarts
+      }
+    }
+  })
+}

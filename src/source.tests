@@ -49,3 +49,16 @@ test "a file that changes while it's read backward is read again" {
   expect Stdout.out == "2\n".bytes
   expect Log.lines == ["logtail: log: {change.message}; starting it again"]
 }
+
+test "a file that's far behind gives way, and is read to its end before it's replaced" {
+  Fs.files["log"] = []
+  var source = new_source(), session = new_session()
+  take_turns(edit source, edit session)
+  session.buffer = [0, 0, 0]
+  backlog = "line\n".repeat(50)
+  io.open_to_write("log").add(backlog)
+  expect source.take_turn(edit session) is :busy and 0 < Stdout.out.size < backlog.size
+  io.save("log", "new\n")
+  take_turns(edit source, edit session)
+  expect Stdout.out == "{backlog}new\n".bytes
+}

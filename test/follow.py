@@ -2,9 +2,11 @@
 """Follows real files with the built program, $PROGRAM. It runs in an empty folder."""
 import contextlib
 import os
+import random
 import signal
 import subprocess
 import time
+from concurrent.futures import ThreadPoolExecutor
 from pathlib import Path
 
 
@@ -20,11 +22,15 @@ def following(*arguments, **options):
         process.wait()
 
 
-def wait_for(ending, name="out"):
+def wait_until(condition):
     deadline = time.monotonic() + 30
-    while not Path(name).read_text().endswith(ending):
-        assert time.monotonic() < deadline, (ending, Path("out").read_text()[-500:], errors())
+    while not condition():
+        assert time.monotonic() < deadline, (Path("out").read_text()[-500:], errors()[-5:])
         time.sleep(0.01)
+
+
+def wait_for(ending, name="out"):
+    wait_until(lambda: Path(name).read_text().endswith(ending))
 
 
 def errors():
@@ -111,6 +117,54 @@ def test_its_own_output_is_never_followed():
         os.rename("moved", "input")
         wait_for("logtail: input: it's now the output; still following the old file\n", "err")
     assert Path("out").read_text() == "==> input <==\nline\n"
+
+
+def test_writers_that_append_and_rotate_at_once():
+    def write(name):
+        sizes, written = random.Random(name), ""
+        for generation in range(6):
+            text = "".join(f"{name} {generation} {number}\n" for number in range(20_000))
+            at = 0
+            while at < len(text):
+                size = sizes.randrange(1, 3000)
+                append(name, text[at:at + size])
+                at += size
+                time.sleep(0.002)
+            written += text
+
+            # A file that has come and gone between two looks can't be followed.
+            wait_until(lambda: f"{name} {generation} 0\n" in Path("out").read_text())
+            os.rename(name, f"{name}.{generation}")
+        wait_until(lambda: f"{name} 5 19999\n" in Path("out").read_text())
+        return written
+
+    names = ["web", "db", "mail"]
+    with following(*names), ThreadPoolExecutor() as pool:
+        wait_for("mail: no such file or folder; waiting for it\n", "err")
+        expected = dict(zip(names, pool.map(write, names)))
+
+    shown = dict.fromkeys(names, "")
+    for section in ("\n" + Path("out").read_text()).split("\n==> ")[1:]:
+        name, lines = section.split(" <==\n")
+        shown[name] += lines
+    assert shown == expected
+
+
+def test_a_file_that_is_rewritten_while_it_is_read():
+    # Each version has its own letter and ends mid-line, so a splice would mix two letters.
+    append("racing", "ready\n")
+    with following("racing"), open("racing", "ab", buffering=0) as file:
+        wait_for("ready\n")
+        for version in range(2000):
+            letter = b"%c" % (ord("a") + version % 26)
+            file.truncate(0)
+            file.write((letter * 999 + b"\n") * 300 + letter * 500)
+            time.sleep(0.0003)
+        file.truncate(0)
+        file.write(b"END\n")
+        wait_for("END\n")
+    for line in Path("out").read_text().splitlines()[1:-1]:
+        assert line and line == line[0] * len(line), line
 
 
 for name, test in list(globals().items()):
