@@ -85,7 +85,14 @@ pub fn Bookmark.read_on(edit self, file: io.File, edit buffer: [u8]) -> Reading 
   // The comparison comes second, so that it also catches a change made just before this read.
   size = file.read_at(@offset, edit buffer)
   if @find_change(file) is some(change) { return :changed(change) }
-  @advance(buffer[..size])
+  if size == 0 { return :fresh(0) }
+
+  // A rewrite during the read can leave it with parts of two versions. At the start of a file there
+  // are no earlier bytes to show that, so the newly remembered ones are compared too.
+  var moved = copy self
+  moved.advance(buffer[..size])
+  if moved.find_change(file) is some(change) { return :changed(change) }
+  self = moved
   :fresh(size)
 }
 

@@ -38,3 +38,10 @@ test "a file that's one byte short has shrunk" {
   file.resize(size - 1)
   expect bookmark.find_change(file) == :shrank and Bookmark.at(file, size) is none
 }
+
+test "a first read that doesn't match the file isn't passed on" {
+  file = log_of(4)
+  var bookmark = Bookmark.at_start(), buffer = copy "old!".bytes
+  Disk.read_at_yielding.answer_next(:ok(4))  // This leaves the old bytes in the buffer.
+  expect bookmark.read_on(file, edit buffer) == :changed(:rewritten) and bookmark.offset == 0
+}
