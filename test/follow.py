@@ -167,6 +167,19 @@ def test_a_file_that_is_rewritten_while_it_is_read():
         assert line and line == line[0] * len(line), line
 
 
+def test_following_takes_no_more_memory_as_the_file_grows():
+    append("growing", "start\n")
+    with following("growing") as process:
+        wait_for("start\n")
+        for _ in range(100):
+            append("growing", ("x" * 99 + "\n") * 10_000)
+        wait_until(lambda: os.path.getsize("out") == os.path.getsize("growing"))
+        status = Path(f"/proc/{process.pid}/status")
+        if status.exists():
+            peak_kb = int(status.read_text().split("VmHWM:")[1].split()[0])
+            assert peak_kb < 16 * 1024, peak_kb
+
+
 for name, test in list(globals().items()):
     if name.startswith("test_"):
         test()

@@ -1,0 +1,40 @@
+#!/bin/sh
+# Checks that $PROGRAM's time and memory don't depend on how much input it passes over.
+set -e
+
+[ -x /usr/bin/time ] || { echo "it needs GNU time" > "$SKIP_FILE"; exit 0; }
+
+# Runs the program, and fails if its peak memory is over this many MB.
+within_mb() {
+  limit=$1
+  shift
+  /usr/bin/time -f %M -o peak timeout 50 "$PROGRAM" "$@"
+  [ "$(cat peak)" -le $((limit * 1024)) ] || { echo "$*: it took $(cat peak) KB" >&2; exit 1; }
+}
+
+# A sparse terabyte, which would take far too long to read. Its first line is all of the hole.
+truncate -s 1T huge
+{ echo; seq 300; } >> huge
+seq 300 > expected
+within_mb 16 --no-follow -n 300 huge > out
+cmp expected out
+within_mb 16 --no-follow -n 300 < huge > out
+cmp expected out
+
+# An unfinished line is one of the 301, so the hole still isn't read.
+printf 'torn' | tee -a huge >> expected
+within_mb 16 --no-follow -n 301 huge > out
+cmp expected out
+
+# Two gigabytes through a pipe.
+{ yes 'a line of a log' | head -c 2G; seq 300; } | within_mb 16 -n 300 > out
+seq 300 | cmp - out
+head -c 200M /dev/zero | within_mb 16 -n 0 > out
+[ ! -s out ]
+
+# Many lines take little more than their own 80 MB.
+seq 20000000 29999999 > many
+within_mb 110 --no-follow -n 9000000 many > out
+tail -n 9000000 many | cmp - out
+cat many | within_mb 110 -n 9000000 > out
+tail -n 9000000 many | cmp - out
