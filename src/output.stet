@@ -20,6 +20,11 @@ pub fn Printer.new(has_headers: Bool) -> Printer { Printer { has_headers } }
 
 // Prints an input's lines, under its name. `bytes` has to begin at the start of a line.
 pub fn Printer.show(edit self, label: Label, bytes: [u8]) {
+  claim if succeeds { io.printed() == (old self).lead_in(label).bytes + bytes }
+  claim if succeeds {
+    @current == label.position and @is_mid_line == lines.ends_mid_line(bytes)
+  }
+
   write(@lead_in(label))
   write(bytes)
   @current = label.position
