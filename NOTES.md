@@ -19,3 +19,28 @@
 5. Memory depends on the lines shown, and not on the size of the files.
 6. A file that's missing, unreadable or very busy doesn't keep me from seeing the others.
 7. My logs are only ever read.
+
+## Other rules
+- Only LF ends a line. Every other byte is printed as it is, even to a terminal. Control characters
+  in a file's *name* are replaced.
+- An unfinished line is shown when its input ends, before its file starts again, and at SIGINT or
+  SIGTERM. It gets a newline if anything is printed after it, or at a signal.
+- After a signal, the command has 1 s to finish printing, and then ends by that signal.
+- Files are checked every 100 ms. One that's far behind gives way to the others after 4 MB.
+- A file has shrunk when it's shorter than what has been read of it. A rewrite that keeps all the
+  remembered bytes in their places looks like growth.
+- Another file at the same name starts again even if it has the remembered bytes, since repeating
+  lines does less harm than skipping them.
+- When a log is renamed or removed, the old file stays open and is followed until a file with some
+  bytes in it has the name. The old one is then read to its end, and later writes to it aren't shown.
+- What's written and then truncated or rotated away before the command gets to it isn't shown.
+- A file that changes while its last lines are being read is reported, and they're read again.
+- While following, a file that can't be opened or read on is reported once and tried again. One that
+  was missing is shown from its start when it appears. Any other failure gives up on that input.
+- A pipe, a device, or a file that misreports its size (as in /proc) is read to its end and isn't
+  followed. Files are followed meanwhile, unless `--no-follow` is given, which keeps the inputs in
+  order. A signal shows a pipe's last lines so far, unless `--no-follow` is given.
+- Standard input that's redirected from a file is read backward and followed, but has no name to
+  watch. `-` may be given only once.
+- The command exits by itself when nothing is left to follow.
+- A file that standard output is redirected to is refused as an input.
