@@ -40,6 +40,8 @@
 - A pipe, a device, or a file that misreports its size (as in /proc) is read to its end and isn't
   followed. Files are followed meanwhile, unless `--no-follow` is given, which keeps the inputs in
   order. A signal shows a pipe's last lines so far, unless `--no-follow` is given.
+- A file misreports its size if eight reads in a row disagree with it, while its size and time stay
+  the same.
 - Standard input that's redirected from a file is read backward and followed, but has no name to
   watch. `-` may be given only once.
 - The command exits by itself when nothing is left to follow.

@@ -4,16 +4,24 @@ import ./bookmark { Bookmark, Change }
 import ./chain { Chain, ChunkSize }
 import ./lines { LineCount }
 
+// A log that's emptied and filled again within a tick of the disk's clock keeps its Stat, so one
+// read that disagrees with the size isn't enough to give up following it.
+const size_checks = 8
+
 // Whether this is a regular file whose size is where it ends. Those in /proc and /sys aren't.
 pub fn can_read_backward(file: io.File) -> Bool {
   before = file.stat()
   if before.kind is not :file { return false }
 
   var last_byte = [u8(0)]
-  found = file.read_at(max(before.size - 1, 0), edit last_byte)
+  for _ in 0..size_checks {
+    found = file.read_at(max(before.size - 1, 0), edit last_byte)
 
-  // A log that's being written may not match its size either, but then its Stat has changed.
-  found == min(before.size, 1) or file.stat() != before
+    // A log that's being written may not match its size either, but then its Stat has changed.
+    if found == min(before.size, 1) or file.stat() != before { return true }
+  }
+
+  false
 }
 
 pub data Opening {

@@ -1,5 +1,6 @@
 import system { FakeDisk }
 import ./model { SmallChunk, SmallCount, Symbol }
+import ./writer { Move, RacingWriter }
 
 with Fs, Disk, FileInfo, FileControl = FakeDisk.new()
 
@@ -34,4 +35,28 @@ test "reading stops at the chunk with the newline before the first line" {
 
 test "a file that has shrunk gives no lines" {
   expect read_backward(open_log("a\n"), 3, 1, 2) is none
+}
+
+fn can_read_backward_during(log: [u8], take moves: List<Move>) -> Bool {
+  file = open_log(log)
+  with Disk = RacingWriter("log", moves) { can_read_backward(file) }
+}
+
+test "a log that's being written as it's opened isn't taken for a pipe" {
+  expect can_read_backward_during("", [:pause, :append])
+
+  // It stays empty, so no read ever matches the size that it had.
+  expect can_read_backward_during("a\n", [:pause, :empty])
+}
+
+test "nor is one that's emptied and filled again within a tick of the disk's clock" {
+  expect can_read_backward_during("a\n", [:pause, :empty, :finish])
+  expect can_read_backward_during("", [:pause, :append, :empty])
+}
+
+test "a file that always misreports its size is read forward" {
+  file = open_log("a\n")
+  stat = io.Stat { ..file.stat(), size: each(0, 4096) }
+  for _ in 0..=size_checks { Disk.stat_file.answer_next(:ok(stat)) }
+  expect not can_read_backward(file)
 }

@@ -1,5 +1,7 @@
 // These tests give a source its turns by hand, so that they can choose what each read finds.
 import system { FakeDisk, FakeLog, FakeStdout }
+import ./model
+import ./writer { Move, RacingWriter }
 
 with Fs, Disk, FileInfo, FileControl = FakeDisk.new()
 with Stdout, Console = FakeStdout.new(), Log = FakeLog.new()
@@ -61,4 +63,40 @@ test "a file that's far behind gives way, and is read to its end before it's rep
   io.save("log", "new\n")
   take_turns(edit source, edit session)
   expect Stdout.out == "{backlog}new\n".bytes
+}
+
+// Follows the log until the writer has made all its moves, and returns what it then holds.
+fn follow_during(edit writer: RacingWriter) -> List<u8> {
+  var source = new_source(), session = new_session()
+  while not writer.moves.is_empty() and not source.is_done() {
+    with Disk = edit writer { take_turns(edit source, edit session) }
+  }
+
+  take_turns(edit source, edit session)
+  expect source.state is :followed(_)
+  io.read("log")
+}
+
+test "a log that only grows is shown from its last line on, whenever it's written" (
+  has_lines: Bool,
+  moves: List<Move>,
+) {
+  Fs.files["log"] = if has_lines { copy "1\n2\n".bytes } else { [] }
+  var writer = RacingWriter("log", moves.filter(move => move is not :empty) + [:finish])
+  log = follow_during(edit writer)
+
+  // The opening is the last line at the moment when the command asked for the size.
+  size = writer.sizes_given[0]
+  opening = model.last_finished_lines(log[..size], 1) + model.unfinished_line(log[..size])
+  expect Stdout.out == concat([opening, log[size..]]) and Log.lines.is_empty()
+}
+
+test "a log that's emptied at any moment is still followed, and no line mixes two versions" (
+  moves: List<Move>,
+) {
+  Fs.files["log"] = copy "a\naa".bytes
+  var writer = RacingWriter("log", moves + [:finish])
+  log = follow_during(edit writer)
+  expect Stdout.out.split('\n').all(line => line.all(letter => letter == line[0]))
+  expect Stdout.out.ends_with(model.last_lines(log, 1))
 }
