@@ -43,6 +43,10 @@ fn show_in_order(edit sources: [Source], edit session: Session) {
 
 // Gives each source a turn.
 fn take_round(edit sources: [Source], edit session: Session) -> Activity {
+  // One source that's behind makes the round busy, wherever it is on the command line.
+  claim if succeeds { Source.take_turn.calls.size == sources.size }
+  claim if succeeds { (result is :busy) == Source.take_turn returned :busy }
+
   var activity = Activity.idle
   for edit source in sources {
     if source.take_turn(edit session) is :busy { activity = :busy }

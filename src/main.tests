@@ -1,5 +1,7 @@
 // These tests run the real main on a simulated machine.
 import io
+import sim
+import system { FakeDisk, FakeLog, FakeStdout }
 import unix { SignalKind }
 import server/scenarios { CommandResult, HostProcess, main_host, wait, run_command, start_command }
 import ./model { SmallCount, Symbol }
@@ -239,6 +241,34 @@ test "a signal shows what was being held back" with scenarios {
       == "==> a <==\n1\n\n==> b <==\n"
         + "\n==> a <==\ndying wo\n\n==> standard input <==\ny\n\n==> b <==\ncut\n"
   })
+}
+
+// Follows the files "0", "1" and "2" for this long, outside a scenario, so that calls can be
+// counted.
+fn follow_for(time: Duration, after_opening: fn()) {
+  sim.set_max_delay(0ms)  // Reads take no time, so all that passes is sleep.
+  var session = Session(0, follows: true, printer: Printer(has_headers: false))
+  var sources = List.filled_by(3, position => {
+    Source(Label { position, name: "{position}" }, "./{position}")
+  })
+
+  for position in 0..3 { append("./{position}", "") }
+  while take_round(edit sources, edit session) is :busy {}
+  after_opening()
+  tasks.limit_waits(time, () => follow(edit sources, edit session))
+}
+
+test "quiet logs are checked every 100 ms" with Fs, Disk, FileInfo, FileControl = FakeDisk.new() {
+  var reads_before = 0
+  follow_for(950ms, () => { reads_before = Disk.read_at_yielding.calls.size })
+  expect Disk.read_at_yielding.calls.size - reads_before == 3 * 10
+}
+
+test "there's no sleep while any one log is behind"
+    with Fs, Disk, FileInfo, FileControl = FakeDisk.new(), Stdout, Console = FakeStdout.new() {
+  backlog = "{"x".repeat(999)}\n".repeat(5000)  // It's more than one turn reads.
+  follow_for(50ms, () => append("./{each(0..3)}", backlog))
+  expect Stdout.out.size == backlog.size
 }
 
 type Name = a | b

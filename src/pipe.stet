@@ -16,7 +16,7 @@ pub fn Pipe.read_for(edit self, time: Duration) -> Bool {
     while @input.fill(1) > 0 {
       keep_last(edit @chain, @input.buffered(), @count, @chunk_size)
       @input.skip(@input.buffered().size)
-      if not tasks.yield_now() { return false }  // Input that's always ready never times out.
+      if not tasks.yield_now() { return false }  // Input that's always ready gives way too.
     }
 
     true

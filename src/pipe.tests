@@ -1,3 +1,4 @@
+import sim
 import system { FakeStdin }
 import ./model { SmallChunk, SmallCount, Symbol }
 
@@ -13,4 +14,31 @@ test "the last lines are exact, wherever the edges of reads and chunks fall" (
 
   pipe.drain(piece => shown.extend(piece))
   expect shown == model.last_lines(model.bytes_of(reads.flatten()), count)
+}
+
+// Each read takes 1 ms of work, and never has to wait for input.
+shared type Flood { reads: Int = 0 }
+
+Flood is Stdin {
+  fn read(edit self, _max_bytes: Int) -> Stdin.read { panic("a Reader reads into its buffer") }
+
+  fn read_into(edit self, edit into: [u8]) -> Stdin.read_into {
+    if @reads == 1000 { return :closed }
+    @reads += 1
+    Timer.block_core(1ms)
+    into[0] = '\n'
+    :ok(1)
+  }
+
+  fn open_file(self) -> Stdin.open_file { :stream }
+  fn stat_file(self) -> Stdin.stat_file { :stream }
+}
+
+test "input that's always ready gives way when its time is up" with Stdin = Flood {} {
+  sim.set_max_delay(0ms)
+  var pipe = Pipe(io.stdin(), 1, 8)
+  expect not pipe.read_for(25ms) and Stdin.reads == 25
+
+  // It stops by itself, and doesn't count on one more read being refused.
+  expect Stdin.read_into.calls.size == 25
 }

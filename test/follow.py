@@ -86,6 +86,24 @@ def test_open_pipes_do_not_hold_up_a_file():
         wait_for("==> standard input <==\npiped\n")
 
 
+def test_input_that_is_always_ready_does_not_hold_up_a_file():
+    for number, device in enumerate(["-", "/dev/zero"]):
+        name = f"drowned{number}"
+        with open("/dev/zero") as zeros, following("-n", "0", device, name, stdin=zeros):
+            wait_for("waiting for it\n", "err")
+            append(name, "heard\n")
+            wait_for("heard\n")
+
+
+def test_redirected_input_is_followed():
+    append("redirected", "1\n2\n")
+    with open("redirected") as file, following("-n", "1", stdin=file):
+        wait_for("2\n")
+        append("redirected", "3\n")
+        wait_for("3\n")
+    assert Path("out").read_text() == "2\n3\n" and errors() == []
+
+
 def test_a_signal_shows_the_held_line():
     append("held", "whole\nhalf")
     with following("held") as process:
