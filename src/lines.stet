@@ -6,6 +6,57 @@ pub type LineCount = Int where it >= 0
 
 pub spec fn newlines_in(bytes: [u8]) -> Int { bytes.count(byte => byte == '\n') }
 
+pub spec fn is_unfinished(bytes: [u8]) -> Bool { bytes.size > 0 and bytes[bytes.size - 1] != '\n' }
+
+// An unfinished line counts as one of these.
+pub spec fn lines_in(bytes: [u8]) -> Int { newlines_in(bytes) + Int(is_unfinished(bytes)) }
+
+// Whether `part` is the end of `bytes`, from the start of a line on.
+pub spec fn is_ending(part: [u8], bytes: [u8]) -> Bool {
+  part.size <= bytes.size
+    and part == bytes[bytes.size - part.size..]
+    and (part.size == bytes.size or bytes[bytes.size - part.size - 1] == '\n')
+}
+
+// The last `count` finished lines and then the unfinished one, which is how a followed file opens.
+pub spec fn last_finished(bytes: [u8], count: Int) -> [u8] {
+  claim is_ending(result, bytes)
+  claim if count >= 0 { newlines_in(result) == min(count, newlines_in(bytes)) }
+  claim if newlines_in(bytes) <= count { result == bytes }
+
+  last = bytes.last() else return []
+  if last == '\n' and count <= 0 { return [] }
+  last_finished(bytes[..bytes.size - 1], count - Int(last == '\n')) + [last]
+}
+
+// The last `count` lines, of which an unfinished one is the last.
+pub spec fn last_lines(bytes: [u8], count: Int) -> [u8] {
+  claim if count > 0 { is_ending(result, bytes) }
+  claim if count >= 0 { lines_in(result) == min(count, lines_in(bytes)) }
+
+  if count <= 0 { [] } else { last_finished(bytes, count - Int(is_unfinished(bytes))) }
+}
+
+// It makes no difference where the bytes are cut in two.
+pub proof fn last_finished_of_join(front: [u8], back: [u8], count: Int) {
+  require count >= 0
+  claim last_finished(front + back, count)
+    == if newlines_in(back) > count {
+      last_finished(back, count)
+    } else {
+      last_finished(front, count - newlines_in(back)) + back
+    }
+}
+
+// Only one ending has the right number of newlines.
+proof fn last_finished_is_unique(part: [u8], bytes: [u8], count: Int) {
+  require count >= 0 and is_ending(part, bytes)
+  require newlines_in(part) == min(count, newlines_in(bytes))
+  claim part == last_finished(bytes, count)
+
+  last_finished_of_join(bytes[..bytes.size - part.size], part, count)
+}
+
 pub fn count_newlines(bytes: [u8]) -> Size {
   claim result == newlines_in(bytes)
 
@@ -28,6 +79,9 @@ pub fn start_of_last(bytes: [u8], count: LineCount) -> Size {
 
   // The output never begins in the middle of a line.
   claim result == 0 or bytes[result - 1] == '\n'
+  claim bytes[result..] == last_finished(bytes, count) by {
+    last_finished_is_unique(bytes[result..], bytes, count)
+  }
 
   var end: Size = bytes.size, passed = 0
   while bytes[..end].find_last(newline) is some(at) {
