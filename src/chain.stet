@@ -1,6 +1,6 @@
 // A singly linked list of chunks that holds the end of some input. It grows at the front for a file
 // that's read backward. For a pipe it grows at the back, and recycles the chunks at the front.
-import ./lines { LineCount }
+import ./lines { LineCount, is_unfinished, last_finished, newlines_in }
 
 pub type ChunkSize = Size where it > 0
 
@@ -13,30 +13,82 @@ pub type Chain {
   last: Link? = none,
   spare: Link? = none,              // the first of the recycled chunks, which are linked too
   pub readonly newlines: Size = 0,  // in all the linked chunks
+
+  // For proofs: the linked chunks in order, what each of them holds, and the recycled ones.
+  linked: ProofOnly<List<Link>> = proof_only([]),
+  pieces: ProofOnly<List<List<u8>>> = proof_only([]),
+  spares: ProofOnly<List<Link>> = proof_only([]),
+}
+  claim leads_through(@chunks, @first, @linked) and @last == @linked.last()
+  claim leads_through(@chunks, @spare, @spares)
+  claim every link in @linked {
+    every other in @spares { link != other }
+  }
+  claim @pieces.size == @linked.size
+  claim every at, link in @linked {
+    @chunks[link].bytes == @pieces[at]
+      and @chunks[link].newlines == newlines_in(@pieces[at])
+      and @pieces[at].size > 0
+  }
+  claim every link in @spares {
+    @chunks[link].bytes.size == 0 and @chunks[link].newlines == 0
+  }
+  claim @newlines == newlines_in(joined(@pieces))
+
+// Whether following the links from `start` visits just these chunks, each once.
+spec fn leads_through(chunks: [Chunk], start: Link?, path: [Link]) -> Bool {
+  start == path.first()
+    and (every at, link in path {
+      Int(link) < chunks.size and chunks[Int(link)].next == path.get(at + 1)
+    })
+    and (every later in 0..path.size {
+      every at in 0..later { path[at] != path[later] }
+    })
 }
 
-pub fn Chain.new() -> Chain { Chain {} }
+spec fn joined(pieces: [List<u8>]) -> [u8] { pieces.flat_map(piece => piece) }
+
+// The bytes of the linked chunks, in order.
+pub spec fn Chain.contents(self) -> [u8] { joined(@pieces) }
+
+pub spec fn Chain.has_chunks_within(self, size: Int) -> Bool {
+  every piece in @pieces { piece.size <= size }
+}
+
+pub fn Chain.new() -> Chain {
+  claim result.contents().is_empty()
+
+  Chain {}
+}
 
 // Links in the bytes that come just before those in the chain.
 pub fn Chain.prepend(edit self, take bytes: List<u8>) {
+  require not bytes.is_empty()
+  claim @contents() == old bytes + (old self).contents()
+
   newlines = lines.count_newlines(bytes)
-  @first = @allocate(Chunk { bytes, newlines, next: @first })
-  if @last is none { @last = @first }
+  link = @allocate(Chunk { bytes, newlines, next: @first })
+  @first = link
+  if @last is none { @last = link }
   @newlines += newlines
+  @linked = proof_only([link] + @linked)
+  @pieces = proof_only([@chunks[link].bytes] + @pieces)
 }
 
 // Adds the bytes that come just after those in the chain. They fill up the last chunk first, so
 // input that arrives a byte at a time takes no more memory.
 pub fn Chain.append(edit self, bytes: [u8], chunk_size: ChunkSize) {
+  claim @contents() == (old self).contents() + bytes
+  claim if (old self).has_chunks_within(chunk_size) { @has_chunks_within(chunk_size) }
+
   var rest = bytes
   while not rest.is_empty() {
-    link = @last_with_room(chunk_size)
-    edit chunk = @chunks[link]
-    piece = rest.first_items(chunk_size - chunk.bytes.size)
-    newlines = lines.count_newlines(piece)
-    chunk.bytes.extend(piece)
-    chunk.newlines += newlines
-    @newlines += newlines
+    invariant @contents() + rest == (old self).contents() + bytes
+    invariant if (old self).has_chunks_within(chunk_size) { @has_chunks_within(chunk_size) }
+
+    room = if @last is some(last) { chunk_size - @chunks[last].bytes.size } else { 0 }
+    piece = rest.first_items(if room > 0 { room } else { chunk_size })
+    if room > 0 { @extend_last(piece) } else { @link_last(piece, chunk_size) }
     rest = rest[piece.size..]
   }
 }
@@ -44,16 +96,31 @@ pub fn Chain.append(edit self, bytes: [u8], chunk_size: ChunkSize) {
 // Recycles the chunks that lie wholly before the last `count` finished lines. The last chunk always
 // stays, since no newline follows it.
 pub fn Chain.recycle_before(edit self, count: LineCount) {
-  while @first is some(link) and @newlines - @chunks[link].newlines > count {
-    edit chunk = @chunks[link]
-    @first = replace(edit chunk.next, @spare)
-    @spare = link
-    @newlines -= replace(edit chunk.newlines, 0)
-    chunk.bytes.clear()
+  // It keeps the end, and more newlines than `count` if it drops anything.
+  claim @contents().size <= (old self).contents().size
+    and @contents() == (old self).contents()[(old self).contents().size - @contents().size..]
+  claim @contents() == (old self).contents() or newlines_in(@contents()) > count
+
+  // It keeps at most one chunk's bytes besides those lines.
+  claim every size: Size {
+    if (old self).has_chunks_within(size) {
+      @has_chunks_within(size) and @contents().size <= last_finished(@contents(), count).size + size
+    }
+  }
+
+  while @first is some(link) and @newlines - @chunks[link].newlines > count { @recycle_first() }
+
+  prove if @first is not none {
+    @contents().size <= last_finished(@contents(), count).size + @pieces[0].size
+  } by {
+    prove @contents() == @pieces[0] + joined(@pieces[1..])
+    lines.last_finished_of_join(@pieces[0], joined(@pieces[1..]), count)
   }
 }
 
 pub fn Chain.ends_mid_line(self) -> Bool {
+  claim result == is_unfinished(@contents())
+
   @last is some(link) and lines.ends_mid_line(@chunks[link].bytes)
 }
 
@@ -74,19 +141,67 @@ pub fn Chain.drain<E>(take self, count: LineCount, f: fn([u8]) fails E) {
   }
 }
 
-fn Chain.last_with_room(edit self, chunk_size: ChunkSize) -> Link {
-  if @last is some(last) and @chunks[last].bytes.size < chunk_size { return last }
+fn Chain.extend_last(edit self, piece: [u8]) {
+  claim @contents() == (old self).contents() + piece
+  claim @pieces
+    == (old @pieces).with_item_at(old @pieces.size - 1, (old @pieces)[old @pieces.size - 1] + piece)
+
+  last = @last else panic("an empty chain has no room")
+  @newlines += @chunks[last].extend(piece)
+  @pieces = proof_only(@pieces.with_item_at(@pieces.size - 1, @chunks[last].bytes))
+}
+
+// Puts the piece in a chunk of its own, which is a recycled one if there are any.
+fn Chain.link_last(edit self, piece: [u8], chunk_size: ChunkSize) {
+  require not piece.is_empty()
+  claim @contents() == (old self).contents() + piece
+  claim @pieces == old @pieces + [piece]
 
   link = @empty_chunk(chunk_size)
+  @newlines += @chunks[link].extend(piece)
   if @last is some(last) { @chunks[last].next = link } else { @first = link }
   @last = link
-  link
+  @linked = proof_only(@linked + [link])
+  @pieces = proof_only(@pieces + [piece])
+}
+
+// Moves the first chunk to the spares, with the room that it has.
+fn Chain.recycle_first(edit self) {
+  claim @pieces == (old @pieces)[1..]
+  claim (old self).contents() == (old @pieces)[0] + @contents()
+
+  link = @first else panic("an empty chain has no first chunk")
+  edit chunk = @chunks[link]
+  @first = replace(edit chunk.next, @spare)
+  if @first is none { @last = none }
+  @spare = link
+  @newlines -= replace(edit chunk.newlines, 0)
+  chunk.bytes.clear()
+  @linked = proof_only(@linked[1..])
+  @pieces = proof_only(@pieces[1..])
+  @spares = proof_only([link] + @spares)
+}
+
+// Returns how many newlines it gained.
+fn Chunk.extend(edit self, piece: [u8]) -> Size {
+  newlines = lines.count_newlines(piece)
+  @bytes.extend(piece)
+  @newlines += newlines
+  newlines
 }
 
 // Returns an unlinked chunk, which is a recycled one if there are any.
 fn Chain.empty_chunk(edit self, chunk_size: ChunkSize) -> Link {
+  claim @linked == old @linked and @pieces == old @pieces
+  claim every link in @linked + @spares { link != result }
+  claim @chunks.get(Int(result)) is some(chunk)
+    and chunk.bytes.is_empty()
+    and chunk.newlines == 0
+    and chunk.next is none
+
   if @spare is some(link) {
     @spare = @chunks[link].next.take()
+    @spares = proof_only(@spares[1..])
     return link
   }
 
