@@ -48,6 +48,11 @@ spec fn leads_through(chunks: [Chunk], start: Link?, path: [Link]) -> Bool {
 
 spec fn joined(pieces: [List<u8>]) -> [u8] { pieces.flat_map(piece => piece) }
 
+// Whether this is a chunk that's neither linked nor spare.
+spec fn Chain.is_loose(self, link: Link) -> Bool {
+  Int(link) < @chunks.size and not @linked.has(link) and not @spares.has(link)
+}
+
 // The bytes of the linked chunks, in order.
 pub spec fn Chain.contents(self) -> [u8] { joined(@pieces) }
 
@@ -100,6 +105,10 @@ pub fn Chain.recycle_before(edit self, count: LineCount) {
   claim @contents().size <= (old self).contents().size
     and @contents() == (old self).contents()[(old self).contents().size - @contents().size..]
   claim @contents() == (old self).contents() or newlines_in(@contents()) > count
+  claim last_finished(@contents(), count) == last_finished((old self).contents(), count) by {
+    spec dropped = (old self).contents().size - @contents().size
+    lines.last_finished_of_join((old self).contents()[..dropped], @contents(), count)
+  }
 
   // It keeps at most one chunk's bytes besides those lines.
   claim every size: Size {
@@ -124,20 +133,42 @@ pub fn Chain.ends_mid_line(self) -> Bool {
   @last is some(link) and lines.ends_mid_line(@chunks[link].bytes)
 }
 
-// Passes on the last `count` finished lines and the unfinished one, in pieces. Each chunk is freed
-// once it has been passed on.
-pub fn Chain.drain<E>(take self, count: LineCount, f: fn([u8]) fails E) {
-  var next = @first, newlines_after = @newlines
-  while next is some(link) {
-    edit chunk = @chunks[link]
-    bytes = replace(edit chunk.bytes, [])
-    newlines_after -= chunk.newlines
-    next = chunk.next
-    if newlines_after > count { continue }
+// Gives out a chain's last `count` finished lines and its unfinished one, in pieces. Each chunk is
+// freed once it has been given out.
+pub type Drain { chain: Chain, count: LineCount }
+
+// The bytes that are still to come.
+pub spec fn Drain.bytes(self) -> [u8] { last_finished(@chain.contents(), @count) }
+
+pub fn Drain.empty() -> Drain {
+  claim result.bytes().is_empty()
+
+  Chain().drain(0)
+}
+
+pub fn Chain.drain(take self, count: LineCount) -> Drain {
+  claim result.bytes() == last_finished((old self).contents(), count)
+
+  Drain { chain: self, count }
+}
+
+pub Drain is Iterator {
+  fn next(edit self) -> List<u8>? {
+    claim (old self).bytes() == (result else []) + @bytes()
+    claim if result is none { @bytes().is_empty() }
+
+    @chain.recycle_before(@count)
+    if @chain.first is none { return none }
+    is_all_wanted = @chain.newlines <= @count
+    var piece = @chain.take_first()
+    proof lines.last_finished_of_join(piece, @chain.contents(), @count)
 
     // Only the first chunk that's wanted has to be searched.
-    wanted = count - newlines_after
-    f(if chunk.newlines <= wanted { bytes } else { bytes[lines.start_of_last(bytes, wanted)..] })
+    if not is_all_wanted {
+      piece.remove_range(0, lines.start_of_last(piece, @count - @chain.newlines))
+    }
+
+    piece
   }
 }
 
@@ -170,16 +201,34 @@ fn Chain.recycle_first(edit self) {
   claim @pieces == (old @pieces)[1..]
   claim (old self).contents() == (old @pieces)[0] + @contents()
 
-  link = @first else panic("an empty chain has no first chunk")
+  link = @unlink_first()
   edit chunk = @chunks[link]
-  @first = replace(edit chunk.next, @spare)
-  if @first is none { @last = none }
-  @spare = link
-  @newlines -= replace(edit chunk.newlines, 0)
   chunk.bytes.clear()
+  chunk.newlines = 0
+  chunk.next = @spare
+  @spare = link
+  @spares = proof_only([link] + @spares)
+}
+
+fn Chain.take_first(edit self) -> List<u8> {
+  claim (old self).contents() == result + @contents() and result == (old @pieces)[0]
+
+  link = @unlink_first()
+  replace(edit @chunks[link].bytes, [])
+}
+
+fn Chain.unlink_first(edit self) -> Link {
+  claim @pieces == (old @pieces)[1..]
+  claim (old self).contents() == (old @pieces)[0] + @contents()
+  claim @is_loose(result) and @chunks[result].bytes == (old @pieces)[0]
+
+  link = @first else panic("an empty chain has no first chunk")
+  @first = @chunks[link].next
+  if @first is none { @last = none }
+  @newlines -= @chunks[link].newlines
   @linked = proof_only(@linked[1..])
   @pieces = proof_only(@pieces[1..])
-  @spares = proof_only([link] + @spares)
+  link
 }
 
 // Returns how many newlines it gained.
@@ -193,11 +242,7 @@ fn Chunk.extend(edit self, piece: [u8]) -> Size {
 // Returns an unlinked chunk, which is a recycled one if there are any.
 fn Chain.empty_chunk(edit self, chunk_size: ChunkSize) -> Link {
   claim @linked == old @linked and @pieces == old @pieces
-  claim every link in @linked + @spares { link != result }
-  claim @chunks.get(Int(result)) is some(chunk)
-    and chunk.bytes.is_empty()
-    and chunk.newlines == 0
-    and chunk.next is none
+  claim @is_loose(result) and @chunks[result] == Chunk { bytes: [], newlines: 0, next: none }
 
   if @spare is some(link) {
     @spare = @chunks[link].next.take()

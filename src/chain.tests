@@ -33,13 +33,12 @@ test "every chunk is linked or spare, and there are no more than the lines need"
 }
 
 test "a long input goes through the same few chunks" {
-  var chain = Chain(), shown = List<u8>()
+  var chain = Chain()
   for number in 1000..3000 {
     chain.append("{number}\n", 8)
     chain.recycle_before(2)
   }
 
   expect chain.chunks.size == 3
-  chain.drain(2, piece => shown.extend(piece))
-  expect shown == "2998\n2999\n".bytes
+  expect chain.drain(2).list().flatten() == "2998\n2999\n".bytes
 }

@@ -16,9 +16,8 @@ test "the last lines are exact, wherever chunk edges fall" (
   chunk_size: SmallChunk,
 ) {
   log = model.bytes_of(symbols)
-  Opening { chain, finished, end } = read(open_log(log), count, holds_unfinished, chunk_size)
-  var shown = List<u8>()
-  chain.drain(finished, piece => shown.extend(piece))
+  Opening { last_lines, end } = read(open_log(log), count, holds_unfinished, chunk_size)
+  shown = last_lines.list().flatten()
   expect end.offset == log.size
   if holds_unfinished {
     expect shown == model.last_finished_lines(log, count) + model.unfinished_line(log)

@@ -1,7 +1,7 @@
 // Finds the last lines of input that can only be read forward.
 import io
 import tasks
-import ./chain { Chain, ChunkSize }
+import ./chain { Chain, ChunkSize, Drain }
 import ./lines { LineCount }
 
 pub type Pipe { input: io.Reader, count: LineCount, chunk_size: ChunkSize, chain: Chain }
@@ -25,10 +25,10 @@ pub fn Pipe.read_for(edit self, time: Duration) -> Bool {
   }
 }
 
-// Passes on the last lines of what has been read, in pieces.
-pub fn Pipe.drain<E>(take self, f: fn([u8]) fails E) {
-  finished = lines.finished_among(@count, @chain.ends_mid_line()) else return
-  (take @chain).drain(finished, f)
+// Returns the last lines of what has been read, in pieces.
+pub fn Pipe.drain(take self) -> Drain {
+  finished = lines.finished_among(@count, @chain.ends_mid_line()) else return Drain.empty()
+  (take @chain).drain(finished)
 }
 
 // Later input can only move the start of the last lines forward, so what's before it now can go.

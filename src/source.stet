@@ -99,7 +99,7 @@ fn Source.show_opening(edit self, take file: io.File, edit session: Session) -> 
     return :piped(Pipe(file.into_reader(), session.count, chunk_size))
   }
 
-  Opening { chain, finished, end } = opening.read(
+  Opening { last_lines, end } = opening.read(
     file, session.count, session.follows, chunk_size,
   ) catch Change(change) {
     @feed.restart(change.message, edit session.printer)
@@ -107,7 +107,7 @@ fn Source.show_opening(edit self, take file: io.File, edit session: Session) -> 
   }
 
   session.printer.show(@feed.label, [])  // Its name is shown even if it has no lines.
-  chain.drain(finished, piece => @feed.add(piece, edit session.printer))
+  for piece in take last_lines { @feed.add(piece, edit session.printer) }
   if session.follows { return :followed(Follower(@path, file, end)) }
   @feed.flush(edit session.printer)
   :done
@@ -121,7 +121,7 @@ fn Source.read_pipe(edit self, take pipe: Pipe, edit printer: Printer) -> State 
 
 fn Source.show_piped(edit self, take pipe: Pipe, edit printer: Printer) {
   printer.show(@feed.label, [])
-  pipe.drain(piece => @feed.add(piece, edit printer))
+  for piece in pipe.drain() { @feed.add(piece, edit printer) }
   @feed.flush(edit printer)
 }
 
