@@ -1,39 +1,129 @@
 // Finds the last lines of input that can only be read forward.
 import io
+import system
 import tasks
 import ./chain { Chain, ChunkSize, Drain }
-import ./lines { LineCount }
+import ./lines { LineCount, last_lines, lines_in }
 
-pub type Pipe { input: io.Reader, count: LineCount, chunk_size: ChunkSize, chain: Chain }
+pub type Pipe {
+  pub readonly input: io.Reader,
+  pub readonly count: LineCount,
+  chunk_size: ChunkSize,
+  chain: Chain,
+}
+  claim is_lean(@chain, @count, @chunk_size)
+
+// Whether the chain has at most one chunk's bytes besides its last lines.
+spec fn is_lean(chain: Chain, count: Int, chunk_size: Int) -> Bool {
+  chain.has_chunks_within(chunk_size)
+    and chain.contents().size <= last_lines(chain.contents(), count).size + chunk_size
+}
+
+// Whether `kept` is the end of `seen`, and reaches back past the start of its last lines.
+spec fn covers(kept: [u8], seen: [u8], count: Int) -> Bool {
+  count == 0
+    or kept == seen
+    or (kept.size <= seen.size and kept == seen[seen.size - kept.size..] and lines_in(kept) > count)
+}
+
+// Whether it has kept what it needs of an input with these contents, as far as it has read.
+pub spec fn Pipe.fits(self, contents: [u8]) -> Bool {
+  @input.end == system.no_limit
+    and @input.position() <= contents.size <= system.no_limit
+    and covers(@chain.contents(), contents[..@input.position()], @count)
+}
 
 pub fn Pipe.new(take input: io.Reader, count: LineCount, chunk_size: ChunkSize) -> Pipe {
+  proved require input.position() == 0 and input.end == system.no_limit
+  claim result.count == count and result.input.name == old input.name
+  claim every contents: List<u8> {
+    if contents.size <= system.no_limit { result.fits(contents) }
+  }
+
   Pipe { input, count, chunk_size, chain: Chain() }
 }
 
 // Reads for about this long at most, and returns whether the input has ended.
 pub fn Pipe.read_for(edit self, time: Duration) -> Bool {
-  tasks.limit_waits(time, () => {
-    while @input.fill(1) > 0 {
-      keep_last(edit @chain, @input.buffered(), @count, @chunk_size)
-      @input.skip(@input.buffered().size)
-      if not tasks.yield_now() { return false }  // Input that's always ready gives way too.
-    }
+  claim never uses files except [files.read]
+  claim @count == old @count and @input.name == old @input.name
 
-    true
-  }) catch io.Error { reason: :busy | :canceled, .. } {
+  // Nothing is lost when the time runs out, and it says that it has ended only after the last byte.
+  claim every contents: List<u8> {
+    if succeeds and io.holds(@input.name, contents) and (old self).fits(contents) {
+      @fits(contents) and (not result or @input.position() == contents.size)
+    }
+  }
+
+  tasks.limit_waits(time, () => @read_on()) catch io.Error { reason: :busy | :canceled, .. } {
     false
   }
 }
 
+// Reads until the input ends or the task's time is up.
+fn Pipe.read_on(edit self) -> Bool {
+  claim @count == old @count and @input.name == old @input.name
+  claim every contents: List<u8> {
+    if io.holds(@input.name, contents) and (old self).fits(contents) {
+      @fits(contents) and (fails or not result or @input.position() == contents.size)
+    }
+  }
+
+  while @input.fill(1) > 0 {
+    invariant @input.name == old @input.name and is_lean(@chain, @count, @chunk_size)
+    invariant every contents: List<u8> {
+      if io.holds(@input.name, contents) and (old self).fits(contents) { @fits(contents) }
+    }
+
+    keep_last(edit @chain, @input.buffered(), @count, @chunk_size)
+    @input.skip(@input.buffered().size)
+    if not tasks.yield_now() { return false }  // Input that's always ready gives way too.
+  }
+
+  true
+}
+
 // Returns the last lines of what has been read, in pieces.
 pub fn Pipe.drain(take self) -> Drain {
+  claim every contents: List<u8> {
+    if (old self).fits(contents) {
+      result.bytes() == last_lines(contents[..(old self).input.position()], old @count)
+    }
+  } by {
+    if (old self).fits(contents) {
+      same_last_lines(
+        (old self).chain.contents(),
+        contents[..(old self).input.position()],
+        old @count,
+      )
+    }
+  }
+
   finished = lines.finished_among(@count, @chain.ends_mid_line()) else return Drain.empty()
   (take @chain).drain(finished)
 }
 
 // Later input can only move the start of the last lines forward, so what's before it now can go.
 fn keep_last(edit chain: Chain, bytes: [u8], count: LineCount, chunk_size: ChunkSize) {
+  claim every seen: List<u8> {
+    if covers((old chain).contents(), seen, count) { covers(chain.contents(), seen + bytes, count) }
+  }
+
+  claim if is_lean(old chain, count, chunk_size) and bytes.size > 0 {
+    is_lean(chain, count, chunk_size)
+  }
+
   finished = lines.finished_among(count, lines.ends_mid_line(bytes)) else return
   chain.append(bytes, chunk_size)
   chain.recycle_before(finished)
+}
+
+proof fn same_last_lines(kept: [u8], seen: [u8], count: Int) {
+  require count >= 0 and covers(kept, seen, count)
+  claim last_lines(kept, count) == last_lines(seen, count)
+
+  if count > 0 {
+    front = seen[..seen.size - kept.size]
+    lines.last_finished_of_join(front, kept, count - Int(lines.is_unfinished(kept)))
+  }
 }
