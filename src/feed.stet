@@ -1,26 +1,79 @@
 // Carries one input's bytes to the printer, in whole lines.
+import io
+import ./chain { Drain }
 import ./held { HeldLine }
+import ./lines { finished_part, unfinished_part }
 import ./output { Label, Printer }
 
-pub type Feed { pub readonly label: Label, held: HeldLine }
+pub type Feed { pub readonly label: Label, pub readonly held: HeldLine }
 
 pub fn Feed.new(take label: Label) -> Feed { Feed { label, held: HeldLine() } }
 
+// Shows an input's name, even if it has no lines, and then its opening lines.
+pub fn Feed.open(edit self, take last_lines: Drain, edit printer: Printer) {
+  require @held.bytes.is_empty()
+  spec opening = (old last_lines).bytes()
+  claim @label == old @label
+  claim if succeeds {
+    io.printed() == (old printer).gap_before(@label) + finished_part(opening)
+      and @held.bytes == unfinished_part(opening)
+      and printer == (old printer).showing(@label, false)
+  }
+
+  printer.show(@label, [])
+  spec var given: [u8] = []
+  while last_lines.next() is some(piece) {
+    invariant given + last_lines.bytes() == opening and @label == old @label
+    invariant io.printed() == (old printer).gap_before(@label) + finished_part(given)
+    invariant @held.bytes == unfinished_part(given)
+      and printer == (old printer).showing(@label, false)
+
+    proof lines.parts_of_join(given, piece)
+    @add(piece, edit printer)
+    spec given = given + piece
+  }
+}
+
 // Shows the lines that these bytes finish, and holds the rest.
 pub fn Feed.add(edit self, fresh: [u8], edit printer: Printer) {
+  spec whole_lines = finished_part(old @held.bytes + fresh)
+  claim @label == old @label and @held.bytes == unfinished_part(old @held.bytes + fresh)
+  claim if succeeds {
+    io.printed() == (old printer).output_for(@label, whole_lines)
+      and printer == (old printer).after(@label, whole_lines)
+  }
+
+  // It never leaves a line open, for something else to break in two.
+  claim if succeeds and printer.is_mid_line { old printer.is_mid_line and io.printed() == [] }
+
   finished = @held.add(fresh)
   if not finished.is_empty() { printer.show(@label, finished) }
 }
 
 // Shows the unfinished line, once nothing can finish it.
 pub fn Feed.flush(edit self, edit printer: Printer) {
+  claim @label == old @label and @held.bytes.is_empty()
+  claim if succeeds {
+    io.printed() == (old printer).output_for(@label, old @held.bytes)
+      and printer == (old printer).after(@label, old @held.bytes)
+  }
+
   unfinished = @held.release()
   if not unfinished.is_empty() { printer.show(@label, unfinished) }
 }
 
 // Says why the input starts again, and keeps its old bytes apart from its new ones.
 pub fn Feed.restart(edit self, reason: Str, edit printer: Printer) {
+  spec flushed = (old printer).after(old @label, old @held.bytes)
+  claim @label == old @label
   claim if succeeds { @held.bytes.is_empty() }
+  claim if succeeds {
+    io.printed()
+        == (old printer).output_for(@label, old @held.bytes)
+          + (if flushed.is_mid_line { "\n".bytes } else { [] })
+      and printer == flushed.with_line_ended()
+      and Log.line.calls.size == 1
+  }
 
   @flush(edit printer)
   printer.notify(@label, "{reason}; starting it again")

@@ -1,5 +1,5 @@
 // Holds an input's unfinished line, so that only whole lines are passed on.
-import ./lines { newline }
+import ./lines { finished_part, newline, unfinished_part }
 
 pub type HeldLine { pub readonly bytes: List<u8> = [] }
   // A finished line is never held back.
@@ -12,6 +12,10 @@ pub fn HeldLine.add(edit self, fresh: [u8]) -> List<u8> {
   // No byte is lost, repeated or moved.
   claim result + @bytes == old @bytes + fresh
   claim result.is_empty() or result[result.size - 1] == '\n'
+  claim result == finished_part(old @bytes + fresh)
+      and @bytes == unfinished_part(old @bytes + fresh) by {
+    lines.last_finished_is_unique(@bytes, old @bytes + fresh, 0)
+  }
 
   last = fresh.find_last(newline) else {
     @bytes.extend(fresh)

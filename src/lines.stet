@@ -37,6 +37,15 @@ pub spec fn last_lines(bytes: [u8], count: Int) -> [u8] {
   if count <= 0 { [] } else { last_finished(bytes, count - Int(is_unfinished(bytes))) }
 }
 
+// All that follows the last newline, and all that comes before that.
+pub spec fn unfinished_part(bytes: [u8]) -> [u8] { last_finished(bytes, 0) }
+
+pub spec fn finished_part(bytes: [u8]) -> [u8] {
+  claim result + unfinished_part(bytes) == bytes and not is_unfinished(result)
+
+  bytes[..bytes.size - unfinished_part(bytes).size]
+}
+
 // It makes no difference where the bytes are cut in two.
 pub proof fn last_finished_of_join(front: [u8], back: [u8], count: Int) {
   require count >= 0
@@ -48,8 +57,18 @@ pub proof fn last_finished_of_join(front: [u8], back: [u8], count: Int) {
     }
 }
 
+// Holding back an unfinished line, and putting it before the next bytes, gives the same lines.
+pub proof fn parts_of_join(front: [u8], back: [u8]) {
+  spec rest = unfinished_part(front) + back
+  claim finished_part(front + back) == finished_part(front) + finished_part(rest)
+  claim unfinished_part(front + back) == unfinished_part(rest)
+
+  last_finished_of_join(front, back, 0)
+  last_finished_of_join(unfinished_part(front), back, 0)
+}
+
 // Only one ending has the right number of newlines.
-proof fn last_finished_is_unique(part: [u8], bytes: [u8], count: Int) {
+pub proof fn last_finished_is_unique(part: [u8], bytes: [u8], count: Int) {
   require count >= 0 and is_ending(part, bytes)
   require newlines_in(part) == min(count, newlines_in(bytes))
   claim part == last_finished(bytes, count)

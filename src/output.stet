@@ -2,7 +2,7 @@
 import io
 import printf
 import system
-import ./lines
+import ./lines { is_unfinished }
 
 // Which input some lines came from. A file that's named twice is two inputs.
 pub data Label { position: Int, name: Text }
@@ -12,18 +12,38 @@ pub data OutputLost { cause: io.Error }
 
 pub type Printer {
   has_headers: Bool,
-  current: Int? = none,       // the position of the input that was shown last
-  is_mid_line: Bool = false,  // the output so far ends with an unfinished line
+  current: Int? = none,                    // the position of the input that was shown last
+  pub readonly is_mid_line: Bool = false,  // the output so far ends with an unfinished line
 }
+
+// All that may go between the output so far and the lines of this input.
+pub spec fn Printer.gap_before(self, label: Label) -> [u8] {
+  line_end = if @is_mid_line { "\n".bytes } else { [] }
+  if not @has_headers or @current == label.position { return line_end }
+  line_end + (if @current is none { [] } else { "\n".bytes }) + header(label.name).bytes
+}
+
+// What it has to print for these bytes of an input, and how it's left after that.
+pub spec fn Printer.output_for(self, label: Label, bytes: [u8]) -> [u8] {
+  if bytes.size == 0 { [] } else { @gap_before(label) + bytes }
+}
+
+pub spec fn Printer.after(self, label: Label, bytes: [u8]) -> Printer {
+  if bytes.size == 0 { self } else { @showing(label, is_unfinished(bytes)) }
+}
+
+pub spec fn Printer.showing(self, label: Label, is_mid_line: Bool) -> Printer {
+  Printer { has_headers: @has_headers, current: label.position, is_mid_line }
+}
+
+pub spec fn Printer.with_line_ended(self) -> Printer { Printer { ..self, is_mid_line: false } }
 
 pub fn Printer.new(has_headers: Bool) -> Printer { Printer { has_headers } }
 
 // Prints an input's lines, under its name. `bytes` has to begin at the start of a line.
 pub fn Printer.show(edit self, label: Label, bytes: [u8]) {
-  claim if succeeds { io.printed() == (old self).lead_in(label).bytes + bytes }
-  claim if succeeds {
-    @current == label.position and @is_mid_line == lines.ends_mid_line(bytes)
-  }
+  claim if succeeds { io.printed() == (old self).gap_before(label) + bytes }
+  claim if succeeds { self == (old self).showing(label, is_unfinished(bytes)) }
 
   write(@lead_in(label))
   write(bytes)
@@ -33,11 +53,25 @@ pub fn Printer.show(edit self, label: Label, bytes: [u8]) {
 
 // Prints a message about an input on standard error.
 pub fn Printer.notify(edit self, label: Label, message: Str) {
+  claim if succeeds {
+    io.printed() == if old @is_mid_line { "\n".bytes } else { [] }
+  }
+
+  claim if succeeds {
+    self == (old self).with_line_ended() and Log.line.calls.size == 1
+  }
+
   @end_line()  // On a terminal, the message would otherwise continue that line.
   Log.line("logtail: {system.unquoted_line(label.name)}: {system.unquoted_line(message)}")
 }
 
 pub fn Printer.end_line(edit self) {
+  claim if succeeds {
+    io.printed() == if old @is_mid_line { "\n".bytes } else { [] }
+  }
+
+  claim if succeeds { self == (old self).with_line_ended() }
+
   if @is_mid_line { write("\n") }
   @is_mid_line = false
 }
@@ -52,6 +86,11 @@ pub fn is_written_to(file: io.Stat) -> Bool {
 
 // Returns what goes between the output so far and the lines of this input.
 fn Printer.lead_in(self, label: Label) -> Text {
+  claim result.bytes == @gap_before(label)
+
+  // Nothing comes between two runs of whole lines from one input.
+  claim if @current == label.position and not @is_mid_line { result.is_empty() }
+
   // What follows always begins a line of its own.
   claim if @is_mid_line { result.size > 0 and result[0] == '\n' }
   claim result.is_empty() or result[result.size - 1] == '\n'

@@ -106,8 +106,7 @@ fn Source.show_opening(edit self, take file: io.File, edit session: Session) -> 
     return :opened(file)
   }
 
-  session.printer.show(@feed.label, [])  // Its name is shown even if it has no lines.
-  for piece in take last_lines { @feed.add(piece, edit session.printer) }
+  @feed.open(last_lines, edit session.printer)
   if session.follows { return :followed(Follower(@path, file, end)) }
   @feed.flush(edit session.printer)
   :done
@@ -120,8 +119,7 @@ fn Source.read_pipe(edit self, take pipe: Pipe, edit printer: Printer) -> State 
 }
 
 fn Source.show_piped(edit self, take pipe: Pipe, edit printer: Printer) {
-  printer.show(@feed.label, [])
-  for piece in pipe.drain() { @feed.add(piece, edit printer) }
+  @feed.open(pipe.drain(), edit printer)
   @feed.flush(edit printer)
 }
 
