@@ -13,7 +13,7 @@ pub type Activity = busy | idle
 pub type Follower {
   path: Path?,  // none for standard input
   file: io.File,
-  bookmark: Bookmark,
+  pub readonly bookmark: Bookmark,
   name_problem: Text? = none,  // what was last said about `path`, so that it's said only once
 }
 

@@ -79,6 +79,9 @@ fn follow_until_signal(edit sources: [Source], edit session: Session) {
 
 // Returns the exit code.
 fn run(options: Options) -> u8 {
+  claim never uses files except [files.read]
+  claim never uses Stdout except [Printer.show, Printer.end_line]
+
   printer = Printer(has_headers: options.files.size > 1)
   var session = Session(options.lines, follows: not options.no_follow, printer: printer)
   var sources = sources_for(options.files)

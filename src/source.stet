@@ -4,7 +4,7 @@ import system { FsError }
 import ./bookmark { Bookmark, Change }
 import ./feed { Feed }
 import ./follower { Activity, Follower }
-import ./lines { LineCount }
+import ./lines { LineCount, finished_part, last_finished, unfinished_part }
 import ./opening { Opening }
 import ./output { Label, Printer }
 import ./pipe { Pipe }
@@ -95,6 +95,24 @@ fn Source.open(edit self, was_missing: Bool, edit session: Session) -> State {
 }
 
 fn Source.show_opening(edit self, take file: io.File, edit session: Session) -> State {
+  claim never uses files except [files.read]
+
+  // A file that stays as it is prints exactly its last lines, and is followed from just after them.
+  spec gap = (old session).printer.gap_before(old @feed.label)
+  claim every contents: List<u8> {
+    if succeeds and io.holds(old file.name, contents) and opening.can_read_backward returned true {
+      if old session.follows {
+        io.printed() == gap + finished_part(last_finished(contents, old session.count))
+          and @feed.held.bytes == unfinished_part(last_finished(contents, old session.count))
+          and result is :followed(follower)
+          and follower.bookmark.offset == contents.size
+          and follower.bookmark.fits(contents)
+      } else {
+        io.printed() == gap + lines.last_lines(contents, old session.count) and result is :done
+      }
+    }
+  }
+
   if not opening.can_read_backward(file) {
     return :piped(Pipe(file.into_reader(), session.count, chunk_size))
   }
@@ -113,12 +131,35 @@ fn Source.show_opening(edit self, take file: io.File, edit session: Session) -> 
 }
 
 fn Source.read_pipe(edit self, take pipe: Pipe, edit printer: Printer) -> State {
+  claim never uses files except [files.read]
+
+  // A pipe prints nothing until it ends, and then exactly its last lines.
+  claim every contents: List<u8> {
+    if succeeds and io.holds(old pipe.input.name, contents) and (old pipe).fits(contents) {
+      if result is :piped(open) {
+        io.printed() == [] and open.fits(contents) and open.count == old pipe.count
+      } else {
+        io.printed()
+          == (old printer).gap_before(@feed.label) + lines.last_lines(contents, old pipe.count)
+      }
+    }
+  }
+
   if not pipe.read_for(pipe_turn) { return :piped(pipe) }
   @show_piped(pipe, edit printer)
   :done
 }
 
 fn Source.show_piped(edit self, take pipe: Pipe, edit printer: Printer) {
+  claim @feed.label == old @feed.label
+  claim every contents: List<u8> {
+    if succeeds and (old pipe).fits(contents) {
+      io.printed()
+        == (old printer).gap_before(@feed.label)
+          + lines.last_lines(contents[..(old pipe).input.position()], old pipe.count)
+    }
+  }
+
   @feed.open(pipe.drain(), edit printer)
   @feed.flush(edit printer)
 }
