@@ -7,6 +7,16 @@ import ./output { Label, Printer }
 
 pub type Feed { pub readonly label: Label, pub readonly held: HeldLine }
 
+// What has to be printed before the input starts again: its held line, and an end to that line.
+pub spec fn Feed.closing_output(self, printer: Printer) -> [u8] {
+  is_open = @held.bytes.size > 0 or printer.is_mid_line
+  printer.output_for(@label, @held.bytes) + if is_open { "\n".bytes } else { [] }
+}
+
+pub spec fn Feed.closed(self, printer: Printer) -> Printer {
+  printer.after(@label, @held.bytes).with_line_ended()
+}
+
 pub fn Feed.new(take label: Label) -> Feed { Feed { label, held: HeldLine() } }
 
 // Shows an input's name, even if it has no lines, and then its opening lines.
@@ -64,14 +74,10 @@ pub fn Feed.flush(edit self, edit printer: Printer) {
 
 // Says why the input starts again, and keeps its old bytes apart from its new ones.
 pub fn Feed.restart(edit self, reason: Str, edit printer: Printer) {
-  spec flushed = (old printer).after(old @label, old @held.bytes)
-  claim @label == old @label
-  claim if succeeds { @held.bytes.is_empty() }
+  claim @label == old @label and @held.bytes.is_empty()
   claim if succeeds {
-    io.printed()
-        == (old printer).output_for(@label, old @held.bytes)
-          + (if flushed.is_mid_line { "\n".bytes } else { [] })
-      and printer == flushed.with_line_ended()
+    io.printed() == (old self).closing_output(old printer)
+      and printer == (old self).closed(old printer)
       and Log.line.calls.size == 1
   }
 

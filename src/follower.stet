@@ -2,6 +2,7 @@
 import io
 import ./bookmark { Bookmark }
 import ./feed { Feed }
+import ./lines { finished_part, unfinished_part }
 import ./output { Label, Printer }
 
 // A file that's far behind gives way to the others after this many reads.
@@ -79,6 +80,48 @@ fn Follower.look_up(self) -> Lookup {
   :successor(io.open(path))
 }
 
+// What following has to do with a file, for proofs.
+spec data Duty {
+  notices: Int,      // how many times it says that the file starts again
+  closing: [u8],     // what it prints to end the old file's last line
+  printer: Printer,  // the printer after that
+  given: [u8],       // the bytes whose lines it then shows, from the start of a line
+}
+
+// A file that has only grown goes on where it left off. Any other is reported once, and starts
+// again.
+spec fn duty_for(
+  contents: [u8],
+  end: Int,
+  bookmark: Bookmark,
+  feed: Feed,
+  printer: Printer,
+) -> Duty {
+  if bookmark.fits(contents) {
+    Duty {
+      notices: 0,
+      closing: [],
+      printer,
+      given: feed.held.bytes + (contents.slice(bookmark.offset, end) else []),
+    }
+  } else {
+    Duty {
+      notices: 1,
+      closing: feed.closing_output(printer),
+      printer: feed.closed(printer),
+      given: contents.slice(0, end) else [],
+    }
+  }
+}
+
+// Whether that's just what has been said and printed, and the feed holds the rest.
+spec fn Duty.is_done(self, feed: Feed, printer: Printer) -> Bool {
+  Log.line.calls.size == @notices
+    and io.printed() == @closing + @printer.output_for(feed.label, finished_part(@given))
+    and printer == @printer.after(feed.label, finished_part(@given))
+    and feed.held.bytes == unfinished_part(@given)
+}
+
 // Returns `idle` if it reached the end of the file.
 fn Follower.catch_up(
   edit self,
@@ -86,13 +129,66 @@ fn Follower.catch_up(
   edit printer: Printer,
   edit buffer: [u8],
 ) -> Activity {
-  for _ in 0..reads_per_turn {
+  claim never uses files except [files.read]
+  claim Bookmark.read_on.calls.size <= 32
+
+  // Whatever happens to the file meanwhile, it starts again for each change, and for nothing else.
+  claim before Feed.add { last Bookmark.read_on returned :fresh(_) }
+  claim before Feed.restart { last Bookmark.read_on returned :changed(_) }
+  claim after Bookmark.read_on returned :changed(_) { Feed.restart called }
+
+  // Each line is shown once and in order. A read that fails loses none from a file that has grown.
+  claim every contents: List<u8> {
+    if io.holds(@file.name, contents)
+        and (succeeds or (fails io.Error and (old @bookmark).fits(contents))) {
+      @bookmark.fits(contents)
+        and duty_for(contents, @bookmark.offset, old @bookmark, old feed, old printer)
+          .is_done(feed, printer)
+    }
+  }
+
+  claim every contents: List<u8> {
+    if succeeds and io.holds(@file.name, contents) and result is :idle {
+      @bookmark.offset == contents.size
+    }
+  }
+
+  spec var duty = Duty { notices: 0, closing: [], printer, given: feed.held.bytes }
+  for turn in 0..reads_per_turn {
+    invariant Bookmark.read_on.calls.size == turn and @file.name == old @file.name
+    invariant feed.label == old feed.label and duty.is_done(feed, printer)
+    invariant if turn == 0 {
+      @bookmark == old @bookmark
+        and feed == old feed
+        and printer == old printer
+        and duty == Duty { notices: 0, closing: [], printer, given: feed.held.bytes }
+    }
+
+    invariant every contents: List<u8> {
+      if io.holds(@file.name, contents) and (turn > 0 or @bookmark.fits(contents)) {
+        @bookmark.fits(contents)
+          and (old @bookmark.offset <= @bookmark.offset or not (old @bookmark).fits(contents))
+          and duty == duty_for(contents, @bookmark.offset, old @bookmark, old feed, old printer)
+      }
+    }
+
     match @bookmark.read_on(@file, edit buffer) {
       :fresh(size) => {
+        proof lines.parts_of_join(duty.given, buffer[..size])
+        spec duty = Duty { ..duty, given: duty.given + buffer[..size] }
         feed.add(buffer[..size], edit printer)
         if size < buffer.size { return :idle }
       }
       :changed(change) => {
+        spec duty = Duty {
+          notices: duty.notices + 1,
+          closing: duty.closing
+            + duty.printer.output_for(feed.label, finished_part(duty.given))
+            + feed.closing_output(printer),
+          printer: feed.closed(printer),
+          given: [],
+        }
+
         feed.restart(change.message, edit printer)
         @bookmark = Bookmark.at_start()
       }
