@@ -32,7 +32,18 @@ pub fn Follower.take_turn(
   edit printer: Printer,
   edit buffer: [u8],
 ) -> Activity {
-  // The name is looked up first, so that the old file is read to its end after it was replaced.
+  // The old file is read to its end, or until it fails, after it was found to have been replaced.
+  claim before Follower.find_successor { Follower.catch_up never called }
+  claim before Follower.move_to {
+    Follower.catch_up returned :idle or Follower.catch_up failed _
+  }
+
+  claim if succeeds {
+    after Follower.find_successor returned some(_) {
+      Follower.move_to called or Follower.catch_up returned :busy
+    }
+  }
+
   successor = @find_successor(feed.label, edit printer)
     else return @catch_up(edit feed, edit printer, edit buffer)
 
@@ -42,13 +53,23 @@ pub fn Follower.take_turn(
     Activity.idle
   }
 
-  if activity is :idle {
-    feed.restart("it has been replaced", edit printer)
-    @file = successor
-    @bookmark = Bookmark.at_start()
+  if activity is :idle { @move_to(successor, edit feed, edit printer) }
+  :busy
+}
+
+fn Follower.move_to(edit self, take successor: io.File, edit feed: Feed, edit printer: Printer) {
+  // It says so, and starts at the new file's first byte with nothing left of the old one's line.
+  claim if succeeds {
+    Log.line.calls.size == 1
+      and io.printed() == (old feed).closing_output(old printer)
+      and feed.held.bytes.is_empty()
+      and not printer.is_mid_line
+      and @bookmark.offset == 0
   }
 
-  :busy
+  feed.restart("it has been replaced", edit printer)
+  @file = successor
+  @bookmark = Bookmark.at_start()
 }
 
 fn Follower.find_successor(edit self, label: Label, edit printer: Printer) -> io.File? {
