@@ -42,3 +42,11 @@ test "a long input goes through the same few chunks" {
   expect chain.chunks.size == 3
   expect chain.drain(2).list().flatten() == "2998\n2999\n".bytes
 }
+
+test "a chunk is freed once it has been given out" {
+  var chain = Chain()
+  chain.append("1\n2\n3\n", 2)
+  var drain = chain.drain(3)
+  expect drain.next() == "1\n".bytes
+  expect drain.chain.chunks.sum(chunk => chunk.bytes.size) == 4
+}

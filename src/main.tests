@@ -229,6 +229,18 @@ test "files are followed while a pipe is still open" with scenarios {
   })
 }
 
+test "a quiet pipe doesn't delay a file's lines" with scenarios {
+  with_files([("a", "")], () => {
+    sim.set_max_delay(0ms)
+    process = start_following("- a")
+    for times in 1..=5 {
+      main_host().run_function(() => append("a", "line\n"))
+      wait(100ms)
+      expect process.stdout() == "==> a <==\n" + "line\n".repeat(times)
+    }
+  })
+}
+
 test "a signal shows what was being held back" with scenarios {
   (signal, exit_code) = each((SignalKind.int, 130), (SignalKind.term, 143))
   with_files([("a", "1\ndying wo"), ("b", "cut")], () => {

@@ -65,6 +65,64 @@ test "a file that's far behind gives way, and is read to its end before it's rep
   expect Stdout.out == "{backlog}new\n".bytes
 }
 
+test "a source that's waiting lets the command sleep, and reports each new delay" {
+  var source = new_source(), session = new_session()
+  Fs.files["log"] = []
+  Disk.open.answer_next(:failed(:other))
+  expect source.take_turn(edit session) is :idle
+
+  // It's opened, and its last lines are shown.
+  for _ in 0..2 { expect source.take_turn(edit session) is :busy }
+  for reports in [2, 3] {
+    Disk.read_at_yielding.answer_next(:failed(:other))
+    expect source.take_turn(edit session) is :idle and Log.lines.size == reports
+    expect source.take_turn(edit session) is :idle
+  }
+}
+
+test "a file that was missing is shown from its start, even if it's unreadable at first" {
+  var source = new_source(), session = new_session()
+  take_turns(edit source, edit session)
+  Fs.files["log"] = copy "1\n2\n".bytes
+  Fs.denied = ["log"]
+  take_turns(edit source, edit session)
+  Fs.denied = []
+  take_turns(edit source, edit session)
+  expect Stdout.out == "1\n2\n".bytes
+}
+
+test "a device that was missing is read as a pipe" {
+  var source = Source(Label { position: 0, name: "port" }, "/dev/port"), session = new_session()
+  take_turns(edit source, edit session)
+  Fs.files["/dev/port"] = copy "1\n2\n".bytes
+  take_turns(edit source, edit session)
+  expect source.is_done() and Stdout.out == "2\n".bytes
+}
+
+test "a name that can't be looked up is reported each time, and the open file is followed" {
+  Fs.files["log"] = []
+  log = io.open_to_write("log")
+  var source = new_source(), session = new_session()
+  take_turns(edit source, edit session)
+  for times in 1..=2 {
+    log.add("line\n")
+    Fs.denied = ["log"]
+    take_turns(edit source, edit session)
+    expect Stdout.out == "line\n".repeat(times).bytes and Log.lines.size == times
+    Fs.denied = []
+    take_turns(edit source, edit session)
+  }
+}
+
+test "a rotated log's successor is read without a sleep" {
+  Fs.files["log"] = []
+  var source = new_source(), session = new_session()
+  take_turns(edit source, edit session)
+  io.save("log", "new\n")
+  while source.take_turn(edit session) is :busy {}
+  expect Stdout.out == "new\n".bytes
+}
+
 // Follows the log until the writer has made all its moves, and returns what it then holds.
 fn follow_during(edit writer: RacingWriter) -> List<u8> {
   var source = new_source(), session = new_session()
