@@ -88,8 +88,8 @@ pub fn Chain.append(edit self, bytes: [u8], chunk_size: ChunkSize) {
 
   var rest = bytes
   while not rest.is_empty() {
+    // Each piece moves from the front of `rest` to the back of the chain.
     invariant @contents() + rest == (old self).contents() + bytes
-    invariant if (old self).has_chunks_within(chunk_size) { @has_chunks_within(chunk_size) }
 
     room = if @last is some(last) { chunk_size - @chunks[last].bytes.size } else { 0 }
     piece = rest.first_items(if room > 0 { room } else { chunk_size })

@@ -64,7 +64,6 @@ pub proof fn parts_of_join(front: [u8], back: [u8]) {
   claim unfinished_part(front + back) == unfinished_part(rest)
 
   last_finished_of_join(front, back, 0)
-  last_finished_of_join(unfinished_part(front), back, 0)
 }
 
 // Only one ending has the right number of newlines.
@@ -72,8 +71,6 @@ pub proof fn last_finished_is_unique(part: [u8], bytes: [u8], count: Int) {
   require count >= 0 and is_ending(part, bytes)
   require newlines_in(part) == min(count, newlines_in(bytes))
   claim part == last_finished(bytes, count)
-
-  last_finished_of_join(bytes[..bytes.size - part.size], part, count)
 }
 
 pub fn count_newlines(bytes: [u8]) -> Size {

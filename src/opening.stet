@@ -85,7 +85,6 @@ fn read_backward(file: io.File, end: Size, count: LineCount, chunk_size: ChunkSi
 
   // It takes one more newline than `count` to know where the first of those lines begins.
   while at > 0 and chain.newlines <= count {
-    invariant chain.contents().size <= last_finished(chain.contents(), count).size + chunk_size
     invariant every contents: List<u8> {
       if io.holds(file.name, contents) and end == contents.size {
         at <= end and chain.contents() == contents[at..]
