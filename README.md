@@ -33,21 +33,41 @@ Catching up on all of it took under 2 s of processor time. Each of those used le
 last five million lines (500 MB) took 1.1 s and 520 MB.
 
 ## What's proved
-- Within one chunk, the search for the last lines passes exactly the right number of newlines, and
-  never stops in the middle of a line.
-- Holding an unfinished line loses, repeats and reorders no byte, and never keeps back a finished
-  line.
-- The printer writes the bytes that it's given unchanged. It first ends any unfinished line that it
-  wrote, and with several inputs it writes a header whenever the input changes.
-- One read of a followed file gives exactly its next bytes if it still has the remembered ones, and
-  reports a change if it's too short or they differ. This assumes that the file stays as it is
-  during that read and its comparisons.
+A proof about a file assumes that the file stays as it is during that one step. The proofs of what's
+printed are about steps whose output could be written.
 
-The limits in package.stet let it write no file, which is checked when it's built and as it runs.
+- **The opening.** A file that's read backward prints exactly its last lines, wherever the chunks'
+  edges fall, and is followed from just after them. A pipe loses nothing between its turns, prints
+  nothing while it's open, and then prints exactly its last lines.
+- **Following.** In one turn, a file that still has the remembered bytes prints its next lines once
+  and in order, and doesn't start again. A read that fails loses none of them. A file that's too
+  short or has other bytes gets one message, and is shown from its first byte. A turn that says that
+  it has caught up has reached the end of the file.
+- **Rotation.** Once a successor is found, the old file is read to its end, or until a read fails.
+  Only then does the command move on, with one message, to the new file's first byte.
+- **No splices.** An unfinished line is held, with no byte lost, repeated or moved. If it has to be
+  shown, it's ended before any more lines are printed, and before its file starts again. With several
+  inputs, a header comes whenever the input changes. Nothing comes between two runs of whole lines
+  from one input.
+- **Memory.** A file's chain has at most one chunk's bytes besides its last lines, and so does a
+  pipe's after each read. That counts the bytes in linked chunks, and not spare chunks or other memory.
+- **Taking turns.** A round takes as many turns as there are inputs, and counts as busy if any of
+  them was. A followed file is read on at most 32 times in a turn.
+
+The limits in package.stet let it write no file, which is checked when it's built and as it runs. The
+compiler also checks that lines reach standard output only through a feed and the printer.
+
+## What's checked as it runs
+No line is being held when an opening is shown, and no empty chunk is linked. A bug there would stop
+the command.
 
 ## What's only tested
-Everything that joins those parts. That includes the chains, so the exact opening output is tested
-against a plain model, with chunks of 1 to 9 bytes, and against `tail`. It also includes acting on a
-change, rotation, changes in the middle of a read, failing reads, signals, a header's text, and time
-and memory. The scripts in test/ try a sparse terabyte file, a 2 GB pipe and writers that race the
-command.
+- What joins those steps: the command line, each input's moves from one state to the next, the exit
+  codes, and the text of headers and messages.
+- Telling a file from a pipe, finding a rotated log's successor, and waiting for a file that's
+  missing or unreadable.
+- A file that changes in the middle of a step. A simulated writer appends to the log or empties it
+  between any two reads, and real ones race the built command.
+- That it sleeps while the logs are quiet and not while it's behind, and that a pipe gives way.
+- Signals, the reuse of spare chunks, and real time and memory. The scripts in test/ try a sparse
+  terabyte file and a 2 GB pipe, and compare the output with `tail`'s.

@@ -13,6 +13,7 @@ pub spec fn Feed.closing_output(self, printer: Printer) -> [u8] {
   printer.output_for(@label, @held.bytes) + if is_open { "\n".bytes } else { [] }
 }
 
+// How the printer is left after that.
 pub spec fn Feed.closed(self, printer: Printer) -> Printer {
   printer.after(@label, @held.bytes).with_line_ended()
 }
