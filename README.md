@@ -38,7 +38,7 @@ printed are about steps whose output could be written.
 
 - **The opening.** A file that's read backward prints exactly its last lines, wherever the chunks'
   edges fall, and is followed from just after them. A pipe loses nothing between its turns, prints
-  nothing while it's open, and then prints exactly its last lines.
+  nothing in them until it ends, and then prints exactly its last lines.
 - **Following.** In one turn, a file that still has the remembered bytes prints its next lines once
   and in order, and doesn't start again. A read that fails loses none of them. A file that's too
   short or has other bytes gets one message, and is shown from its first byte. A turn that says that

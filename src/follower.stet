@@ -64,6 +64,7 @@ fn Follower.move_to(edit self, take successor: io.File, edit feed: Feed, edit pr
       and io.printed() == (old feed).closing_output(old printer)
       and feed.held.bytes.is_empty()
       and not printer.is_mid_line
+      and @file.name == old successor.name
       and @bookmark.offset == 0
   }
 
