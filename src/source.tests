@@ -1,5 +1,6 @@
 // These tests give a source its turns by hand, so that they can choose what each read finds.
 import system { FakeDisk, FakeLog, FakeStdout }
+import ./faults { TroubledDisk }
 import ./model
 import ./writer { Move, RacingWriter }
 
@@ -96,6 +97,23 @@ test "a device that was missing is read as a pipe" {
   take_turns(edit source, edit session)
   Fs.files["/dev/port"] = copy "1\n2\n".bytes
   take_turns(edit source, edit session)
+  expect source.is_done() and Stdout.out == "2\n".bytes
+}
+
+// Makes the log misreport its size until it has been opened, so that it's read forward.
+fn open_as(kind: system.FileKind, edit source: Source, edit session: Session) {
+  stat = io.Stat { ..io.open("log").stat(), kind, size: 0 }
+  _ = source.take_turn(edit session)
+  for _ in 0..20 { Disk.stat_file.answer_next(:ok(stat)) }
+  _ = source.take_turn(edit session)
+  expect source.state is :piped(_)
+}
+
+test "a file in /proc is read even if each read takes longer than a turn" {
+  Fs.files["log"] = copy "1\n2\n".bytes
+  var source = new_source(), session = new_session()
+  open_as(:file, edit source, edit session)
+  with Disk = TroubledDisk { read_time: 50ms } { take_turns(edit source, edit session) }
   expect source.is_done() and Stdout.out == "2\n".bytes
 }
 
