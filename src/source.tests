@@ -1,4 +1,5 @@
 // These tests give a source its turns by hand, so that they can choose what each read finds.
+import sim
 import system { FakeDisk, FakeLog, FakeStdout }
 import ./faults { TroubledDisk }
 import ./model
@@ -115,6 +116,28 @@ test "a file in /proc is read even if each read takes longer than a turn" {
   open_as(:file, edit source, edit session)
   with Disk = TroubledDisk { read_time: 50ms } { take_turns(edit source, edit session) }
   expect source.is_done() and Stdout.out == "2\n".bytes
+}
+
+type ReadMs = Int where 0 <= it <= 2000
+type LogLines = Int where 1 <= it <= 3000
+
+test "input from a disk is read to its end, and gives way, however slow its reads are" (
+  is_device: Bool,
+  read_ms: ReadMs,
+  log_lines: LogLines,
+) {
+  sim.set_max_delay(0ms)
+  Fs.files["log"] = concat(["line\n".repeat(log_lines), "last\n"])
+  var source = new_source(), session = new_session()
+  open_as(if is_device { :block_device } else { :file }, edit source, edit session)
+  read_time = Duration.from_ms(read_ms)
+  for _ in 0..5 {
+    began = Clock.monotonic()
+    with Disk = TroubledDisk { read_time } { _ = source.take_turn(edit session) }
+    expect Clock.monotonic() - began <= 25ms + read_time
+  }
+
+  expect source.is_done() and Stdout.out == "last\n".bytes
 }
 
 test "a name that can't be looked up is reported each time, and the open file is followed" {
