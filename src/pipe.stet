@@ -9,6 +9,7 @@ pub type Pipe {
   pub readonly input: io.Reader,
   pub readonly count: LineCount,
   chunk_size: ChunkSize,
+  is_on_disk: Bool,  // Its reads may be slow, but never wait for a writer.
   chain: Chain,
 }
   claim is_lean(@chain, @count, @chunk_size)
@@ -33,17 +34,22 @@ pub spec fn Pipe.fits(self, contents: [u8]) -> Bool {
     and covers(@chain.contents(), contents[..@input.position()], @count)
 }
 
-pub fn Pipe.new(take input: io.Reader, count: LineCount, chunk_size: ChunkSize) -> Pipe {
+pub fn Pipe.new(
+  take input: io.Reader,
+  count: LineCount,
+  chunk_size: ChunkSize,
+  is_on_disk: Bool = false,
+) -> Pipe {
   proved require input.position() == 0 and input.end == system.no_limit
   claim result.count == count and result.input.name == old input.name
   claim every contents: List<u8> {
     if contents.size <= system.no_limit { result.fits(contents) }
   }
 
-  Pipe { input, count, chunk_size, chain: Chain() }
+  Pipe { input, count, chunk_size, is_on_disk, chain: Chain() }
 }
 
-// Reads for about this long at most, and returns whether the input has ended.
+// Reads for about this long, and returns whether the input has ended.
 pub fn Pipe.read_for(edit self, time: Duration) -> Bool {
   claim never uses files except [files.read]
   claim @count == old @count and @input.name == old @input.name
@@ -55,13 +61,16 @@ pub fn Pipe.read_for(edit self, time: Duration) -> Bool {
     }
   }
 
-  tasks.limit_waits(time, () => @read_on()) catch io.Error { reason: :busy | :canceled, .. } {
+  // A read from a disk has to start over if it's cut off, so a slow one would never finish.
+  until = Clock.monotonic() + time
+  if @is_on_disk { return @read_on(until) }
+  tasks.limit_waits(time, () => @read_on(until)) catch io.Error { reason: :busy | :canceled, .. } {
     false
   }
 }
 
-// Reads until the input ends or the task's time is up.
-fn Pipe.read_on(edit self) -> Bool {
+// Reads until the input ends or the time is up.
+fn Pipe.read_on(edit self, until: MonotonicTime) -> Bool {
   claim @count == old @count and @input.name == old @input.name
   claim every contents: List<u8> {
     if io.holds(@input.name, contents) and (old self).fits(contents) {
@@ -77,7 +86,9 @@ fn Pipe.read_on(edit self) -> Bool {
 
     keep_last(edit @chain, @input.buffered(), @count, @chunk_size)
     @input.skip(@input.buffered().size)
-    if not tasks.yield_now() { return false }  // Input that's always ready gives way too.
+
+    // Input that's always ready gives way too.
+    if not tasks.yield_now() or Clock.monotonic() >= until { return false }
   }
 
   true

@@ -114,7 +114,8 @@ fn Source.show_opening(edit self, take file: io.File, edit session: Session) -> 
   }
 
   if not opening.can_read_backward(file) {
-    return :piped(Pipe(file.into_reader(), session.count, chunk_size))
+    is_on_disk = file.stat().kind is :file | :block_device
+    return :piped(Pipe(file.into_reader(), session.count, chunk_size, is_on_disk))
   }
 
   Opening { last_lines, end } = opening.read(

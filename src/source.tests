@@ -101,20 +101,13 @@ test "a device that was missing is read as a pipe" {
   expect source.is_done() and Stdout.out == "2\n".bytes
 }
 
-// Makes the log misreport its size until it has been opened, so that it's read forward.
-fn open_as(kind: system.FileKind, edit source: Source, edit session: Session) {
-  stat = io.Stat { ..io.open("log").stat(), kind, size: 0 }
-  _ = source.take_turn(edit session)
-  for _ in 0..20 { Disk.stat_file.answer_next(:ok(stat)) }
-  _ = source.take_turn(edit session)
-  expect source.state is :piped(_)
-}
-
 test "a file in /proc is read even if each read takes longer than a turn" {
   Fs.files["log"] = copy "1\n2\n".bytes
   var source = new_source(), session = new_session()
-  open_as(:file, edit source, edit session)
-  with Disk = TroubledDisk { read_time: 50ms } { take_turns(edit source, edit session) }
+  with Disk = TroubledDisk { read_time: 50ms, sizeless_kind: :file } {
+    take_turns(edit source, edit session)
+  }
+
   expect source.is_done() and Stdout.out == "2\n".bytes
 }
 
@@ -129,12 +122,18 @@ test "input from a disk is read to its end, and gives way, however slow its read
   sim.set_max_delay(0ms)
   Fs.files["log"] = concat(["line\n".repeat(log_lines), "last\n"])
   var source = new_source(), session = new_session()
-  open_as(if is_device { :block_device } else { :file }, edit source, edit session)
   read_time = Duration.from_ms(read_ms)
-  for _ in 0..5 {
-    began = Clock.monotonic()
-    with Disk = TroubledDisk { read_time } { _ = source.take_turn(edit session) }
-    expect Clock.monotonic() - began <= 25ms + read_time
+  with Disk = TroubledDisk {
+    read_time,
+    sizeless_kind: if is_device { :block_device } else { :file },
+  } {
+    for _ in 0..2 { _ = source.take_turn(edit session) }
+    expect source.state is :piped(_)
+    for _ in 0..5 {
+      began = Clock.monotonic()
+      _ = source.take_turn(edit session)
+      expect Clock.monotonic() - began <= 25ms + read_time
+    }
   }
 
   expect source.is_done() and Stdout.out == "last\n".bytes
