@@ -255,6 +255,17 @@ test "a signal shows what was being held back" with scenarios {
   })
 }
 
+test "a signal doesn't cut short a line that the log has finished" with scenarios {
+  with_files([("a", "paid 10")], () => {
+    sim.set_max_delay(0ms)
+    process = start_following("a")
+    wait(50ms)
+    main_host().run_function(() => append("a", "00\n"))
+    process.signal(:int)
+    expect process.wait_for_exit(1m) == 130 and process.stdout() == "paid 1000\n"
+  })
+}
+
 // Follows the files "0", "1" and "2" for this long, outside a scenario, so that calls can be
 // counted.
 fn follow_for(time: Duration, after_opening: fn()) {

@@ -113,6 +113,19 @@ def test_a_signal_shows_the_held_line():
     assert Path("out").read_text() == "whole\nhalf\n" and errors() == []
 
 
+def test_a_signal_cuts_no_line_of_a_log_that_is_far_ahead():
+    append("payments", "start\n")
+    process = subprocess.Popen([os.environ["PROGRAM"], "payments"], stdout=subprocess.PIPE)
+    try:
+        assert process.stdout.readline() == b"start\n"
+        append("payments", "paid 1000000\n" * 1_000_000)
+        assert process.stdout.readline() == b"paid 1000000\n"
+        process.terminate()
+        assert set(process.stdout.read().splitlines()) == {b"paid 1000000"}
+    finally:
+        process.kill()
+
+
 def test_a_stalled_or_closed_reader():
     append("wide", "line\n" * 1_000_000)
     command = [os.environ["PROGRAM"], "-n", "1000000", "wide"]
