@@ -1,8 +1,9 @@
 // These tests give a source its turns by hand, so that they can choose what each read finds.
 import sim
-import system { FakeDisk, FakeLog, FakeStdout }
+import system { FakeDisk, FakeLog, FakeStdin, FakeStdout }
+import tasks
 import ./faults { TroubledDisk }
-import ./model
+import ./model { SmallChunk, SmallCount, Symbol }
 import ./writer { Move, RacingWriter }
 
 with Fs, Disk, FileInfo, FileControl = FakeDisk.new()
@@ -161,6 +162,47 @@ test "a rotated log's successor is read without a sleep" {
   io.save("log", "new\n")
   while source.take_turn(edit session) is :busy {}
   expect Stdout.out == "new\n".bytes
+}
+
+// Whether this is the start of the log, and ends where one of its lines does.
+fn is_whole_lines_of(shown: [u8], log: [u8]) -> Bool {
+  log.starts_with(shown) and (shown == log or model.unfinished_line(shown).is_empty())
+}
+
+test "a file that's stopped at any point shows only whole lines, and each that it had begun" (
+  symbols: List<Symbol>,
+  read_size: SmallChunk,
+  opened_at: SmallCount,
+  turns: SmallCount,
+) {
+  log = model.bytes_of(symbols.flat_map(symbol => List.filled(7, symbol)))
+  Fs.files["log"] = copy log.first_items(opened_at)
+  var source = new_source(), session = new_session()
+  session.count = Int.max_value()
+  take_turns(edit source, edit session)
+  session.buffer = List.filled(read_size, u8(0))
+  Fs.files["log"] = copy log
+  for _ in 0..turns { _ = source.take_turn(edit session) }
+
+  begun = Stdout.out + source.feed.held.bytes
+  source.stop(edit session)
+  expect is_whole_lines_of(Stdout.out, log) and Stdout.out.starts_with(begun)
+}
+
+test "a pipe that's stopped in the middle of a line shows the rest, if that has been written" (
+  first: List<Symbol>,
+  rest: List<Symbol>,
+  stays_open: Bool,
+) with Stdin = FakeStdin { input: model.bytes_of(first), stays_open } {
+  Stdin.after(1s, model.bytes_of(rest))
+  var source = Source(Label { position: 0, name: "-" }, none), session = new_session()
+  session.count = Int.max_value()
+  take_turns(edit source, edit session)
+  _ = tasks.sleep(1s)
+
+  source.stop(edit session)
+  expect is_whole_lines_of(Stdout.out, model.bytes_of(first + rest))
+  expect Stdout.out.starts_with(model.bytes_of(first))
 }
 
 // Follows the log until the writer has made all its moves, and returns what it then holds.
