@@ -25,6 +25,8 @@
   in a file's *name* are replaced.
 - An unfinished line is shown when its input ends, before its file starts again, and at SIGINT or
   SIGTERM. It gets a newline if anything is printed after it, or at a signal.
+- At a signal, a line that has only been read in part is read to its end first. A pipe gets 25 ms to
+  send the rest. If the rest can't be read or is gone, the command says so.
 - After a signal, the command has 1 s to finish printing, and then ends by that signal.
 - Files are checked every 100 ms. One that's far behind gives way to the others after 4 MB.
 - A file has shrunk when it's shorter than what has been read of it. A rewrite that keeps all the

@@ -57,6 +57,20 @@ pub fn Follower.take_turn(
   :busy
 }
 
+// Shows the rest of the held line, as far as the file has it, since a read can end anywhere.
+// Fails with a Change if the rest is gone.
+pub fn Follower.finish_line(take self, edit feed: Feed, edit printer: Printer, edit buffer: [u8]) {
+  while not feed.held.bytes.is_empty() {
+    size = match @bookmark.read_on(@file, edit buffer) {
+      :fresh(size) => size
+      :changed(change) => fail change
+    }
+
+    feed.add(lines.first_line(buffer[..size]), edit printer)
+    if size < buffer.size { return }
+  }
+}
+
 fn Follower.move_to(edit self, take successor: io.File, edit feed: Feed, edit printer: Printer) {
   // It says so, and starts at the new file's first byte with nothing left of the old one's line.
   claim if succeeds {

@@ -94,6 +94,22 @@ fn Pipe.read_on(edit self, until: MonotonicTime) -> Bool {
   true
 }
 
+// Reads the rest of an unfinished line, or as much of it as comes in this time.
+pub fn Pipe.finish_line(edit self, time: Duration) {
+  tasks.limit_waits(time, () => @read_to_line_end()) catch io.Error {
+    reason: :busy | :canceled,
+    ..,
+  } {}
+}
+
+fn Pipe.read_to_line_end(edit self) {
+  while @chain.ends_mid_line() and tasks.yield_now() and @input.fill(1) > 0 {
+    rest = lines.first_line(@input.buffered())
+    keep_last(edit @chain, rest, @count, @chunk_size)
+    @input.skip(rest.size)
+  }
+}
+
 // Returns the last lines of what has been read, in pieces.
 pub fn Pipe.drain(take self) -> Drain {
   claim every contents: List<u8> {

@@ -65,11 +65,11 @@ pub fn Source.take_turn(edit self, edit session: Session) -> Activity {
   if @state is :unopened(_) { :idle } else { :busy }
 }
 
-// Shows what has been read and is still being held back.
+// Shows what's being held back, with the rest of a line that has only been read in part.
 pub fn Source.stop(edit self, edit session: Session) {
   match replace(edit @state, :done) {
-    :piped(pipe) => @show_piped(pipe, edit session.printer)
-    :followed(_) => @feed.flush(edit session.printer)
+    :piped(pipe) => @stop_reading(pipe, edit session.printer)
+    :followed(follower) => @stop_following(follower, edit session)
     :unopened(_) | :opened(_) | :done => {}
   }
 }
@@ -181,9 +181,30 @@ fn Source.follow(edit self, take follower: Follower, edit session: Session) -> A
   activity
 }
 
+fn Source.stop_reading(edit self, take pipe: Pipe, edit printer: Printer) {
+  pipe.finish_line(pipe_turn) catch e { @report_cut("{e.reason}", edit printer) }
+  @show_piped(pipe, edit printer)
+}
+
+fn Source.stop_following(edit self, take follower: Follower, edit session: Session) {
+  follower.finish_line(edit @feed, edit session.printer, edit session.buffer) catch e {
+    match e {
+      io.Error(problem) => @report_cut("{problem.reason}", edit session.printer)
+      Change(change) => @report_cut(change.message, edit session.printer)
+      output.OutputLost(lost) => fail lost
+    }
+  }
+
+  @feed.flush(edit session.printer)
+}
+
 fn Source.report_delay(edit self, reason: FsError, edit printer: Printer) {
   if @delay != reason { printer.notify(@feed.label, "{reason}; waiting for it") }
   @delay = reason
+}
+
+fn Source.report_cut(self, reason: Str, edit printer: Printer) {
+  printer.notify(@feed.label, "{reason}; its last line may be cut short")
 }
 
 fn Source.give_up(self, reason: Str, edit session: Session) -> State {

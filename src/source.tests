@@ -205,6 +205,21 @@ test "a pipe that's stopped in the middle of a line shows the rest, if that has 
   expect Stdout.out.starts_with(model.bytes_of(first))
 }
 
+test "a stop says so if the rest of the held line can't be had" {
+  Fs.files["log"] = copy "paid 10".bytes
+  var source = new_source(), session = new_session()
+  take_turns(edit source, edit session)
+  if each(true, false) {
+    Fs.files["log"] = copy "another log\n".bytes
+  } else {
+    Disk.read_at_yielding.answer_next(:failed(:other))
+  }
+
+  source.stop(edit session)
+  expect Stdout.out == "paid 10".bytes
+  expect Log.lines.size == 1 and Log.lines[0].ends_with("; its last line may be cut short")
+}
+
 // Follows the log until the writer has made all its moves, and returns what it then holds.
 fn follow_during(edit writer: RacingWriter) -> List<u8> {
   var source = new_source(), session = new_session()
