@@ -1,19 +1,37 @@
 // A disk with the troubles that FakeDisk doesn't have.
-import system { FileKind, OpenFile, Stat }
+import system { FileId, FileKind, OpenFile, Stat }
 import tasks
 
 pub data TroubledDisk {
   read_time: Duration = 0s,         // A read that's cut off before this gives nothing.
   sizeless_kind: FileKind? = none,  // Open files seem to be of this kind, and to have no bytes.
+  handles: List<FileId> = [],       // those that have been used
+  stale: List<FileId> = [],
+}
+
+// From now on, every call on a file that's in use fails, as it does on a network disk once another
+// machine has removed the file.
+pub fn TroubledDisk.go_stale(edit self) { @stale = @handles }
+
+fn TroubledDisk.is_stale(edit self, file: OpenFile) -> Bool {
+  _ = @handles.push_unique(file.id())
+  @stale.has(file.id())
 }
 
 pub TroubledDisk is Disk {
-  fn read_at_yielding(self, file: OpenFile, at: Int, edit into: [u8]) -> Disk.read_at_yielding {
+  fn read_at_yielding(
+    edit self,
+    file: OpenFile,
+    at: Int,
+    edit into: [u8],
+  ) -> Disk.read_at_yielding {
+    if @is_stale(file) { return :failed(:other) }
     if tasks.sleep(@read_time) is not :woke { return :timed_out }
     Disk.read_at_yielding(file, at, edit into)
   }
 
-  fn stat_file(self, file: OpenFile) -> Disk.stat_file {
+  fn stat_file(edit self, file: OpenFile) -> Disk.stat_file {
+    if @is_stale(file) { return :failed(:other) }
     answer = Disk.stat_file(file)
     if answer is :ok(stat) and @sizeless_kind is some(kind) {
       return :ok(Stat { ..stat, kind, size: 0 })
@@ -22,8 +40,16 @@ pub TroubledDisk is Disk {
     answer
   }
 
+  fn size(edit self, file: OpenFile) -> Disk.size {
+    if @is_stale(file) { :failed(:other) } else { Disk.size(file) }
+  }
+
+  fn read_at(edit self, file: OpenFile, at: Int, edit into: [u8]) -> Disk.read_at {
+    if @is_stale(file) { :failed(:other) } else { Disk.read_at(file, at, edit into) }
+  }
+
   forward open, open_like, open_to_change, open_above, save_target, draft, draft_in_turn, draft_like
   forward create_to_replace, publish, copy_range, write_at, sync, sync_yielding, resize, reserve
   forward truncate_and_reopen, lock, is_locked, sync_parent, unlink, keep_open, free_space, close
-  forward real_path, read_at, size
+  forward real_path
 }

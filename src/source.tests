@@ -41,6 +41,16 @@ test "an old file that can't be read doesn't hold up the new one" {
   expect Log.lines.size == 2 and Log.lines[0].contains("the rest of the old file can't be read")
 }
 
+test "nor does one that can't even be looked at" {
+  Fs.files["log"] = copy "1\n".bytes
+  var source = new_source(), session = new_session(), disk = TroubledDisk {}
+  with Disk = edit disk { take_turns(edit source, edit session) }
+  io.save("log", "new\n")
+  disk.go_stale()
+  with Disk = edit disk { take_turns(edit source, edit session) }
+  expect Stdout.out == "1\nnew\n".bytes
+}
+
 test "a file that changes while it's read backward is read again" {
   Fs.files["log"] = copy "1\n2\n".bytes
   var source = new_source(), session = new_session()
