@@ -51,6 +51,27 @@ test "nor does one that can't even be looked at" {
   expect Stdout.out == "1\nnew\n".bytes
 }
 
+data NetworkStep { is_replaced: Bool, goes_stale: Bool }
+
+test "whenever open files go stale, each line that the name leads to is shown once" (
+  steps: List<NetworkStep>,
+) {
+  Fs.files["log"] = []
+  var source = new_source(), session = new_session(), disk = TroubledDisk {}, expected = ""
+  with Disk = edit disk { take_turns(edit source, edit session) }
+  for number, step in steps {
+    line = "{number}\n"
+    if step.is_replaced { io.save("log", line) } else { io.open_to_write("log").add(line) }
+    if step.goes_stale { disk.go_stale() }
+    with Disk = edit disk { take_turns(edit source, edit session) }
+    expected.add(line)
+    expect Stdout.out == expected.bytes
+  }
+
+  expect Log.lines.count(line => line.ends_with("starting it again"))
+    == steps.count(step => step.is_replaced)
+}
+
 test "a file that changes while it's read backward is read again" {
   Fs.files["log"] = copy "1\n2\n".bytes
   var source = new_source(), session = new_session()
