@@ -35,6 +35,8 @@
   lines does less harm than skipping them.
 - When a log is renamed or removed, the old file stays open and is followed until a file with some
   bytes in it has the name. The old one is then read to its end, and later writes to it aren't shown.
+- An open file that goes stale, as on a network disk, is opened again by its name, and goes on where
+  it left off. If another file has the name, that one starts, and the rest of the old one is lost.
 - What's written and then truncated or rotated away before the command gets to it isn't shown.
 - A file that changes while its last lines are being read is reported, and they're read again.
 - While following, a file that can't be opened or read on is reported once and tried again. One that

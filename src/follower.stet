@@ -11,18 +11,24 @@ const reads_per_turn = 32
 // Whether a source wants its next turn at once.
 pub type Activity = busy | idle
 
+// On a network disk, an open file can go stale, and then can't say which file it is. So this keeps
+// the Stat that it was opened with.
+pub data OpenLog { file: io.File, stat: io.Stat }
+
+pub fn OpenLog.of(take file: io.File) -> OpenLog { OpenLog { stat: file.stat(), file } }
+
 pub type Follower {
   path: Path?,  // none for standard input
-  file: io.File,
+  log: OpenLog,
   pub readonly bookmark: Bookmark,
   name_problem: Text? = none,  // what was last said about `path`, so that it's said only once
 }
 
 // What the followed name leads to now.
-type Lookup = same | successor(io.File) | problem(Text)
+type Lookup = same | reopened(OpenLog) | successor(OpenLog) | problem(Text)
 
-pub fn Follower.new(take path: Path?, take file: io.File, take bookmark: Bookmark) -> Follower {
-  Follower { path, file, bookmark }
+pub fn Follower.new(take path: Path?, take log: OpenLog, take bookmark: Bookmark) -> Follower {
+  Follower { path, log, bookmark }
 }
 
 // Shows what has been added. `buffer` is scratch space.
@@ -61,7 +67,7 @@ pub fn Follower.take_turn(
 // Fails with a Change if the rest is gone.
 pub fn Follower.finish_line(take self, edit feed: Feed, edit printer: Printer, edit buffer: [u8]) {
   while not feed.held.bytes.is_empty() {
-    size = match @bookmark.read_on(@file, edit buffer) {
+    size = match @bookmark.read_on(@log.file, edit buffer) {
       :fresh(size) => size
       :changed(change) => fail change
     }
@@ -71,28 +77,32 @@ pub fn Follower.finish_line(take self, edit feed: Feed, edit printer: Printer, e
   }
 }
 
-fn Follower.move_to(edit self, take successor: io.File, edit feed: Feed, edit printer: Printer) {
+fn Follower.move_to(edit self, take successor: OpenLog, edit feed: Feed, edit printer: Printer) {
   // It says so, and starts at the new file's first byte with nothing left of the old one's line.
   claim if succeeds {
     Log.line.calls.size == 1
       and io.printed() == (old feed).closing_output(old printer)
       and feed.held.bytes.is_empty()
       and not printer.is_mid_line
-      and @file.name == old successor.name
+      and @log.file.name == old successor.file.name
       and @bookmark.offset == 0
   }
 
   feed.restart("it has been replaced", edit printer)
-  @file = successor
+  @log = successor
   @bookmark = Bookmark.at_start()
 }
 
-fn Follower.find_successor(edit self, label: Label, edit printer: Printer) -> io.File? {
+fn Follower.find_successor(edit self, label: Label, edit printer: Printer) -> OpenLog? {
   lookup = @look_up() catch e { Lookup.problem("{e.reason}") }
   reported = @name_problem.take()
   match take lookup {
     :same => none
-    :successor(file) => file
+    :reopened(log) => {
+      @log = log
+      none
+    }
+    :successor(log) => log
     :problem(problem) => {
       if reported != problem {
         printer.notify(label, "{problem}; still following the old file")
@@ -107,13 +117,15 @@ fn Follower.find_successor(edit self, label: Label, edit printer: Printer) -> io
 fn Follower.look_up(self) -> Lookup {
   path = @path else return :same
   named = io.stat(path) else fail io.error(path, :missing)
-  if named.is_same_file(@file.stat()) { return :same }
+  is_open = named.is_same_file(@log.file.stat()) catch _ { false }  // It may have gone stale.
+  if is_open { return :same }
   if named.kind is not :file { return :problem("it's no longer a regular file") }
   if output.is_written_to(named) { return :problem("it's now the output") }
+  if named.is_same_file(@log.stat) { return :reopened(OpenLog.of(io.open(path))) }
 
   // After a rotation, the log's writer keeps adding to the old file until it opens the new one.
   if named.size == 0 { return :problem("it has been replaced by an empty file") }
-  :successor(io.open(path))
+  :successor(OpenLog.of(io.open(path)))
 }
 
 // What following has to do with a file, for proofs.
@@ -175,7 +187,7 @@ fn Follower.catch_up(
 
   // Each line is shown once and in order. A read that fails loses none from a file that has grown.
   claim every contents: List<u8> {
-    if io.holds(@file.name, contents)
+    if io.holds(@log.file.name, contents)
         and (succeeds or (fails io.Error and (old @bookmark).fits(contents))) {
       @bookmark.fits(contents)
         and duty_for(contents, @bookmark.offset, old @bookmark, old feed, old printer)
@@ -184,14 +196,14 @@ fn Follower.catch_up(
   }
 
   claim every contents: List<u8> {
-    if succeeds and io.holds(@file.name, contents) and result is :idle {
+    if succeeds and io.holds(@log.file.name, contents) and result is :idle {
       @bookmark.offset == contents.size
     }
   }
 
   spec var duty = Duty { notices: 0, closing: [], printer, given: feed.held.bytes }
   for turn in 0..reads_per_turn {
-    invariant Bookmark.read_on.calls.size == turn and @file.name == old @file.name
+    invariant Bookmark.read_on.calls.size == turn and @log.file.name == old @log.file.name
     invariant feed.label == old feed.label and duty.is_done(feed, printer)
     invariant if turn == 0 {
       @bookmark == old @bookmark
@@ -201,14 +213,14 @@ fn Follower.catch_up(
     }
 
     invariant every contents: List<u8> {
-      if io.holds(@file.name, contents) and (turn > 0 or @bookmark.fits(contents)) {
+      if io.holds(@log.file.name, contents) and (turn > 0 or @bookmark.fits(contents)) {
         @bookmark.fits(contents)
           and (old @bookmark.offset <= @bookmark.offset or not (old @bookmark).fits(contents))
           and duty == duty_for(contents, @bookmark.offset, old @bookmark, old feed, old printer)
       }
     }
 
-    match @bookmark.read_on(@file, edit buffer) {
+    match @bookmark.read_on(@log.file, edit buffer) {
       :fresh(size) => {
         proof lines.parts_of_join(duty.given, buffer[..size])
         spec duty = Duty { ..duty, given: duty.given + buffer[..size] }

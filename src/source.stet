@@ -3,7 +3,7 @@ import io
 import system { FsError }
 import ./bookmark { Bookmark, Change }
 import ./feed { Feed }
-import ./follower { Activity, Follower }
+import ./follower { Activity, Follower, OpenLog }
 import ./lines { LineCount, finished_part, last_finished, unfinished_part }
 import ./opening { Opening }
 import ./output { Label, Printer }
@@ -38,7 +38,7 @@ pub type Source {
 
 type State =
   | unopened(was_missing: Bool)
-  | opened(io.File)  // Its last lines haven't been shown yet.
+  | opened(OpenLog)  // Its last lines haven't been shown yet.
   | piped(Pipe)
   | followed(Follower)
   | done
@@ -53,7 +53,7 @@ pub fn Source.is_done(self) -> Bool { @state is :done }
 pub fn Source.take_turn(edit self, edit session: Session) -> Activity {
   next = match replace(edit @state, :done) {
     :unopened(was_missing) => @open(was_missing, edit session)
-    :opened(file) => @show_opening(file, edit session)
+    :opened(log) => @show_opening(log, edit session)
     :piped(pipe) => @read_pipe(pipe, edit session.printer)
     :followed(follower) => return @follow(follower, edit session)
     :done => return :idle
@@ -86,21 +86,24 @@ fn Source.open(edit self, was_missing: Bool, edit session: Session) -> State {
   }
 
   @delay = none
-  if output.is_written_to(file.stat()) { return @give_up("it's also the output", edit session) }
-  if not was_missing or not opening.can_read_backward(file) { return :opened(file) }
+  log = OpenLog.of(file)
+  if output.is_written_to(log.stat) { return @give_up("it's also the output", edit session) }
+  if not was_missing or not opening.can_read_backward(log.file) { return :opened(log) }
 
   // All of its lines were written since the command began, so none is skipped.
   session.printer.notify(@feed.label, "it has appeared")
-  :followed(Follower(@path, file, Bookmark.at_start()))
+  :followed(Follower(@path, log, Bookmark.at_start()))
 }
 
-fn Source.show_opening(edit self, take file: io.File, edit session: Session) -> State {
+fn Source.show_opening(edit self, take log: OpenLog, edit session: Session) -> State {
   claim never uses files except [files.read]
 
   // A file that stays as it is prints exactly its last lines, and is followed from just after them.
   spec gap = (old session).printer.gap_before(old @feed.label)
   claim every contents: List<u8> {
-    if succeeds and io.holds(old file.name, contents) and opening.can_read_backward returned true {
+    if succeeds
+        and io.holds(old log.file.name, contents)
+        and opening.can_read_backward returned true {
       if old session.follows {
         io.printed() == gap + finished_part(last_finished(contents, old session.count))
           and @feed.held.bytes == unfinished_part(last_finished(contents, old session.count))
@@ -113,20 +116,20 @@ fn Source.show_opening(edit self, take file: io.File, edit session: Session) -> 
     }
   }
 
-  if not opening.can_read_backward(file) {
-    is_on_disk = file.stat().kind is :file | :block_device
-    return :piped(Pipe(file.into_reader(), session.count, chunk_size, is_on_disk))
+  if not opening.can_read_backward(log.file) {
+    is_on_disk = log.stat.kind is :file | :block_device
+    return :piped(Pipe((take log.file).into_reader(), session.count, chunk_size, is_on_disk))
   }
 
   Opening { last_lines, end } = opening.read(
-    file, session.count, session.follows, chunk_size,
+    log.file, session.count, session.follows, chunk_size,
   ) catch Change(change) {
     @feed.restart(change.message, edit session.printer)
-    return :opened(file)
+    return :opened(log)
   }
 
   @feed.open(last_lines, edit session.printer)
-  if session.follows { return :followed(Follower(@path, file, end)) }
+  if session.follows { return :followed(Follower(@path, log, end)) }
   @feed.flush(edit session.printer)
   :done
 }
