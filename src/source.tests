@@ -99,6 +99,20 @@ test "a file that's far behind gives way, and is read to its end before it's rep
   expect Stdout.out == "{backlog}new\n".bytes
 }
 
+test "a successor that has been found is shown, even if it's rotated away in its turn" {
+  Fs.files["log"] = []
+  var source = new_source(), session = new_session()
+  take_turns(edit source, edit session)
+  session.buffer = [0, 0, 0]
+  backlog = "line\n".repeat(30)
+  io.open_to_write("log").add(backlog)
+  io.save("log", "second\n")
+  expect source.take_turn(edit session) is :busy
+  io.save("log", "third\n")
+  take_turns(edit source, edit session)
+  expect Stdout.out == "{backlog}second\nthird\n".bytes
+}
+
 test "a source that's waiting lets the command sleep, and reports each new delay" {
   var source = new_source(), session = new_session()
   Fs.files["log"] = []
