@@ -113,6 +113,32 @@ test "a successor that has been found is shown, even if it's rotated away in its
   expect Stdout.out == "{backlog}second\nthird\n".bytes
 }
 
+data Generation { more_lines: SmallCount, more_turns: SmallCount }
+
+test "no file is skipped that has the name for a turn while the one before it is being read" (
+  generations: List<Generation>,
+) {
+  Fs.files["log"] = []
+  var source = new_source(), session = new_session(), expected = List<u8>()
+  take_turns(edit source, edit session)
+  session.buffer = [0]
+  for number, generation in generations {
+    contents = "file {number}\n".repeat(1 + 3 * generation.more_lines)
+    io.save("log", contents)
+    expected.extend(contents)
+
+    // It moves to the file before this one, and then has at least one turn at that.
+    for _ in 0..10 {
+      if Log.lines.size < number { _ = source.take_turn(edit session) }
+    }
+
+    for _ in 0..=generation.more_turns { _ = source.take_turn(edit session) }
+  }
+
+  while source.take_turn(edit session) is :busy {}
+  expect Stdout.out == expected and Log.lines.size == generations.size
+}
+
 test "a source that's waiting lets the command sleep, and reports each new delay" {
   var source = new_source(), session = new_session()
   Fs.files["log"] = []
