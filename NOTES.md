@@ -37,7 +37,8 @@
   bytes in it has the name. The old one is then read to its end, and later writes to it aren't shown.
 - An open file that goes stale, as on a network disk, is opened again by its name, and goes on where
   it left off. If another file has the name, that one starts, and the rest of the old one is lost.
-- What's written and then truncated or rotated away before the command gets to it isn't shown.
+- What's written and then truncated or rotated away before the command gets to it isn't shown. While
+  it finishes an old file it keeps one successor open, and doesn't look for another.
 - A file that changes while its last lines are being read is reported, and they're read again.
 - While following, a file that can't be opened or read on is reported once and tried again. One that
   was missing is shown from its start when it appears. Any other failure gives up on that input.

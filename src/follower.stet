@@ -21,6 +21,7 @@ pub type Follower {
   path: Path?,  // none for standard input
   log: OpenLog,
   pub readonly bookmark: Bookmark,
+  successor: OpenLog? = none,  // kept open, since it may lose the name before its turn comes
   name_problem: Text? = none,  // what was last said about `path`, so that it's said only once
 }
 
@@ -44,13 +45,16 @@ pub fn Follower.take_turn(
     Follower.catch_up returned :idle or Follower.catch_up failed _
   }
 
+  // A successor that has been found is moved to, or else kept while the old file has more.
+  claim before Follower.find_successor { old @successor is none }
   claim if succeeds {
-    after Follower.find_successor returned some(_) {
-      Follower.move_to called or Follower.catch_up returned :busy
-    }
+    (old @successor is none and not Follower.find_successor returned some(_))
+      or Follower.move_to called
+      or (Follower.catch_up returned :busy and @successor is not none)
   }
 
-  successor = @find_successor(feed.label, edit printer)
+  successor = @successor.take()
+    else @find_successor(feed.label, edit printer)
     else return @catch_up(edit feed, edit printer, edit buffer)
 
   activity = @catch_up(edit feed, edit printer, edit buffer) catch io.Error(e) {
@@ -59,7 +63,11 @@ pub fn Follower.take_turn(
     Activity.idle
   }
 
-  if activity is :idle { @move_to(successor, edit feed, edit printer) }
+  match activity {
+    :idle => @move_to(successor, edit feed, edit printer)
+    :busy => @successor = successor
+  }
+
   :busy
 }
 
