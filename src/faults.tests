@@ -1,11 +1,12 @@
 // A disk with the troubles that FakeDisk doesn't have.
-import system { FileId, FileKind, OpenFile, Stat }
+import system { At, FileAccess, FileId, FileKind, OpenFile, OpenMode, Stat }
 import tasks
 
 pub data TroubledDisk {
-  read_time: Duration = 0s,         // A read that's cut off before this gives nothing.
-  sizeless_kind: FileKind? = none,  // Open files seem to be of this kind, and to have no bytes.
-  handles: List<FileId> = [],       // those that have been used
+  read_time: Duration = 0s,           // A read that's cut off before this gives nothing.
+  sizeless_kind: FileKind? = none,    // Open files seem to be of this kind, and to have no bytes.
+  late_rename: (Path, Path)? = none,  // Another program does this just before the next open.
+  handles: List<FileId> = [],         // those that have been used
   stale: List<FileId> = [],
 }
 
@@ -19,6 +20,14 @@ fn TroubledDisk.is_stale(edit self, file: OpenFile) -> Bool {
 }
 
 pub TroubledDisk is Disk {
+  fn open(edit self, at: At, mode: OpenMode, access: FileAccess) -> Disk.open {
+    if @late_rename.take() is some((from, to)) {
+      if Fs.rename(:path(from), :path(to)) is :failed(e) { panic("the fake disk failed: {e}") }
+    }
+
+    Disk.open(at, mode, access)
+  }
+
   fn read_at_yielding(
     edit self,
     file: OpenFile,
@@ -48,7 +57,7 @@ pub TroubledDisk is Disk {
     if @is_stale(file) { :failed(:other) } else { Disk.read_at(file, at, edit into) }
   }
 
-  forward open, open_like, open_to_change, open_above, save_target, draft, draft_in_turn, draft_like
+  forward open_like, open_to_change, open_above, save_target, draft, draft_in_turn, draft_like
   forward create_to_replace, publish, copy_range, write_at, sync, sync_yielding, resize, reserve
   forward truncate_and_reopen, lock, is_locked, sync_parent, unlink, keep_open, free_space, close
   forward real_path

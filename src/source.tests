@@ -139,6 +139,19 @@ test "no file is skipped that has the name for a turn while the one before it is
   expect Stdout.out == expected and Log.lines.size == generations.size
 }
 
+test "a file that's moved back just as its successor is opened doesn't start again" {
+  Fs.files["log"] = copy "1\n2\n".bytes
+  var source = new_source(), session = new_session()
+  take_turns(edit source, edit session)
+  io.rename("log", "away")
+  io.save("log", "other\n")
+  with Disk = TroubledDisk { late_rename: ("away", "log") } {
+    take_turns(edit source, edit session)
+  }
+
+  expect Stdout.out == "2\n".bytes and Log.lines.is_empty()
+}
+
 test "a source that's waiting lets the command sleep, and reports each new delay" {
   var source = new_source(), session = new_session()
   Fs.files["log"] = []
