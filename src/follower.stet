@@ -123,6 +123,15 @@ fn Follower.find_successor(edit self, label: Label, edit printer: Printer) -> Op
 }
 
 fn Follower.look_up(self) -> Lookup {
+  // These are about the file that was opened, whatever had the name a moment before.
+  claim if succeeds and result is :reopened(log) { log.stat.is_same_file(@log.stat) }
+  claim if succeeds and result is :successor(log) {
+    not log.stat.is_same_file(@log.stat)
+      and log.stat.kind is :file
+      and log.stat.size != 0
+      and output.is_written_to(log.stat) returned false
+  }
+
   path = @path else return :same
   named = io.stat(path) else fail io.error(path, :missing)
   is_open = named.is_same_file(@log.file.stat()) catch _ { false }  // It may have gone stale.
