@@ -136,13 +136,17 @@ fn Follower.look_up(self) -> Lookup {
   named = io.stat(path) else fail io.error(path, :missing)
   is_open = named.is_same_file(@log.file.stat()) catch _ { false }  // It may have gone stale.
   if is_open { return :same }
+
+  // A pipe or a device is left unopened, since opening one can disturb its writer.
   if named.kind is not :file { return :problem("it's no longer a regular file") }
-  if output.is_written_to(named) { return :problem("it's now the output") }
-  if named.is_same_file(@log.stat) { return :reopened(OpenLog.of(io.open(path))) }
+  log = OpenLog.of(io.open(path))
+  if log.stat.kind is not :file { fail io.error(path, :not_file) }
+  if log.stat.is_same_file(@log.stat) { return :reopened(log) }
+  if output.is_written_to(log.stat) { return :problem("it's now the output") }
 
   // After a rotation, the log's writer keeps adding to the old file until it opens the new one.
-  if named.size == 0 { return :problem("it has been replaced by an empty file") }
-  :successor(OpenLog.of(io.open(path)))
+  if log.stat.size == 0 { return :problem("it has been replaced by an empty file") }
+  :successor(log)
 }
 
 // What following has to do with a file, for proofs.
