@@ -99,6 +99,20 @@ test "a file that's far behind gives way, and is read to its end before it's rep
   expect Stdout.out == "{backlog}new\n".bytes
 }
 
+test "a file that shrinks while the command is behind starts again" {
+  Fs.files["log"] = []
+  var source = new_source(), session = new_session()
+  take_turns(edit source, edit session)
+  session.buffer = [0, 0, 0, 0, 0]
+  log = io.open_to_write("log")
+  log.add("line\n".repeat(100))
+  expect source.take_turn(edit session) is :busy and Stdout.out.size == 5 * 32
+  log.resize(5 * 50)
+  take_turns(edit source, edit session)
+  expect Log.lines == ["logtail: log: it has shrunk; starting it again"]
+  expect Stdout.out == "line\n".repeat(32 + 50).bytes
+}
+
 test "a successor that has been found is shown, even if it's rotated away in its turn" {
   Fs.files["log"] = []
   var source = new_source(), session = new_session()
