@@ -113,6 +113,25 @@ test "a file that shrinks while the command is behind starts again" {
   expect Stdout.out == "line\n".repeat(32 + 50).bytes
 }
 
+type LogSize = Int where 0 <= it <= 200
+
+test "a file starts again just when it's shorter than at its last turn, however much was read" (
+  sizes: List<LogSize>,
+  read_size: SmallChunk,
+) {
+  Fs.files["log"] = []
+  var source = new_source(), session = new_session(), last_size = 0, times_shrunk = 0
+  take_turns(edit source, edit session)
+  session.buffer = List.filled(read_size, u8(0))
+  for size in sizes {
+    io.open_to_write("log").resize(size)  // Its bytes are all zeros, so only its size tells.
+    _ = source.take_turn(edit session)
+    times_shrunk += Int(size < last_size)
+    last_size = size
+    expect Log.lines == List.filled(times_shrunk, "logtail: log: it has shrunk; starting it again")
+  }
+}
+
 test "a successor that has been found is shown, even if it's rotated away in its turn" {
   Fs.files["log"] = []
   var source = new_source(), session = new_session()
