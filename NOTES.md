@@ -29,8 +29,9 @@
   send the rest. If the rest can't be read or is gone, the command says so.
 - After a signal, the command has 1 s to finish printing, and then ends by that signal.
 - Files are checked every 100 ms. One that's far behind gives way to the others after 4 MB.
-- A file has shrunk when it's shorter than what has been read of it. A rewrite that keeps all the
-  remembered bytes in their places looks like growth.
+- A file has shrunk when it's shorter than at the command's last read, even if it hadn't all been
+  read. A rewrite that's no shorter, and keeps all the remembered bytes in their places, looks like
+  growth.
 - Another file at the same name starts again even if it has the remembered bytes, since repeating
   lines does less harm than skipping them.
 - When a log is renamed or removed, the old file stays open and is followed until a file with some

@@ -10,14 +10,19 @@ pub table Change | message: Str {
 
 pub type Bookmark {
   pub readonly offset: Size,
-  pub readonly head: List<u8>,    // the file's first bytes
-  pub readonly recent: List<u8>,  // the bytes just before `offset`
+  pub readonly head: List<u8>,       // the file's first bytes
+  pub readonly recent: List<u8>,     // the bytes just before `offset`
+  pub readonly seen_size: Size = 0,  // the most that the file has had while some of it was unread
 }
   claim @head.size == min(@offset, remembered_size) and @recent.size == @head.size
 
-// Whether a file with these contents reaches the bookmark, and has the remembered bytes.
+pub spec fn Bookmark.has_shrunk(self, contents: [u8]) -> Bool {
+  contents.size < @offset or contents.size < @seen_size
+}
+
+// Whether a file with these contents is as long as it was, and has the remembered bytes.
 pub spec fn Bookmark.fits(self, contents: [u8]) -> Bool {
-  @offset <= contents.size
+  not @has_shrunk(contents)
     and contents[..@head.size] == @head
     and contents[@offset - @recent.size..@offset] == @recent
 }
@@ -48,10 +53,11 @@ pub fn Bookmark.find_change(self, file: io.File) -> Change? fails io.Error {
   claim never uses files except [files.read]
   claim every contents: List<u8> {
     if succeeds and io.holds(file.name, contents) {
-      (result is none) == @fits(contents) and (result == :shrank) == (contents.size < @offset)
+      (result is none) == @fits(contents) and (result == :shrank) == @has_shrunk(contents)
     }
   }
 
+  if @seen_size > @offset and file.size() < @seen_size { return :shrank }
   recent = file.read_exact(@offset - @recent.size, @recent.size) else return :shrank
   head = file.read_exact(0, @head.size) else return :shrank
   if recent == @recent and head == @head { none } else { :rewritten }
@@ -63,6 +69,7 @@ pub type Reading = fresh(Size) | changed(Change)
 pub fn Bookmark.read_on(edit self, file: io.File, edit buffer: [u8]) -> Reading fails io.Error {
   claim never uses files except [files.read]
   claim if fails { identical(self, old self) }
+  claim if succeeds and result is :fresh(size) { size <= buffer.size }
 
   // A file that still has the remembered bytes goes on with exactly its next ones.
   claim every contents: List<u8> {
@@ -72,6 +79,7 @@ pub fn Bookmark.read_on(edit self, file: io.File, edit buffer: [u8]) -> Reading 
         and @offset == old @offset + size
         and buffer[..size] == contents[old @offset..@offset]
         and @fits(contents)
+        and (size == 0 or max(@offset, @seen_size) == contents.size)
     }
   }
 
@@ -91,6 +99,7 @@ pub fn Bookmark.read_on(edit self, file: io.File, edit buffer: [u8]) -> Reading 
   // are no earlier bytes to show that, so the newly remembered ones are compared too.
   var moved = copy self
   moved.advance(buffer[..size])
+  if size == buffer.size { moved.seen_size = max(@seen_size, file.size()) }
   if moved.find_change(file) is some(change) { return :changed(change) }
   self = moved
   :fresh(size)

@@ -17,7 +17,7 @@ test "reading on remembers the same bytes as starting there" {
   while bookmark.offset < 12_000 {
     expected = min(buffer.size, 12_000 - bookmark.offset)
     expect bookmark.read_on(file, edit buffer) == :fresh(expected)
-    expect bookmark == bookmark_at(file, bookmark.offset)
+    expect bookmark == Bookmark { ..bookmark_at(file, bookmark.offset), seen_size: 12_000 }
   }
 
   expect bookmark.read_on(file, edit buffer) == :fresh(0)

@@ -246,6 +246,13 @@ fn Follower.catch_up(
         proof lines.parts_of_join(duty.given, buffer[..size])
         spec duty = Duty { ..duty, given: duty.given + buffer[..size] }
         feed.add(buffer[..size], edit printer)
+        prove duty.is_done(feed, printer)
+        prove every contents: List<u8> {
+          if io.holds(@log.file.name, contents) {
+            duty == duty_for(contents, @bookmark.offset, old @bookmark, old feed, old printer)
+          }
+        }
+
         if size < buffer.size { return :idle }
       }
       :changed(change) => {
