@@ -42,6 +42,12 @@ def append(name, text):
         file.write(text)
 
 
+def run(*arguments, **options):
+    # subprocess's own time limit never comes if the command takes bytes that were ready for it.
+    command = ["timeout", "--foreground", "-s", "KILL", "20", os.environ["PROGRAM"], *arguments]
+    return subprocess.run(command, capture_output=True, text=True, **options)
+
+
 def test_truncation_and_rotation():
     append("app.log", "old\nlast\n")
     with following("-n", "1", "app.log"):
@@ -148,6 +154,21 @@ def test_its_own_output_is_never_followed():
         os.rename("moved", "input")
         wait_for("logtail: input: it's now the output; still following the old file\n", "err")
     assert Path("out").read_text() == "==> input <==\nline\n"
+
+
+def test_a_log_that_is_linked_to_its_own_piped_output():
+    # Containers often have such links.
+    os.symlink("/dev/stdout", "access")
+    append("other", "line\n")
+    result = run("--no-follow", "other", "access")
+    assert result.stdout == "==> other <==\nline\n" and result.returncode == 1, result
+    assert result.stderr == "logtail: access: it's also the output\n"
+
+
+def test_standard_input_under_two_names():
+    text = "".join(f"{number}\n" for number in range(1_000_000))
+    result = run("-n", "1000000", "-", "/dev/stdin", input=text)
+    assert result.stdout == "==> standard input <==\n" + text, repr(result.stdout[:50])
 
 
 def test_writers_that_append_and_rotate_at_once():
