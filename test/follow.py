@@ -1,6 +1,7 @@
 #!/usr/bin/env python3
 """Follows real files with the built program, $PROGRAM. It runs in an empty folder."""
 import contextlib
+import itertools
 import os
 import random
 import signal
@@ -42,10 +43,10 @@ def append(name, text):
         file.write(text)
 
 
-def run(*arguments, **options):
+def run(*arguments, stdout=subprocess.PIPE, **options):
     # subprocess's own time limit never comes if the command takes bytes that were ready for it.
     command = ["timeout", "--foreground", "-s", "KILL", "20", os.environ["PROGRAM"], *arguments]
-    return subprocess.run(command, capture_output=True, text=True, **options)
+    return subprocess.run(command, stdout=stdout, stderr=subprocess.PIPE, text=True, **options)
 
 
 def test_truncation_and_rotation():
@@ -169,6 +170,30 @@ def test_standard_input_under_two_names():
     text = "".join(f"{number}\n" for number in range(1_000_000))
     result = run("-n", "1000000", "-", "/dev/stdin", input=text)
     assert result.stdout == "==> standard input <==\n" + text, repr(result.stdout[:50])
+
+
+def test_no_two_names_for_a_pipe_share_its_bytes():
+    os.mkfifo("shared")
+    os.link("shared", "hard")
+    os.symlink("shared", "soft")
+    names = ["shared", "hard", "soft", "/dev/stdin", "/dev/fd/0", "-"]
+    for first, second in itertools.product(names, names):
+        if first == second == "-":
+            continue
+        writer = os.open("shared", os.O_RDWR)
+        with open("shared") as stdin, following(first, second, stdin=stdin) as process:
+            wait_for("it's the same pipe as another input\n", "err")
+            os.write(writer, b"1\n2\n")
+            os.close(writer)
+            assert process.wait(30) == 1
+        name = "standard input" if first == "-" else first
+        assert Path("out").read_text() == f"==> {name} <==\n1\n2\n" and len(errors()) == 1
+
+    append("plain", "line\n")
+    for name in ["shared", "hard", "soft", "/dev/stdout", "/dev/fd/1"]:
+        with open("shared", "r+b", buffering=0) as output:
+            assert run("--no-follow", "plain", name, stdout=output).returncode == 1
+            assert output.read(100) == b"==> plain <==\nline\n"
 
 
 def test_writers_that_append_and_rotate_at_once():
