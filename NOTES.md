@@ -51,4 +51,5 @@
 - Standard input that's redirected from a file is read backward and followed, but has no name to
   watch. `-` may be given only once.
 - The command exits by itself when nothing is left to follow.
-- A file that standard output is redirected to is refused as an input.
+- A file or a pipe that standard output is redirected to is refused as an input. So is a pipe that
+  another input is reading, under any name.

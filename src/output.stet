@@ -77,9 +77,10 @@ pub fn Printer.end_line(edit self) {
 }
 
 // Whether standard output is redirected to this file. Following it would feed the command its own
-// output until the disk was full. It's false on a system that doesn't let us ask.
+// output until the disk was full, or take it from a pipe's reader. It's false on a system that
+// doesn't let us ask.
 pub fn is_written_to(file: io.Stat) -> Bool {
-  if file.kind is not :file { return false }
+  if file.kind is not :file | :pipe { return false }
   output = io.stat("/dev/stdout") catch _ { return false }
   output is some(stat) and stat.is_same_file(file)
 }

@@ -16,17 +16,28 @@ const buffer_size = 128 * 1024
 // since sleeping instead of reading would hold up its writer.
 const pipe_turn = 25ms
 
+const pipe_in_use = "it's the same pipe as another input"
+
 // What all the sources share.
 pub type Session {
   count: LineCount,
   follows: Bool,
   pub printer: Printer,
   buffer: List<u8>,
+  pipes: Map<Int, io.Stat> = Map(),  // those that are being read, by their input's position
   pub readonly has_failed: Bool = false,
 }
 
 pub fn Session.new(count: LineCount, follows: Bool, take printer: Printer) -> Session {
   Session { count, follows, printer, buffer: List.filled(buffer_size, u8(0)) }
+}
+
+// Returns false if this is a pipe that another input is reading. Each would get some of its bytes.
+fn Session.reserve(edit self, label: Label, file: io.Stat) -> Bool {
+  if file.kind is not :pipe { return true }
+  if @pipes.any((_, pipe) => pipe.is_same_file(file)) { return false }
+  @pipes[label.position] = file
+  true
 }
 
 pub type Source {
@@ -62,6 +73,7 @@ pub fn Source.take_turn(edit self, edit session: Session) -> Activity {
   }
 
   @state = next
+  if @state is :done { _ = session.pipes.swap_remove(@feed.label.position) }
   if @state is :unopened(_) { :idle } else { :busy }
 }
 
@@ -82,17 +94,27 @@ fn Source.open(edit self, was_missing: Bool, edit session: Session) -> State {
       return :unopened(was_missing: was_missing or e.reason is :missing)
     }
   } else {
-    io.open_stdin() else return :piped(Pipe(io.stdin(), session.count, chunk_size))
+    io.open_stdin() else return @open_piped_stdin(edit session)
   }
 
   @delay = none
   log = OpenLog.of(file)
   if output.is_written_to(log.stat) { return @give_up("it's also the output", edit session) }
+  if not session.reserve(@feed.label, log.stat) { return @give_up(pipe_in_use, edit session) }
   if not was_missing or not opening.can_read_backward(log.file) { return :opened(log) }
 
   // All of its lines were written since the command began, so none is skipped.
   session.printer.notify(@feed.label, "it has appeared")
   :followed(Follower(@path, log, Bookmark.at_start()))
+}
+
+fn Source.open_piped_stdin(self, edit session: Session) -> State {
+  stat = io.stat("/dev/stdin") catch _ { none }  // Not every system lets us ask.
+  if stat is some(known) and not session.reserve(@feed.label, known) {
+    return @give_up(pipe_in_use, edit session)
+  }
+
+  :piped(Pipe(io.stdin(), session.count, chunk_size))
 }
 
 fn Source.show_opening(edit self, take log: OpenLog, edit session: Session) -> State {

@@ -23,6 +23,9 @@ mkfifo fifo
 seq 100000 > fifo &
 [ "$("$PROGRAM" -n 1 fifo)" = 100000 ]
 
+# Once one input has finished with a pipe, another may have it.
+[ "$(echo 1 | "$PROGRAM" --no-follow - /dev/stdin)" = "$(echo 1 | tail - /dev/stdin)" ]
+
 # These files don't report their real sizes.
 for file in /proc/filesystems /sys/devices/system/cpu/possible; do
   [ -r $file ] || continue
