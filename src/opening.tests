@@ -59,3 +59,8 @@ test "a file that always misreports its size is read forward" {
   for _ in 0..=size_checks { Disk.stat_file.answer_next(:ok(stat)) }
   expect not can_read_backward(file)
 }
+
+test "so is one that refuses a read past its real end" {
+  Disk.read_at_yielding.answer_next(:failed(:denied))
+  expect not can_read_backward(open_log("a\n"))
+}
