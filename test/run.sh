@@ -27,7 +27,8 @@ seq 100000 > fifo &
 [ "$(echo 1 | "$PROGRAM" --no-follow - /dev/stdin)" = "$(echo 1 | tail - /dev/stdin)" ]
 
 # These files don't report their real sizes.
-for file in /proc/filesystems /sys/devices/system/cpu/possible; do
+for file in /proc/filesystems /sys/devices/system/cpu/possible \
+  /sys/devices/system/cpu/cpu0/topology/*; do
   [ -r $file ] || continue
   [ "$("$PROGRAM" -n 2 $file)" = "$(cat $file | tail -n 2)" ]
 done
