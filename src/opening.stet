@@ -13,9 +13,11 @@ pub fn can_read_backward(file: io.File) -> Bool {
   before = file.stat()
   if before.kind is not :file { return false }
 
+  at = max(before.size - 1, 0)
   var last_byte = [u8(0)]
   for _ in 0..size_checks {
-    found = file.read_at(max(before.size - 1, 0), edit last_byte)
+    // Some files in /sys refuse a read past their real end.
+    found = file.read_at(at, edit last_byte) catch io.Error { reason: :denied, .. } { return false }
 
     // A log that's being written may not match its size either, but then its Stat has changed.
     if found == min(before.size, 1) or file.stat() != before { return true }
