@@ -14,7 +14,7 @@ pub type Bookmark {
   pub readonly recent: List<u8>,     // the bytes just before `offset`
   pub readonly seen_size: Size = 0,  // the most that the file has had while some of it was unread
 }
-  claim @head.size == min(@offset, remembered_size) and @recent.size == @head.size
+  claim @head.size == min(@offset, 4096) and @recent.size == @head.size
 
 pub spec fn Bookmark.has_shrunk(self, contents: [u8]) -> Bool {
   contents.size < @offset or contents.size < @seen_size

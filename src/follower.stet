@@ -39,6 +39,19 @@ pub fn Follower.take_turn(
   edit printer: Printer,
   edit buffer: [u8],
 ) -> Activity {
+  // Each turn reads on, and what's proved of that isn't undone here.
+  claim never uses Stdout except [Follower.catch_up, Follower.move_to, Printer.notify]
+  claim if succeeds { Follower.catch_up.calls.size == 1 }
+  claim if succeeds and result is :idle { Follower.catch_up returned :idle }
+  claim before Follower.catch_up(reading, given) {
+    reading.bookmark == old @bookmark and given == old feed
+  }
+
+  claim Follower.move_to called
+    or (every Follower.catch_up(reading, left) returned _ {
+      @bookmark == reading.bookmark and feed == left
+    })
+
   // The old file is read to its end, or until it fails, after it was found to have been replaced.
   claim before Follower.find_successor { Follower.catch_up never called }
   claim before Follower.move_to {
@@ -200,6 +213,7 @@ fn Follower.catch_up(
 ) -> Activity {
   claim never uses files except [files.read]
   claim Bookmark.read_on.calls.size <= 32
+  claim if succeeds and result is :busy { Bookmark.read_on.calls.size == 32 }
 
   // Whatever happens to the file meanwhile, it starts again for each change, and for nothing else.
   claim before Feed.add { last Bookmark.read_on returned :fresh(_) }

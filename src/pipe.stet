@@ -53,6 +53,7 @@ pub fn Pipe.new(
 pub fn Pipe.read_for(edit self, time: Duration) -> Bool {
   claim never uses files except [files.read]
   claim @count == old @count and @input.name == old @input.name
+  claim io.Reader.fill called
 
   // Nothing is lost when the time runs out, and it says that it has ended only after the last byte.
   claim every contents: List<u8> {

@@ -191,6 +191,12 @@ fn Source.show_piped(edit self, take pipe: Pipe, edit printer: Printer) {
 }
 
 fn Source.follow(edit self, take follower: Follower, edit session: Session) -> Activity {
+  // It shows no held line, and no failure makes it stop following.
+  claim never uses Stdout except [Follower.take_turn, Printer.notify]
+  claim if succeeds {
+    Follower.take_turn.calls.size == 1 and @state is :followed(_)
+  }
+
   activity = follower.take_turn(
     edit @feed,
     edit session.printer,
