@@ -7,6 +7,20 @@
   line, so it's shown, and counts as one of the N.
 - **Where does a file start again?** At its first byte, and not at its last N lines, since all that
   it now holds is new to the operator.
+- **Should a line have a greatest length?** It has none, so one line can take as much memory as its
+  file. That's so after a log is emptied under a writer that doesn't append, as with `app > log`: its
+  next line begins with as many zero bytes as the log had. A 2 GB log then took 2 GB, and a larger
+  one could end the command. Long lines could be split, or such zeros skipped, but the output would
+  no longer be exact. A pipe also holds a long line until enough lines have come after it.
+- **How hard should it try not to miss a rotated log's lines?** It misses what's written to the old
+  file after it has moved on, and any file that comes and goes while it's more than one file behind.
+  It could keep every old file open, but that would keep removed logs on the disk.
+- **May a disk that doesn't answer hold up the other inputs?** It does, since they take turns. A task
+  for each input would avoid that.
+- **Should it exit as soon as its reader has gone?** It notices only at its next write, so
+  `logtail log | grep -m 1 ready` waits for another line.
+- **Should a stream that fails show its last lines so far?** It shows only the error, as when a
+  connection is reset, since those lines may not be the last.
 
 ## Rules that must always hold
 1. I first see exactly the last lines that I asked for, from a file or a pipe, wherever the chunks'
@@ -47,9 +61,10 @@
   followed. Files are followed meanwhile, unless `--no-follow` is given, which keeps the inputs in
   order. A signal shows a pipe's last lines so far, unless `--no-follow` is given.
 - A file misreports its size if eight reads in a row disagree with it, while its size and time stay
-  the same.
+  the same, or if such a read is denied. A file whose reads use it up loses those eight bytes.
 - Standard input that's redirected from a file is read backward and followed, but has no name to
-  watch. `-` may be given only once.
+  watch. If some of it has been read already, or it's open for writing too, it's read as a pipe.
+  `-` may be given only once.
 - The command exits by itself when nothing is left to follow.
 - A file or a pipe that standard output is redirected to is refused as an input. So is a pipe that
   another input is reading, under any name.

@@ -1,6 +1,7 @@
 # logtail
 Prints the last lines of huge logs, and then follows them all through truncation and replacement.
-Its memory depends on the lines shown, and not on the size of the files.
+Its memory depends on the lines shown, and not on the size of the files. A line is kept whole,
+however long it is.
 
 Build it with `stet release -o out/logtail`. Then:
 
@@ -16,7 +17,7 @@ remembered bytes change or another file takes its name, logtail says so on stand
 it again from its start. It remembers the file's first 4 KB, and the 4 KB that it read last.
 
 It exits with 1 if it gave up on an input, 2 for a wrong command line, 3 if output was lost, and 141
-if the output's reader went away. NOTES.md has the finer rules.
+if a write finds that the output's reader has gone. NOTES.md has the finer rules.
 
 ## How it works
 | In src/ | What it does |
@@ -40,11 +41,13 @@ printed are about steps whose output could be written.
   edges fall, and is followed from just after them. A pipe loses nothing between its turns, prints
   nothing in them until it ends, and then prints exactly its last lines.
 - **Following.** In one turn, a file that still has the remembered bytes prints its next lines once
-  and in order, and doesn't start again. A read that fails loses none of them. A file that's too
-  short or has other bytes gets one message, and is shown from its first byte. A turn that says that
-  it has caught up has reached the end of the file.
-- **Rotation.** Once a successor is found, the old file is read to its end, or until a read fails.
-  Only then does the command move on, with one message, to the new file's first byte.
+  and in order, and doesn't start again. A read that fails loses none of them, and doesn't end the
+  following. A file that's shorter than at the last read, or has other remembered bytes, gets one
+  message, and is shown from its first byte. A turn that says that it has caught up has reached the
+  end of the file.
+- **Rotation.** The file that's opened as a successor is another regular file, with some bytes in it.
+  It's kept while the old file is read to its end, or until a read fails. Only then does the command
+  move on, with one message, to the new file's first byte.
 - **No splices.** An unfinished line is held, with no byte lost, repeated or moved. If it has to be
   shown, it's ended before any more lines are printed, and before its file starts again. With several
   inputs, a header comes whenever the input changes. Nothing comes between two runs of whole lines
@@ -52,7 +55,8 @@ printed are about steps whose output could be written.
 - **Memory.** A file's chain has at most one chunk's bytes besides its last lines, and so does a
   pipe's after each read. That counts the bytes in linked chunks, and not spare chunks or other memory.
 - **Taking turns.** A round takes as many turns as there are inputs, and counts as busy if any of
-  them was. A followed file is read on at most 32 times in a turn.
+  them was. That each input gets one of them is only tested. In a turn, a followed file is read on
+  until it's caught up or fails, or else 32 times.
 
 The limits in package.stet let it write no file, which is checked when it's built and as it runs. The
 compiler also checks that lines reach standard output only through a feed and the printer.
@@ -65,9 +69,12 @@ the command.
 - What joins those steps: the command line, each input's moves from one state to the next, the exit
   codes, and the text of headers and messages.
 - Telling a file from a pipe, finding a rotated log's successor, and waiting for a file that's
-  missing or unreadable.
+  missing, unreadable or stale.
+- Refusing an input that's the output, or a pipe that another input is reading.
 - A file that changes in the middle of a step. A simulated writer appends to the log or empties it
   between any two reads, and real ones race the built command.
-- That it sleeps while the logs are quiet and not while it's behind, and that a pipe gives way.
-- Signals, the reuse of spare chunks, and real time and memory. The scripts in test/ try a sparse
-  terabyte file and a 2 GB pipe, and compare the output with `tail`'s.
+- That it sleeps while the logs are quiet and not while it's behind, and that a pipe gives way and
+  is read to its end, however slow its reads are.
+- Signals, and that they cut no line short.
+- The reuse of spare chunks, and real time and memory. The scripts in test/ try a sparse terabyte
+  file and a 2 GB pipe, and compare the output with `tail`'s.
