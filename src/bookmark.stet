@@ -16,6 +16,7 @@ pub type Bookmark {
 }
   claim @head.size == min(@offset, 4096) and @recent.size == @head.size
 
+// Whether a file with these contents is shorter than it's known to have been.
 pub spec fn Bookmark.has_shrunk(self, contents: [u8]) -> Bool {
   contents.size < @offset or contents.size < @seen_size
 }

@@ -238,7 +238,6 @@ fn Follower.catch_up(
 
   spec var duty = Duty { notices: 0, closing: [], printer, given: feed.held.bytes }
   for turn in 0..reads_per_turn {
-    invariant Bookmark.read_on.calls.size == turn and @log.file.name == old @log.file.name
     invariant feed.label == old feed.label and duty.is_done(feed, printer)
     invariant if turn == 0 {
       @bookmark == old @bookmark

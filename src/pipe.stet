@@ -97,10 +97,9 @@ fn Pipe.read_on(edit self, until: MonotonicTime) -> Bool {
 
 // Reads the rest of an unfinished line, or as much of it as comes in this time.
 pub fn Pipe.finish_line(edit self, time: Duration) {
-  tasks.limit_waits(time, () => @read_to_line_end()) catch io.Error {
-    reason: :busy | :canceled,
-    ..,
-  } {}
+  tasks.limit_waits(time, () => @read_to_line_end()) catch e {
+    if e.reason is not :busy | :canceled { fail e }
+  }
 }
 
 fn Pipe.read_to_line_end(edit self) {
