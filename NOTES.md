@@ -1,26 +1,7 @@
 # Notes
 
 ## Open questions
-- **Is an unfinished last line part of the opening output?** The spec asks both for exactly the last
-  lines and for unfinished lines to be held. When a file is followed, the opening is its last N
-  *finished* lines, and the unfinished one is held. When it isn't followed, nothing can finish that
-  line, so it's shown, and counts as one of the N.
-- **Where does a file start again?** At its first byte, and not at its last N lines, since all that
-  it now holds is new to the operator.
-- **Should a line have a greatest length?** It has none, so one line can take as much memory as its
-  file. That's so after a log is emptied under a writer that doesn't append, as with `app > log`: its
-  next line begins with as many zero bytes as the log had. A 2 GB log then took 2 GB, and a larger
-  one could end the command. Long lines could be split, or such zeros skipped, but the output would
-  no longer be exact. A pipe also holds a long line until enough lines have come after it.
-- **How hard should it try not to miss a rotated log's lines?** It misses what's written to the old
-  file after it has moved on, and any file that comes and goes while it's more than one file behind.
-  It could keep every old file open, but that would keep removed logs on the disk.
-- **May a disk that doesn't answer hold up the other inputs?** It does, since they take turns. A task
-  for each input would avoid that.
-- **Should it exit as soon as its reader has gone?** It notices only at its next write, so
-  `logtail log | grep -m 1 ready` waits for another line.
-- **Should a stream that fails show its last lines so far?** It shows only the error, as when a
-  connection is reset, since those lines may not be the last.
+None.
 
 ## Rules that must always hold
 1. I first see exactly the last lines that I asked for, from a file or a pipe, wherever the chunks'
@@ -35,6 +16,10 @@
 7. My logs are only ever read.
 
 ## Other rules
+- When a file is followed, its opening is its last N *finished* lines, and the unfinished one is
+  held. When it isn't followed, nothing can finish that line, so it's shown, as one of the N.
+- A file starts again at its first byte, and not at its last N lines.
+- A line has no greatest length, and is never split.
 - Only LF ends a line. Every other byte is printed as it is, even to a terminal. Control characters
   in a file's *name* are replaced.
 - An unfinished line is shown when its input ends, before its file starts again, and at SIGINT or
@@ -52,8 +37,10 @@
   bytes in it has the name. The old one is then read to its end, and later writes to it aren't shown.
 - An open file that goes stale, as on a network disk, is opened again by its name, and goes on where
   it left off. If another file has the name, that one starts, and the rest of the old one is lost.
-- What's written and then truncated or rotated away before the command gets to it isn't shown. While
-  it finishes an old file it keeps one successor open, and doesn't look for another.
+- What's written and then truncated away before the command gets to it isn't shown.
+- A file that comes and goes while the command is more than one file behind is missed. Until it
+  moves on, it keeps one successor open, and doesn't look for another.
+- A disk that doesn't answer holds up the other inputs.
 - A file that changes while its last lines are being read is reported, and they're read again.
 - While following, a file that can't be opened or read on is reported once and tried again. One that
   was missing is shown from its start when it appears. Any other failure gives up on that input.
@@ -65,6 +52,8 @@
 - Standard input that's redirected from a file is read backward and followed, but has no name to
   watch. If some of it has been read already, or it's open for writing too, it's read as a pipe.
   `-` may be given only once.
-- The command exits by itself when nothing is left to follow.
+- A stream that fails shows only its error, and not its last lines so far.
+- The command exits by itself when nothing is left to follow. It notices that its reader has gone
+  only at its next write.
 - A file or a pipe that standard output is redirected to is refused as an input. So is a pipe that
   another input is reading, under any name.

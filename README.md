@@ -1,7 +1,6 @@
 # logtail
 Prints the last lines of huge logs, and then follows them all through truncation and replacement.
-Its memory depends on the lines shown, and not on the size of the files. A line is kept whole,
-however long it is.
+Its memory depends on the lines shown, and not on the size of the files.
 
 Build it with `stet release -o out/logtail`. Then:
 
@@ -18,6 +17,17 @@ it again from its start. It remembers the file's first 4 KB, and the 4 KB that i
 
 It exits with 1 if it gave up on an input, 2 for a wrong command line, 3 if output was lost, and 141
 if a write finds that the output's reader has gone. NOTES.md has the finer rules.
+
+## Limits
+- When following, the opening is the last N finished lines. An unfinished one waits for its newline.
+- A file starts again at its first byte, so one that was only partly cut or changed repeats lines.
+- A line has no greatest length, so one line can take as much memory as its file. A pipe holds a
+  long line until enough lines have come after it, even if it's never shown.
+- A file that comes and goes while the command is more than one file behind is missed.
+- A disk that doesn't answer holds up the other inputs, since they take turns.
+- A reader that has gone is noticed at the next write, so `logtail log | grep -m 1 ready` waits for
+  another line.
+- A stream that fails, as when a connection is reset, shows only its error.
 
 ## How it works
 | In src/ | What it does |
