@@ -213,6 +213,9 @@ fn Source.follow(edit self, take follower: Follower, edit session: Session) -> A
 }
 
 fn Source.stop_reading(edit self, take pipe: Pipe, edit printer: Printer) {
+  // It says that the last line may be cut short just when the rest couldn't be read.
+  claim if succeeds { Source.report_cut called == Pipe.finish_line failed _ }
+
   pipe.finish_line(pipe_turn) catch e { @report_cut("{e.reason}", edit printer) }
   @show_piped(pipe, edit printer)
 }

@@ -337,6 +337,18 @@ test "a stop says so if the rest of the held line can't be had" {
   expect Log.lines.size == 1 and Log.lines[0].ends_with("; its last line may be cut short")
 }
 
+test "so does a pipe's, if its read fails after the signal"
+    with Stdin = FakeStdin { input: copy "paid 10".bytes, stays_open: true } {
+  var source = Source(Label { position: 0, name: "-" }, none), session = new_session()
+  take_turns(edit source, edit session)
+  expect Stdout.out.is_empty() and Log.lines.is_empty()
+
+  Stdin.read_into.answer_next(:failed(:other))
+  source.stop(edit session)
+  expect Stdout.out == "paid 10".bytes
+  expect Log.lines == ["logtail: -: {FsError.other}; its last line may be cut short"]
+}
+
 // Follows the log until the writer has made all its moves, and returns what it then holds.
 fn follow_during(edit writer: RacingWriter) -> List<u8> {
   var source = new_source(), session = new_session()
