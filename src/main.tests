@@ -159,6 +159,20 @@ test "a rotated log is read to its end before the new one starts" with scenarios
   })
 }
 
+test "an old file's line is shown whole when it's finished after the move" with scenarios {
+  with_files([("a", "paid 10")], () => {
+    process = start_following("a")
+    meanwhile(() => {
+      io.rename("a", "a.1")
+      append("a", "hello\n")
+    })
+
+    meanwhile(() => append("a.1", "00\n"))
+    expect process.stdout() == "hello\npaid 1000\n"
+    expect process.stderr() == "logtail: a: it has been replaced; starting it again\n"
+  })
+}
+
 test "another file starts again, even if it begins with the same bytes" with scenarios {
   with_files([("a", "started\n")], () => {
     process = start_following("a")

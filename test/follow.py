@@ -6,6 +6,7 @@ import os
 import random
 import signal
 import subprocess
+import threading
 import time
 from concurrent.futures import ThreadPoolExecutor
 from pathlib import Path
@@ -225,6 +226,33 @@ def test_writers_that_append_and_rotate_at_once():
         name, lines = section.split(" <==\n")
         shown[name] += lines
     assert shown == expected
+
+
+def test_workers_that_reopen_a_rotated_log_one_by_one():
+    def work(worker):
+        file = open("workers", "ab", buffering=0)
+        all_have_opened.wait()
+        for number in range(150):
+            if number == 30 + 25 * worker:
+                file.close()
+                file = open("workers", "ab", buffering=0)
+            file.write(b"%d %d\n" % (worker, number))
+            time.sleep(0.02)
+        file.close()
+
+    append("workers", "start\n")
+    all_have_opened = threading.Barrier(4, action=lambda: os.rename("workers", "workers.1"))
+    with following("workers"), ThreadPoolExecutor(4) as pool:
+        wait_for("start\n")
+        list(pool.map(work, range(4)))
+        append("workers", "end\n")
+        wait_for("end\n")
+
+    shown = Path("out").read_text().splitlines()
+    assert len(shown) == 602, len(shown)
+    for name in ["workers.1", "workers"]:
+        written = Path(name).read_text().splitlines()
+        assert [line for line in shown if line in written] == written
 
 
 def test_a_file_that_is_rewritten_while_it_is_read():
