@@ -319,6 +319,12 @@ fn Expected.apply(edit self, action: Edit, bytes: [u8]) {
   contents = if action is :appends { concat([@contents, bytes]) } else { copy bytes }
   if action is not :replaces and contents.starts_with(@contents) {
     @given.extend(contents[@contents.size..])
+  } else if action is :replaces {
+    // The old file's writer ends its line after the new file's lines have been shown.
+    (old_lines, old_rest) = model.split_lines(@given)
+    (new_lines, new_rest) = model.split_lines(contents)
+    @given = concat([old_lines.flatten(), new_lines.flatten(), old_rest, "\n", new_rest])
+    @restarts += 1
   } else {
     if not model.unfinished_line(@given).is_empty() { @given.push('\n') }
     @given.extend(contents)
@@ -355,9 +361,13 @@ test "following two files matches the model" (
       meanwhile(() => match step.action {
         :appends => append(path, bytes)
         :rewrites => rewrite(path, bytes)
-        :replaces => io.save(path, bytes)
+        :replaces => {
+          io.rename(path, "./{step.name}.1")
+          io.save(path, bytes)
+        }
       })
 
+      if step.action is :replaces { meanwhile(() => append("./{step.name}.1", "\n")) }
       expected[Int(step.name)].apply(step.action, bytes)
       for name in Name.all {
         file = expected[Int(name)]
