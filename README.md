@@ -35,7 +35,7 @@ if a write finds that the output's reader has gone. NOTES.md has the finer rules
 | lines | Finds where the last lines of some bytes begin |
 | chain | Links 64 KB chunks, and recycles those that are no longer needed |
 | opening, pipe | Fill a chain: backward from a file, or forward from a pipe |
-| bookmark, follower | Compare remembered bytes, read on, and move to a rotated log's successor |
+| bookmark, tail, follower | Compare remembered bytes, read on, and move to a rotated log's successor |
 | held, feed, output | Hold unfinished lines, and keep the inputs apart |
 | source, main | Take each input from opening to its end, in turns |
 

@@ -3,10 +3,10 @@ import cli
 import io
 import sockets
 import tasks
-import ./follower { Activity }
 import ./lines { LineCount }
 import ./output { Label, Printer }
 import ./source { Session, Source }
+import ./tail { Activity }
 
 const poll_interval = 100ms
 const stop_grace = 1s  // After this long, a signal ends the program wherever it is.

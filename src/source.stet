@@ -3,11 +3,12 @@ import io
 import system { FsError }
 import ./bookmark { Bookmark, Change }
 import ./feed { Feed }
-import ./follower { Activity, Follower, OpenLog }
+import ./follower { Follower }
 import ./lines { LineCount, finished_part, last_finished, unfinished_part }
 import ./opening { Opening }
 import ./output { Label, Printer }
 import ./pipe { Pipe }
+import ./tail { Activity, OpenLog, Tail }
 
 const chunk_size = 64 * 1024
 const buffer_size = 128 * 1024
@@ -81,7 +82,7 @@ pub fn Source.take_turn(edit self, edit session: Session) -> Activity {
 pub fn Source.stop(edit self, edit session: Session) {
   match replace(edit @state, :done) {
     :piped(pipe) => @stop_reading(pipe, edit session.printer)
-    :followed(follower) => @stop_following(follower, edit session)
+    :followed(follower) => @stop_following(follower.into_tail(), edit session)
     :unopened(_) | :opened(_) | :done => {}
   }
 }
@@ -130,8 +131,8 @@ fn Source.show_opening(edit self, take log: OpenLog, edit session: Session) -> S
         io.printed() == gap + finished_part(last_finished(contents, old session.count))
           and @feed.held.bytes == unfinished_part(last_finished(contents, old session.count))
           and result is :followed(follower)
-          and follower.bookmark.offset == contents.size
-          and follower.bookmark.fits(contents)
+          and follower.current.bookmark.offset == contents.size
+          and follower.current.bookmark.fits(contents)
       } else {
         io.printed() == gap + lines.last_lines(contents, old session.count) and result is :done
       }
@@ -220,8 +221,8 @@ fn Source.stop_reading(edit self, take pipe: Pipe, edit printer: Printer) {
   @show_piped(pipe, edit printer)
 }
 
-fn Source.stop_following(edit self, take follower: Follower, edit session: Session) {
-  follower.finish_line(edit @feed, edit session.printer, edit session.buffer) catch e {
+fn Source.stop_following(edit self, take tail: Tail, edit session: Session) {
+  tail.finish_line(edit @feed, edit session.printer, edit session.buffer) catch e {
     match e {
       io.Error(problem) => @report_cut("{problem.reason}", edit session.printer)
       Change(change) => @report_cut(change.message, edit session.printer)

@@ -1,0 +1,160 @@
+// Shows the lines that are added to one open file.
+import io
+import ./bookmark { Bookmark }
+import ./feed { Feed }
+import ./lines { finished_part, unfinished_part }
+import ./output { Printer }
+
+// A file that's far behind gives way to the others after this many reads.
+const reads_per_turn = 32
+
+// Whether a source wants its next turn at once.
+pub type Activity = busy | idle
+
+// On a network disk, an open file can go stale, and then can't say which file it is. So this keeps
+// the Stat that it was opened with.
+pub data OpenLog { file: io.File, stat: io.Stat }
+
+pub fn OpenLog.of(take file: io.File) -> OpenLog { OpenLog { stat: file.stat(), file } }
+
+// An open file, and how far it has been read.
+pub data Tail { log: OpenLog, bookmark: Bookmark }
+
+// Shows the rest of the held line, as far as the file has it, since a read can end anywhere.
+// Fails with a Change if the rest is gone.
+pub fn Tail.finish_line(edit self, edit feed: Feed, edit printer: Printer, edit buffer: [u8]) {
+  while not feed.held.bytes.is_empty() {
+    size = match @bookmark.read_on(@log.file, edit buffer) {
+      :fresh(size) => size
+      :changed(change) => fail change
+    }
+
+    feed.add(lines.first_line(buffer[..size]), edit printer)
+    if size < buffer.size { return }
+  }
+}
+
+// What following has to do with a file, for proofs.
+pub spec data Duty {
+  notices: Int,      // how many times it says that the file starts again
+  closing: [u8],     // what it prints to end the old file's last line
+  printer: Printer,  // the printer after that
+  given: [u8],       // the bytes whose lines it then shows, from the start of a line
+}
+
+// A file that has only grown goes on where it left off. Any other is reported once, and starts
+// again.
+pub spec fn duty_for(
+  contents: [u8],
+  end: Int,
+  bookmark: Bookmark,
+  feed: Feed,
+  printer: Printer,
+) -> Duty {
+  if bookmark.fits(contents) {
+    Duty {
+      notices: 0,
+      closing: [],
+      printer,
+      given: feed.held.bytes + (contents.slice(bookmark.offset, end) else []),
+    }
+  } else {
+    Duty {
+      notices: 1,
+      closing: feed.closing_output(printer),
+      printer: feed.closed(printer),
+      given: contents.slice(0, end) else [],
+    }
+  }
+}
+
+// Whether that's just what has been said and printed, and the feed holds the rest.
+pub spec fn Duty.is_done(self, feed: Feed, printer: Printer) -> Bool {
+  Log.line.calls.size == @notices
+    and io.printed() == @closing + @printer.output_for(feed.label, finished_part(@given))
+    and printer == @printer.after(feed.label, finished_part(@given))
+    and feed.held.bytes == unfinished_part(@given)
+}
+
+// Shows what has been added, and returns `idle` if it reached the end of the file.
+pub fn Tail.catch_up(
+  edit self,
+  edit feed: Feed,
+  edit printer: Printer,
+  edit buffer: [u8],
+) -> Activity {
+  claim never uses files except [files.read]
+  claim Bookmark.read_on.calls.size <= 32
+  claim if succeeds and result is :busy { Bookmark.read_on.calls.size == 32 }
+
+  // Whatever happens to the file meanwhile, it starts again for each change, and for nothing else.
+  claim before Feed.add { last Bookmark.read_on returned :fresh(_) }
+  claim before Feed.restart { last Bookmark.read_on returned :changed(_) }
+  claim after Bookmark.read_on returned :changed(_) { Feed.restart called }
+
+  // Each line is shown once and in order. A read that fails loses none from a file that has grown.
+  claim every contents: List<u8> {
+    if io.holds(@log.file.name, contents)
+        and (succeeds or (fails io.Error and (old @bookmark).fits(contents))) {
+      @bookmark.fits(contents)
+        and duty_for(contents, @bookmark.offset, old @bookmark, old feed, old printer)
+          .is_done(feed, printer)
+    }
+  }
+
+  claim every contents: List<u8> {
+    if succeeds and io.holds(@log.file.name, contents) and result is :idle {
+      @bookmark.offset == contents.size
+    }
+  }
+
+  spec var duty = Duty { notices: 0, closing: [], printer, given: feed.held.bytes }
+  for turn in 0..reads_per_turn {
+    invariant feed.label == old feed.label and duty.is_done(feed, printer)
+    invariant if turn == 0 {
+      @bookmark == old @bookmark
+        and feed == old feed
+        and printer == old printer
+        and duty == Duty { notices: 0, closing: [], printer, given: feed.held.bytes }
+    }
+
+    invariant every contents: List<u8> {
+      if io.holds(@log.file.name, contents) and (turn > 0 or @bookmark.fits(contents)) {
+        @bookmark.fits(contents)
+          and (old @bookmark.offset <= @bookmark.offset or not (old @bookmark).fits(contents))
+          and duty == duty_for(contents, @bookmark.offset, old @bookmark, old feed, old printer)
+      }
+    }
+
+    match @bookmark.read_on(@log.file, edit buffer) {
+      :fresh(size) => {
+        proof lines.parts_of_join(duty.given, buffer[..size])
+        spec duty = Duty { ..duty, given: duty.given + buffer[..size] }
+        feed.add(buffer[..size], edit printer)
+        prove duty.is_done(feed, printer)
+        prove every contents: List<u8> {
+          if io.holds(@log.file.name, contents) {
+            duty == duty_for(contents, @bookmark.offset, old @bookmark, old feed, old printer)
+          }
+        }
+
+        if size < buffer.size { return :idle }
+      }
+      :changed(change) => {
+        spec duty = Duty {
+          notices: duty.notices + 1,
+          closing: duty.closing
+            + duty.printer.output_for(feed.label, finished_part(duty.given))
+            + feed.closing_output(printer),
+          printer: feed.closed(printer),
+          given: [],
+        }
+
+        feed.restart(change.message, edit printer)
+        @bookmark = Bookmark.at_start()
+      }
+    }
+  }
+
+  :busy
+}
