@@ -6,7 +6,8 @@ None.
 ## Rules that must always hold
 1. I first see exactly the last lines that I asked for, from a file or a pipe, wherever the chunks'
    edges fall.
-2. After that I see every line that's added, once and in order.
+2. After that I see every line that's added to a file while it's followed, old or new, once and in
+   that file's order.
 3. No line that I see is made of two files' bytes, or of one file's bytes from before and after it
    started again. Each line is under its own file's name.
 4. When a file shrinks or its remembered bytes change, I'm told, and it starts again. A file that
@@ -22,8 +23,9 @@ None.
 - A line has no greatest length, and is never split.
 - Only LF ends a line. Every other byte is printed as it is, even to a terminal. Control characters
   in a file's *name* are replaced.
-- An unfinished line is shown when its input ends, before its file starts again, and at SIGINT or
-  SIGTERM. It gets a newline if anything is printed after it, or at a signal.
+- An unfinished line is shown when its input ends or its file is closed, before its file starts
+  again, and at SIGINT or SIGTERM, where an old file's comes before the new one's. It gets a newline
+  if anything is printed after it, or at a signal.
 - At a signal, a line that has only been read in part is read to its end first. A pipe gets 25 ms to
   send the rest. If the rest can't be read or is gone, the command says so.
 - After a signal, the command has 1 s to finish printing, and then ends by that signal.
@@ -33,8 +35,13 @@ None.
   growth.
 - Another file at the same name starts again even if it has the remembered bytes, since repeating
   lines does less harm than skipping them.
-- When a log is renamed or removed, the old file stays open and is followed until a file with some
-  bytes in it has the name. The old one is then read to its end, and later writes to it aren't shown.
+- When a log is renamed or removed, the command moves on once a file with some bytes in it has the
+  name, and says so. What the old file holds by then comes first, apart from its unfinished line.
+- The old file is still followed, under the same name, and is read before the new one in each turn.
+  It's closed, with no message, once 30 s have passed since both the move and its last added byte.
+- Each name keeps one old file at most. At the next move, that one is read to its end and closed.
+- An old file that shrinks or changes starts again, as any file does, and the bytes that it then
+  holds count as added. One that can't be read is reported once, and closed.
 - An open file that goes stale, as on a network disk, is opened again by its name, and goes on where
   it left off. If another file has the name, that one starts, and the rest of the old one is lost.
 - What's written and then truncated away before the command gets to it isn't shown.

@@ -15,6 +15,9 @@ A followed file's unfinished line is held until its newline comes. If the file s
 remembered bytes change or another file takes its name, logtail says so on standard error, and shows
 it again from its start. It remembers the file's first 4 KB, and the 4 KB that it read last.
 
+After a rotation, the old file is followed too, under the same name, for writers that haven't
+reopened the log yet. It's closed once 30 seconds have passed since both the move and its last byte.
+
 It exits with 1 if it gave up on an input, 2 for a wrong command line, 3 if output was lost, and 141
 if a write finds that the output's reader has gone. NOTES.md has the finer rules.
 
@@ -23,6 +26,8 @@ if a write finds that the output's reader has gone. NOTES.md has the finer rules
 - A file starts again at its first byte, so one that was only partly cut or changed repeats lines.
 - A line has no greatest length, so one line can take as much memory as its file. A pipe holds a
   long line until enough lines have come after it, even if it's never shown.
+- Each name keeps one old file. What's written to it after 30 quiet seconds, or after the next move,
+  is missed. Lines keep their order within a file, but not between the old file and the new.
 - A file that comes and goes while the command is more than one file behind is missed.
 - A disk that doesn't answer holds up the other inputs, since they take turns.
 - A reader that has gone is noticed at the next write, so `logtail log | grep -m 1 ready` waits for
@@ -35,7 +40,8 @@ if a write finds that the output's reader has gone. NOTES.md has the finer rules
 | lines | Finds where the last lines of some bytes begin |
 | chain | Links 64 KB chunks, and recycles those that are no longer needed |
 | opening, pipe | Fill a chain: backward from a file, or forward from a pipe |
-| bookmark, tail, follower | Compare remembered bytes, read on, and move to a rotated log's successor |
+| bookmark, tail | Compare remembered bytes, and read on in one file |
+| follower, old_file | Move to a rotated log's successor, and keep following the file before it |
 | held, feed, output | Hold unfinished lines, and keep the inputs apart |
 | source, main | Take each input from opening to its end, in turns |
 
@@ -57,7 +63,10 @@ printed are about steps whose output could be written.
   end of the file.
 - **Rotation.** The file that's opened as a successor is another regular file, with some bytes in it.
   It's kept while the old file is read to its end, or until a read fails. Only then does the command
-  move on, with one message, to the new file's first byte.
+  move on, with one message, to the new file's first byte. The old file keeps its place and its held
+  line, unless that read failed, and is then read on as any file is. It's closed only after a read
+  that reached its end or was reported to have failed, and its held line is then shown. No move is
+  made while an earlier old file is open.
 - **No splices.** An unfinished line is held, with no byte lost, repeated or moved. If it has to be
   shown, it's ended before any more lines are printed, and before its file starts again. With several
   inputs, a header comes whenever the input changes. Nothing comes between two runs of whole lines
@@ -80,11 +89,12 @@ the command.
   codes, and the text of headers and messages.
 - Telling a file from a pipe, finding a rotated log's successor, and waiting for a file that's
   missing, unreadable or stale.
+- When an old file's 30 seconds begin and end.
 - Refusing an input that's the output, or a pipe that another input is reading.
 - A file that changes in the middle of a step. A simulated writer appends to the log or empties it
   between any two reads, and real ones race the built command.
 - That it sleeps while the logs are quiet and not while it's behind, and that a pipe gives way and
   is read to its end, however slow its reads are.
-- Signals, and that they cut no line short.
+- Signals, that they cut no line short without a word, and that an old file's line comes first.
 - The reuse of spare chunks, and real time and memory. The scripts in test/ try a sparse terabyte
   file and a 2 GB pipe, and compare the output with `tail`'s.

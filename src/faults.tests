@@ -6,6 +6,7 @@ pub data TroubledDisk {
   read_time: Duration = 0s,           // A read that's cut off before this gives nothing.
   sizeless_kind: FileKind? = none,    // Open files seem to be of this kind, and to have no bytes.
   late_rename: (Path, Path)? = none,  // Another program does this just before the next open.
+  unreadable: Stat? = none,           // This file can be looked at, but not read.
   handles: List<FileId> = [],         // those that have been used
   stale: List<FileId> = [],
 }
@@ -35,6 +36,10 @@ pub TroubledDisk is Disk {
     edit into: [u8],
   ) -> Disk.read_at_yielding {
     if @is_stale(file) { return :failed(:other) }
+    if @unreadable is some(bad) and Disk.stat_file(file) is :ok(stat) and stat.is_same_file(bad) {
+      return :failed(:other)
+    }
+
     if tasks.sleep(@read_time) is not :woke { return :timed_out }
     Disk.read_at_yielding(file, at, edit into)
   }

@@ -85,3 +85,7 @@ pub fn Feed.restart(edit self, reason: Str, edit printer: Printer) {
   @flush(edit printer)
   printer.notify(@label, "{reason}; starting it again")
 }
+
+pub fn Feed.report_cut(self, reason: Str, edit printer: Printer) {
+  printer.notify(@label, "{reason}; its last line may be cut short")
+}

@@ -1,13 +1,16 @@
-// Follows one file as it grows, and moves on to another that takes its name.
+// Follows a name: the file that has it, and for a while the one that had it before.
 import io
+import system { FsError }
 import ./bookmark { Bookmark }
 import ./feed { Feed }
+import ./old_file { OldFile }
 import ./output { Label, Printer }
 import ./tail { Activity, OpenLog, Tail }
 
 pub type Follower {
   path: Path?,  // none for standard input
   pub readonly current: Tail,
+  pub readonly old_file: OldFile? = none,
   successor: OpenLog? = none,  // kept open, since it may lose the name before its turn comes
   name_problem: Text? = none,  // what was last said about `path`, so that it's said only once
 }
@@ -19,7 +22,7 @@ pub fn Follower.new(take path: Path?, take log: OpenLog, take bookmark: Bookmark
   Follower { path, current: Tail { log, bookmark } }
 }
 
-// Shows what has been added. `buffer` is scratch space.
+// Shows what has been added to the current file, or moves on from it. `buffer` is scratch space.
 pub fn Follower.take_turn(
   edit self,
   edit feed: Feed,
@@ -27,23 +30,30 @@ pub fn Follower.take_turn(
   edit buffer: [u8],
 ) -> Activity {
   // Each turn reads on, and what's proved of that isn't undone here.
-  claim never uses Stdout except [Tail.catch_up, Follower.move_to, Printer.notify]
-  claim if succeeds { Tail.catch_up.calls.size == 1 }
-  claim if succeeds and result is :idle { Tail.catch_up returned :idle }
-  claim before Tail.catch_up(reading, given) {
-    reading.bookmark == old @current.bookmark and given == old feed
+  claim never uses Stdout except [
+    Follower.catch_up,
+    Follower.follow_old_file,
+    Follower.move_to,
+    Printer.notify,
+  ]
+  claim if succeeds { Follower.catch_up.calls.size == 1 }
+  claim if succeeds and result is :idle { Follower.catch_up returned :idle }
+  claim before Follower.catch_up(reading, given) {
+    reading.current.bookmark == old @current.bookmark and given == old feed
   }
 
   claim Follower.move_to called
-    or (every Tail.catch_up(reading, left) returned _ {
-      @current.bookmark == reading.bookmark and feed == left
+    or (every Follower.catch_up(reading, left) returned _ {
+      @current.bookmark == reading.current.bookmark and feed == left
     })
 
-  // The old file is read to its end, or until it fails, after it was found to have been replaced.
+  // A file is read to its end, or until it fails, after it was found to have been replaced.
   claim before Follower.find_successor { Tail.catch_up never called }
-  claim before Follower.move_to { Tail.catch_up returned :idle or Tail.catch_up failed _ }
+  claim before Follower.move_to {
+    Follower.catch_up returned :idle or Follower.catch_up failed _
+  }
 
-  // A successor that has been found is moved to, or else kept while the old file has more.
+  // A successor that has been found is moved to, or else kept while an earlier file has more.
   claim before Follower.find_successor { old @successor is none }
   claim if succeeds {
     (old @successor is none and not Follower.find_successor returned some(_))
@@ -53,37 +63,122 @@ pub fn Follower.take_turn(
 
   successor = @successor.take()
     else @find_successor(feed.label, edit printer)
-    else return @current.catch_up(edit feed, edit printer, edit buffer)
+    else return @catch_up(edit feed, edit printer, edit buffer)
 
-  activity = @current.catch_up(edit feed, edit printer, edit buffer) catch io.Error(e) {
-    // On a network disk, a file that has been replaced may never be readable again.
-    printer.notify(feed.label, "the rest of the old file can't be read: {e.reason}")
+  // On a network disk, a file that has been replaced may never be readable again.
+  var failure: FsError? = none
+  activity = @catch_up(edit feed, edit printer, edit buffer) catch io.Error(e) {
+    failure = e.reason
     Activity.idle
   }
 
-  match activity {
-    :idle => @move_to(successor, edit feed, edit printer)
-    :busy => @successor = successor
+  if activity is :idle
+      and @follow_old_file(edit printer, edit buffer, is_last_turn: true) is :idle {
+    @move_to(successor, failure, edit feed, edit printer)
+  } else {
+    @successor = successor
   }
 
   :busy
 }
 
-pub fn Follower.into_tail(take self) -> Tail { take @current }
+// This has its own name so that claims can tell the current file's reads from the old one's.
+fn Follower.catch_up(
+  edit self,
+  edit feed: Feed,
+  edit printer: Printer,
+  edit buffer: [u8],
+) -> Activity {
+  @current.catch_up(edit feed, edit printer, edit buffer)
+}
 
-fn Follower.move_to(edit self, take successor: OpenLog, edit feed: Feed, edit printer: Printer) {
-  // It says so, and starts at the new file's first byte with nothing left of the old one's line.
+// Shows what has been added to the old file. If it's at its end, its last turn closes it.
+pub fn Follower.follow_old_file(
+  edit self,
+  edit printer: Printer,
+  edit buffer: [u8],
+  is_last_turn: Bool = false,
+) -> Activity {
+  claim never uses Stdout except [OldFile.read_on, OldFile.close]
+  claim if succeeds { OldFile.read_on.calls.size == Int(old @old_file is not none) }
+  claim if succeeds { (result is :busy) == OldFile.read_on returned :behind }
+
+  // It's closed, with its held line shown, just when it's over or has ended its last turn.
+  claim if succeeds and old @old_file is not none {
+    OldFile.close called == (@old_file is none)
+      and OldFile.close called
+        == (OldFile.read_on returned :over
+          or (is_last_turn and OldFile.read_on returned :caught_up))
+  }
+
+  var old_file = @old_file.take() else return :idle
+  progress = old_file.read_on(edit printer, edit buffer)
+  if progress is :over or (progress is :caught_up and is_last_turn) {
+    old_file.close(edit printer)
+  } else {
+    @old_file = old_file
+  }
+
+  if progress is :behind { :busy } else { :idle }
+}
+
+// Shows the held lines at a signal.
+pub fn Follower.stop(take self, edit feed: Feed, edit printer: Printer, edit buffer: [u8]) {
+  if @old_file.take() is some(old_file) { old_file.stop(edit printer, edit buffer) }
+  @current.stop(edit feed, edit printer, edit buffer)
+}
+
+// `failure` is why the current file couldn't be read to its end, if it couldn't.
+fn Follower.move_to(
+  edit self,
+  take successor: OpenLog,
+  failure: FsError?,
+  edit feed: Feed,
+  edit printer: Printer,
+) {
+  proved require @old_file is none
+
+  // It starts at the new file's first byte, with nothing left of the old one's line.
   claim if succeeds {
-    Log.line.calls.size == 1
-      and io.printed() == (old feed).closing_output(old printer)
-      and feed.held.bytes.is_empty()
+    feed.held.bytes.is_empty()
+      and feed.label == old feed.label
       and not printer.is_mid_line
       and @current.log.file.name == old successor.file.name
       and @current.bookmark.offset == 0
   }
 
+  // It says so, and the old file goes on from where it was, with its line still held.
+  claim if succeeds and failure is none {
+    Log.line.calls.size == 1
+      and io.printed() == (if old printer.is_mid_line { "\n".bytes } else { [] })
+      and @old_file is some(kept)
+      and kept.tail.log.file.name == old @current.log.file.name
+      and kept.tail.bookmark == old @current.bookmark
+      and kept.feed == old feed
+  }
+
+  // One that can't be read is reported too, and closed with its line shown and ended.
+  claim if succeeds and failure is not none {
+    Log.line.calls.size == 2
+      and io.printed()
+        == (if old printer.is_mid_line { "\n".bytes } else { [] })
+          + (old feed).closing_output((old printer).with_line_ended())
+      and @old_file is none
+  }
+
+  old_file = OldFile(
+    replace(edit @current, Tail { log: successor, bookmark: Bookmark.at_start() }),
+    replace(edit feed, Feed(feed.label)),
+  )
+
+  if failure is some(reason) {
+    old_file.report_unreadable(reason, edit printer)
+    old_file.close(edit printer)
+  } else {
+    @old_file = old_file
+  }
+
   feed.restart("it has been replaced", edit printer)
-  @current = Tail { log: successor, bookmark: Bookmark.at_start() }
 }
 
 fn Follower.find_successor(edit self, label: Label, edit printer: Printer) -> OpenLog? {

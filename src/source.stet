@@ -8,7 +8,7 @@ import ./lines { LineCount, finished_part, last_finished, unfinished_part }
 import ./opening { Opening }
 import ./output { Label, Printer }
 import ./pipe { Pipe }
-import ./tail { Activity, OpenLog, Tail }
+import ./tail { Activity, OpenLog }
 
 const chunk_size = 64 * 1024
 const buffer_size = 128 * 1024
@@ -82,7 +82,7 @@ pub fn Source.take_turn(edit self, edit session: Session) -> Activity {
 pub fn Source.stop(edit self, edit session: Session) {
   match replace(edit @state, :done) {
     :piped(pipe) => @stop_reading(pipe, edit session.printer)
-    :followed(follower) => @stop_following(follower.into_tail(), edit session)
+    :followed(follower) => follower.stop(edit @feed, edit session.printer, edit session.buffer)
     :unopened(_) | :opened(_) | :done => {}
   }
 }
@@ -193,11 +193,15 @@ fn Source.show_piped(edit self, take pipe: Pipe, edit printer: Printer) {
 
 fn Source.follow(edit self, take follower: Follower, edit session: Session) -> Activity {
   // It shows no held line, and no failure makes it stop following.
-  claim never uses Stdout except [Follower.take_turn, Printer.notify]
+  claim never uses Stdout except [Follower.follow_old_file, Follower.take_turn, Printer.notify]
   claim if succeeds {
     Follower.take_turn.calls.size == 1 and @state is :followed(_)
   }
 
+  claim before Follower.take_turn { Follower.follow_old_file(is_last_turn: false) returned _ }
+
+  // The old file goes first, since its lines are likely to be the older ones.
+  old_activity = follower.follow_old_file(edit session.printer, edit session.buffer)
   activity = follower.take_turn(
     edit @feed,
     edit session.printer,
@@ -205,41 +209,25 @@ fn Source.follow(edit self, take follower: Follower, edit session: Session) -> A
   ) catch io.Error(e) {
     @report_delay(e.reason, edit session.printer)
     @state = :followed(follower)
-    return :idle
+    return old_activity
   }
 
   @delay = none
   @state = :followed(follower)
-  activity
+  if old_activity is :busy { :busy } else { activity }
 }
 
 fn Source.stop_reading(edit self, take pipe: Pipe, edit printer: Printer) {
   // It says that the last line may be cut short just when the rest couldn't be read.
-  claim if succeeds { Source.report_cut called == Pipe.finish_line failed _ }
+  claim if succeeds { Feed.report_cut called == Pipe.finish_line failed _ }
 
-  pipe.finish_line(pipe_turn) catch e { @report_cut("{e.reason}", edit printer) }
+  pipe.finish_line(pipe_turn) catch e { @feed.report_cut("{e.reason}", edit printer) }
   @show_piped(pipe, edit printer)
-}
-
-fn Source.stop_following(edit self, take tail: Tail, edit session: Session) {
-  tail.finish_line(edit @feed, edit session.printer, edit session.buffer) catch e {
-    match e {
-      io.Error(problem) => @report_cut("{problem.reason}", edit session.printer)
-      Change(change) => @report_cut(change.message, edit session.printer)
-      output.OutputLost(lost) => fail lost
-    }
-  }
-
-  @feed.flush(edit session.printer)
 }
 
 fn Source.report_delay(edit self, reason: FsError, edit printer: Printer) {
   if @delay != reason { printer.notify(@feed.label, "{reason}; waiting for it") }
   @delay = reason
-}
-
-fn Source.report_cut(self, reason: Str, edit printer: Printer) {
-  printer.notify(@feed.label, "{reason}; its last line may be cut short")
 }
 
 fn Source.give_up(self, reason: Str, edit session: Session) -> State {

@@ -51,6 +51,100 @@ test "nor does one that can't even be looked at" {
   expect Stdout.out == "1\nnew\n".bytes
 }
 
+// Follows "log" through a rotation, and returns the old file, whose line "paid 10" is being held.
+fn rotate_mid_line(edit source: Source, edit session: Session) -> io.File {
+  Fs.files["log"] = copy "paid 10".bytes
+  old_file = io.open_to_write("log")
+  take_turns(edit source, edit session)
+  io.save("log", "new\n")
+  take_turns(edit source, edit session)
+  expect Stdout.out == "new\n".bytes and Log.lines.size == 1
+  old_file
+}
+
+test "an old file that fails after the move is reported once, and closed" {
+  var source = new_source(), session = new_session()
+  old_file = rotate_mid_line(edit source, edit session)
+  Disk.read_at_yielding.answer_next(:failed(:other))
+  take_turns(edit source, edit session)
+  old_file.add("00\n")
+  io.open_to_write("log").add("more\n")
+  take_turns(edit source, edit session)
+  expect Stdout.out == "new\npaid 10\nmore\n".bytes and Disk.open_count() == 2
+  expect Log.lines.size == 2 and Log.lines[1].contains("the rest of the old file can't be read")
+}
+
+test "an old file that's rewritten starts again, and its time does too" {
+  var source = new_source(), session = new_session()
+  old_file = rotate_mid_line(edit source, edit session)
+  for contents in ["sent 1\n", "sent 2\n"] {
+    _ = tasks.sleep(20s)
+    old_file.write_at(0, contents)
+    take_turns(edit source, edit session)
+  }
+
+  _ = tasks.sleep(20s)
+  take_turns(edit source, edit session)
+  old_file.add("sent 3\n")
+  take_turns(edit source, edit session)
+  expect Stdout.out == "new\npaid 10\nsent 1\nsent 2\nsent 3\n".bytes
+  expect Log.lines[1..]
+    == List.filled(2, "logtail: log: its contents have changed; starting it again")
+}
+
+test "an old file isn't closed unread after the command has been held up" {
+  var source = new_source(), session = new_session()
+  old_file = rotate_mid_line(edit source, edit session)
+  for _ in 0..2 {
+    old_file.add("0")
+    _ = tasks.sleep(1m)
+    take_turns(edit source, edit session)
+  }
+
+  old_file.add("\n")
+  take_turns(edit source, edit session)
+  expect Stdout.out == "new\npaid 1000\n".bytes
+}
+
+test "an old file that's far behind gives way, and is read to its end at the next move" {
+  var source = new_source(), session = new_session()
+  old_file = rotate_mid_line(edit source, edit session)
+  session.buffer = [0]
+  backlog = "line\n".repeat(50)
+  old_file.add("00\n{backlog}cut")
+  io.open_to_write("log").add("more\n")
+  expect source.take_turn(edit session) is :busy
+  io.save("log", "third\n")
+  while source.take_turn(edit session) is :busy {}
+
+  (before, some(after)) = Stdout.out.cut_bytes("more\n") else panic("the current file was skipped")
+  expect concat([before, after]) == "new\npaid 1000\n{backlog}cut\nthird\n".bytes
+  expect after.contains("line") and Log.lines.size == 2
+}
+
+test "there's no sleep while an old file is behind, even if the new one can't be read" {
+  var source = new_source(), session = new_session()
+  old_file = rotate_mid_line(edit source, edit session)
+  session.buffer = [0]
+  old_file.add("0".repeat(100))
+  with Disk = TroubledDisk { unreadable: io.stat("log") } {
+    expect source.take_turn(edit session) is :busy
+  }
+
+  expect Log.lines.size == 2 and Log.lines[1].ends_with("; waiting for it")
+}
+
+test "a stop finishes the old file's line, and then the new one's" {
+  var source = new_source(), session = new_session()
+  old_file = rotate_mid_line(edit source, edit session)
+  io.open_to_write("log").add("ha")
+  take_turns(edit source, edit session)
+  io.open_to_write("log").add("lf\n")
+  old_file.add("00\n")
+  source.stop(edit session)
+  expect Stdout.out == "new\npaid 1000\nhalf\n".bytes and Log.lines.size == 1
+}
+
 data NetworkStep { is_replaced: Bool, goes_stale: Bool }
 
 test "whenever open files go stale, each line that the name leads to is shown once" (

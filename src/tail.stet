@@ -1,6 +1,6 @@
 // Shows the lines that are added to one open file.
 import io
-import ./bookmark { Bookmark }
+import ./bookmark { Bookmark, Change }
 import ./feed { Feed }
 import ./lines { finished_part, unfinished_part }
 import ./output { Printer }
@@ -20,9 +20,22 @@ pub fn OpenLog.of(take file: io.File) -> OpenLog { OpenLog { stat: file.stat(), 
 // An open file, and how far it has been read.
 pub data Tail { log: OpenLog, bookmark: Bookmark }
 
+// Shows the held line at a signal, with its rest if that has only been read in part.
+pub fn Tail.stop(edit self, edit feed: Feed, edit printer: Printer, edit buffer: [u8]) {
+  @finish_line(edit feed, edit printer, edit buffer) catch e {
+    match e {
+      io.Error(problem) => feed.report_cut("{problem.reason}", edit printer)
+      Change(change) => feed.report_cut(change.message, edit printer)
+      output.OutputLost(lost) => fail lost
+    }
+  }
+
+  feed.flush(edit printer)
+}
+
 // Shows the rest of the held line, as far as the file has it, since a read can end anywhere.
 // Fails with a Change if the rest is gone.
-pub fn Tail.finish_line(edit self, edit feed: Feed, edit printer: Printer, edit buffer: [u8]) {
+fn Tail.finish_line(edit self, edit feed: Feed, edit printer: Printer, edit buffer: [u8]) {
   while not feed.held.bytes.is_empty() {
     size = match @bookmark.read_on(@log.file, edit buffer) {
       :fresh(size) => size

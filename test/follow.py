@@ -62,7 +62,9 @@ def test_truncation_and_rotation():
         append("app.log.1", "late")
         append("app.log", "new\n")
         wait_for("new\n")
-    assert Path("out").read_text() == "last\nshort\nlate\nnew\n"
+        append("app.log.1", "r\n")
+        wait_for("later\n")
+    assert Path("out").read_text() == "last\nshort\nnew\nlater\n"
     assert errors()[-1] == "logtail: app.log: it has been replaced; starting it again"
 
 
