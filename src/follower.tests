@@ -17,7 +17,12 @@ table Pause | time: Duration {
   almost    | 29_999ms
 }
 
-type Step = appends(Age, List<Symbol>) | empties(Age) | rotates(List<Symbol>) | waits(Pause)
+type Step =
+  | appends(Age, List<Symbol>)
+  | empties(Age)
+  | rotates(List<Symbol>)
+  | rotates_back
+  | waits(Pause)
 
 data ModelFile {
   is_followed: Bool = true,
@@ -92,6 +97,12 @@ fn Expected.take_step(edit self, step: Step) {
       @files = [ModelFile {}, ModelFile { ..@files[0], quiet_for: 0s }]
       @append(:newest, bytes)
     }
+    // Other tests cover a closed file that gets the name, and an empty one.
+    :rotates_back => if @follows(:older) and @files[1].size > 0 {
+      expect io.swap(path_of(:newest), path_of(:older))
+      @say("it has been replaced by its old file; going on with both")
+      @files = [@files[1], ModelFile { ..@files[0], quiet_for: 0s }]
+    }
     :waits(pause) => {
       _ = tasks.sleep(pause.time)
       @files[1].quiet_for += pause.time
@@ -143,5 +154,19 @@ test "an old file is closed 30 s after the move or its last byte, and no sooner"
     :waits(:brief),
     :waits(:almost),
     :appends(:older, [:newline]),
+  ])
+}
+
+test "an old file that gets its name back shows no line twice" {
+  check_steps([
+    :appends(:newest, [:letter, :newline, :letter]),
+    :rotates([]),
+    :waits(:half),
+    :rotates_back,
+    :waits(:almost),
+    :appends(:older, [:newline]),
+    :waits(:almost),
+    :waits(:almost),
+    :appends(:newest, [:newline]),
   ])
 }
