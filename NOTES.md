@@ -1,7 +1,10 @@
 # Notes
 
 ## Open questions
-None.
+- **What if the old file gets its name back while it's still followed?** A move starts the new file
+  at its first byte, but that would show this one's lines twice, which rule 2 forbids. So the two
+  files trade places, and each goes on where it left off. The message is "it has been replaced by its
+  old file; going on with both", since "starting it again" would be untrue.
 
 ## Rules that must always hold
 1. I first see exactly the last lines that I asked for, from a file or a pipe, wherever the chunks'
@@ -34,7 +37,7 @@ None.
   read. A rewrite that's no shorter, and keeps all the remembered bytes in their places, looks like
   growth.
 - Another file at the same name starts again even if it has the remembered bytes, since repeating
-  lines does less harm than skipping them.
+  lines does less harm than skipping them. So does an old file that comes back after it was closed.
 - When a log is renamed or removed, the command moves on once a file with some bytes in it has the
   name, and says so. What the old file holds by then comes first, apart from its unfinished line.
 - The old file is still followed, under the same name, and is read before the new one in each turn.

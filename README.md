@@ -66,7 +66,8 @@ printed are about steps whose output could be written.
   move on, with one message, to the new file's first byte. The old file keeps its place and its held
   line, unless that read failed, and is then read on as any file is. It's closed only after a read
   that reached its end or was reported to have failed, and its held line is then shown. No move is
-  made while an earlier old file is open.
+  made while an earlier old file is open. If that file is the successor, the two trade places
+  instead, and each keeps its place and its held line.
 - **No splices.** An unfinished line is held, with no byte lost, repeated or moved. If it has to be
   shown, it's ended before any more lines are printed, and before its file starts again. With several
   inputs, a header comes whenever the input changes. Nothing comes between two runs of whole lines

@@ -43,6 +43,7 @@ pub fn Follower.take_turn(
   }
 
   claim Follower.move_to called
+    or Follower.move_back called
     or (every Follower.catch_up(reading, left) returned _ {
       @current.bookmark == reading.current.bookmark and feed == left
     })
@@ -53,11 +54,17 @@ pub fn Follower.take_turn(
     Follower.catch_up returned :idle or Follower.catch_up failed _
   }
 
+  // A file that's still being followed is never taken for a new one.
+  claim before Follower.move_to(_, next) {
+    not (old @old_file is some(followed) and followed.is_same_file(next))
+  }
+
   // A successor that has been found is moved to, or else kept while an earlier file has more.
   claim before Follower.find_successor { old @successor is none }
   claim if succeeds {
     (old @successor is none and not Follower.find_successor returned some(_))
       or Follower.move_to called
+      or Follower.move_back called
       or (Tail.catch_up returned :busy and @successor is not none)
   }
 
@@ -72,7 +79,9 @@ pub fn Follower.take_turn(
     Activity.idle
   }
 
-  if activity is :idle
+  if @old_file is some(old_file) and old_file.is_same_file(successor) {
+    @move_back(edit feed, edit printer)
+  } else if activity is :idle
       and @follow_old_file(edit printer, edit buffer, is_last_turn: true) is :idle {
     @move_to(successor, failure, edit feed, edit printer)
   } else {
@@ -179,6 +188,25 @@ fn Follower.move_to(
   }
 
   feed.restart("it has been replaced", edit printer)
+}
+
+// The old file has its name back. Starting it again would repeat its lines.
+fn Follower.move_back(edit self, edit feed: Feed, edit printer: Printer) {
+  // Each file keeps its place and its held line.
+  claim if succeeds {
+    old @old_file is some(returned)
+      and @current.bookmark == returned.tail.bookmark
+      and @current.log.file.name == returned.tail.log.file.name
+      and feed == returned.feed
+      and @old_file is some(kept)
+      and kept.tail.bookmark == old @current.bookmark
+      and kept.tail.log.file.name == old @current.log.file.name
+      and kept.feed == old feed
+  }
+
+  edit old_file = @old_file else panic("only an old file can get its name back")
+  old_file.trade_places(edit @current, edit feed)
+  printer.notify(feed.label, "it has been replaced by its old file; going on with both")
 }
 
 fn Follower.find_successor(edit self, label: Label, edit printer: Printer) -> OpenLog? {

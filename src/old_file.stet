@@ -3,7 +3,7 @@ import io
 import system { FsError }
 import ./feed { Feed }
 import ./output { Printer }
-import ./tail { Tail }
+import ./tail { OpenLog, Tail }
 
 const quiet_time = 30s
 
@@ -18,6 +18,15 @@ pub type Progress = behind | caught_up | over
 
 pub fn OldFile.new(take tail: Tail, take feed: Feed) -> OldFile {
   OldFile { tail, feed, active_at: Clock.monotonic() }
+}
+
+pub fn OldFile.is_same_file(self, log: OpenLog) -> Bool { @tail.log.stat.is_same_file(log.stat) }
+
+// Gives up its file, and follows this one in its place.
+pub fn OldFile.trade_places(edit self, edit tail: Tail, edit feed: Feed) {
+  swap(edit @tail, edit tail)
+  swap(edit @feed, edit feed)
+  @active_at = Clock.monotonic()
 }
 
 // Shows what has been added.
