@@ -43,6 +43,30 @@ test "a file and a pipe both match the model" (symbols: List<Symbol>, count: Sma
   })
 }
 
+test "zeros at the start of a line are no part of it" with scenarios {
+  (log, count, shown) = each(
+    ("{"\0".repeat(12)}after 1\nafter 2\n", 300, "after 1\nafter 2\n"),
+    ("\n\0\0\0\0\0\0after 1\nafter 2\n", 3, "\nafter 1\nafter 2\n"),
+    ("one\n\0\0\0two\n\0three", 2, "two\nthree"),
+    ("\0a\0\0b\0\n", 10, "a\0\0b\0\n"),
+    ("one\n\0\0\ntwo\n", 2, "\ntwo\n"),
+    ("one\ntwo\n\0\0\0", 1, "two\n"),
+    ("one\ntwo\nthree\n\0\0", 2, "two\nthree\n"),
+  )
+
+  with_files([("log", log)], () => {
+    expect run_once("-n {count} log") == CommandResult { stdout: shown }
+    expect run_command("-n {count}", input: log) == CommandResult { stdout: shown }
+  })
+}
+
+test "an input with nothing but zeros has no line" with scenarios {
+  with_files([("a.log", "\0\0\0\0"), ("b.log", "\0\0b\n")], () => {
+    expect run_once("a.log b.log")
+      == CommandResult { stdout: "==> a.log <==\n\n==> b.log <==\nb\n" }
+  })
+}
+
 test "each input's lines are under its name, and never joined to another's" with scenarios {
   with_files([("a", "1\n2"), ("b", "3\n"), ("empty", "")], () => {
     expect run_once("a b empty - a", input: "4") == CommandResult {
@@ -139,6 +163,18 @@ test "a file that shrinks or is rewritten starts again" with scenarios {
     meanwhile(() => append("a", "more\n"))
     expect process.stdout() == "1\ncut\n{contents}more\n"
     expect process.stderr() == "logtail: a: {message}; starting it again\n"
+  })
+}
+
+test "a log that's emptied under a writer that keeps its place shows no zeros" with scenarios {
+  left = each("", "\n")
+  with_files([("a", "before\n")], () => {
+    process = start_following("a")
+    meanwhile(() => rewrite("a", left))
+    meanwhile(() => io.open_to_write("a").write_at(300_000, "after\n\0\0"))
+    process.signal(:int)
+    expect process.wait_for_exit(1m) == 130 and process.stdout() == "before\n{left}after\n"
+    expect process.stderr() == "logtail: a: it has shrunk; starting it again\n"
   })
 }
 

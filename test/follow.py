@@ -50,6 +50,13 @@ def run(*arguments, stdout=subprocess.PIPE, **options):
     return subprocess.run(command, stdout=stdout, stderr=subprocess.PIPE, text=True, **options)
 
 
+def check_memory(process):
+    status = Path(f"/proc/{process.pid}/status")
+    if status.exists():
+        peak_kb = int(status.read_text().split("VmHWM:")[1].split()[0])
+        assert peak_kb < 16 * 1024, peak_kb
+
+
 def test_truncation_and_rotation():
     append("app.log", "old\nlast\n")
     with following("-n", "1", "app.log"):
@@ -281,10 +288,21 @@ def test_following_takes_no_more_memory_as_the_file_grows():
         for _ in range(100):
             append("growing", ("x" * 99 + "\n") * 10_000)
         wait_until(lambda: os.path.getsize("out") == os.path.getsize("growing"))
-        status = Path(f"/proc/{process.pid}/status")
-        if status.exists():
-            peak_kb = int(status.read_text().split("VmHWM:")[1].split()[0])
-            assert peak_kb < 16 * 1024, peak_kb
+        check_memory(process)
+
+
+def test_a_log_that_is_emptied_under_a_writer_that_keeps_its_place():
+    with open("emptied", "wb", buffering=0) as app:
+        app.seek(2**30)
+        app.write(b"\nbefore\n")
+        with following("-n", "1", "emptied") as process:
+            wait_for("before\n")
+            os.truncate("emptied", 0)
+            wait_for("it has shrunk; starting it again\n", "err")
+            app.write(b"after 1\nafter 2\n")
+            wait_until(lambda: os.path.getsize("out") >= len("before\nafter 1\nafter 2\n"))
+            check_memory(process)
+    assert Path("out").read_text() == "before\nafter 1\nafter 2\n" and len(errors()) == 1
 
 
 for name, test in list(globals().items()):

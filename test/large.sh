@@ -32,6 +32,19 @@ seq 300 | cmp - out
 head -c 200M /dev/zero | within_mb 16 -n 0 > out
 [ ! -s out ]
 
+# A log that was emptied at a gigabyte, under a writer that kept its place.
+truncate -s 1G emptied
+seq 2 >> emptied
+within_mb 16 --no-follow -n 300 emptied > out
+seq 2 | cmp - out
+cat emptied | within_mb 16 -n 300 > out
+seq 2 | cmp - out
+
+# Zeros after the last newline are no line.
+truncate -s 2G emptied
+within_mb 16 --no-follow -n 1 emptied > out
+echo 2 | cmp - out
+
 # Many lines take little more than their own 80 MB.
 seq 20000000 29999999 > many
 within_mb 110 --no-follow -n 9000000 many > out
