@@ -15,7 +15,7 @@ test "every chunk is linked or spare, and there are no more than the lines need"
   count: SmallCount,
   chunk_size: SmallChunk,
 ) {
-  log = model.bytes_of(symbols)
+  log = model.all_lines(model.bytes_of(symbols))  // A chain is only ever given lines.
   var chain = Chain(), most_needed = 0
   for at in 0..log.size {
     chain.append(log[at..at + 1], chunk_size)

@@ -4,6 +4,8 @@ import ./lines { finished_part, newline, unfinished_part }
 pub type HeldLine { pub readonly bytes: List<u8> = [] }
   // A finished line is never held back.
   claim not @bytes.has('\n')
+  // Nor is a zero at the start of a line.
+  claim @bytes.first() != 0
 
 pub fn HeldLine.new() -> HeldLine { HeldLine {} }
 

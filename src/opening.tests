@@ -26,6 +26,18 @@ test "the last lines are exact, wherever chunk edges fall" (
   }
 }
 
+test "so are they when runs of zeros span several chunks" (
+  symbols: List<Symbol>,
+  run: SmallChunk,
+  count: SmallCount,
+  chunk_size: SmallChunk,
+) {
+  log = model.bytes_of(symbols)
+    .flat_map(byte => List.filled(if byte == 0 { 3 * run } else { 1 }, byte))
+  Opening { last_lines, .. } = read(open_log(log), count, false, chunk_size)
+  expect last_lines.list().flatten() == model.last_lines(log, count)
+}
+
 test "reading stops at the chunk with the newline before the first line" {
   log = "123\n".repeat(1000)
   expect read_backward(open_log(log), log.size, 4, 8) is some(chain) and chain.newlines == 6

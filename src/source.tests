@@ -375,9 +375,10 @@ test "a rotated log's successor is read without a sleep" {
   expect Stdout.out == "new\n".bytes
 }
 
-// Whether this is the start of the log, and ends where one of its lines does.
+// Whether this is the start of the log's lines, and ends where one of them does.
 fn is_whole_lines_of(shown: [u8], log: [u8]) -> Bool {
-  log.starts_with(shown) and (shown == log or model.unfinished_line(shown).is_empty())
+  all = model.all_lines(log)
+  all.starts_with(shown) and (shown == all or shown.is_empty() or shown.ends_with("\n"))
 }
 
 test "a file that's stopped at any point shows only whole lines, and each that it had begun" (
@@ -413,7 +414,7 @@ test "a pipe that's stopped in the middle of a line shows the rest, if that has 
 
   source.stop(edit session)
   expect is_whole_lines_of(Stdout.out, model.bytes_of(first + rest))
-  expect Stdout.out.starts_with(model.bytes_of(first))
+  expect Stdout.out.starts_with(model.all_lines(model.bytes_of(first)))
 }
 
 test "a stop says so if the rest of the held line can't be had" {
