@@ -15,7 +15,8 @@
    started again. Each line is under its own file's name.
 4. When a file shrinks or its remembered bytes change, I'm told, and it starts again. A file that
    only grows never starts again.
-5. Memory depends on the lines shown, and not on the size of the files.
+5. Memory depends on the lines shown, and not on the size of the files, however many zeros come
+   before those lines.
 6. A file that's missing, unreadable or very busy doesn't keep me from seeing the others.
 7. My logs are only ever read.
 
@@ -24,8 +25,13 @@
   held. When it isn't followed, nothing can finish that line, so it's shown, as one of the N.
 - A file starts again at its first byte, and not at its last N lines.
 - A line has no greatest length, and is never split.
-- Only LF ends a line. Every other byte is printed as it is, even to a terminal. Control characters
-  in a file's *name* are replaced.
+- Only LF ends a line. Every byte of a line is printed as it is, even to a terminal. Control
+  characters in a file's *name* are replaced.
+- Zero bytes at the start of a line, however many, are no part of it. They're never shown or held,
+  and there's no message. Zeros after any other byte of their line are shown.
+- Zeros and then a newline are one empty line. Zeros alone after the last newline, or in an input
+  with nothing else, are no line: they don't count toward `-n`, and get no newline.
+- Whether a file has shrunk, changed or had a byte added goes by its real bytes, zeros included.
 - An unfinished line is shown when its input ends or its file is closed, before its file starts
   again, and at SIGINT or SIGTERM, where an old file's comes before the new one's. It gets a newline
   if anything is printed after it, or at a signal.

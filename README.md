@@ -15,6 +15,9 @@ A followed file's unfinished line is held until its newline comes. If the file s
 remembered bytes change or another file takes its name, logtail says so on standard error, and shows
 it again from its start. It remembers the file's first 4 KB, and the 4 KB that it read last.
 
+Zero bytes at the start of a line are no part of it, and are never shown or held. A log gets them when
+it's emptied under a writer that keeps its place, as with `app > log`.
+
 After a rotation, the old file is followed too, under the same name, for writers that haven't
 reopened the log yet. It's closed once 30 seconds have passed since both the move and its last byte.
 
@@ -26,6 +29,9 @@ if a write finds that the output's reader has gone. NOTES.md has the finer rules
 - A file starts again at its first byte, so one that was only partly cut or changed repeats lines.
 - A line has no greatest length, so one line can take as much memory as its file. A pipe holds a
   long line until enough lines have come after it, even if it's never shown.
+- Zeros at the start of a line have to be read to be passed over, which took about half a second
+  for each GB. In a file's opening, the other inputs wait meanwhile, and a signal that isn't handled
+  within 1 s ends the command without showing their held lines.
 - Each name keeps one old file. What's written to it after 30 quiet seconds, or after the next move,
   is missed. Lines keep their order within a file, but not between the old file and the new.
 - A file that comes and goes while the command is more than one file behind is missed.
@@ -37,7 +43,7 @@ if a write finds that the output's reader has gone. NOTES.md has the finer rules
 ## How it works
 | In src/ | What it does |
 |-|-|
-| lines | Finds where the last lines of some bytes begin |
+| lines, padding | Find where the last lines of some bytes begin, and drop the zeros before a line |
 | chain | Links 64 KB chunks, and recycles those that are no longer needed |
 | opening, pipe | Fill a chain: backward from a file, or forward from a pipe |
 | bookmark, tail | Compare remembered bytes, and read on in one file |
@@ -51,7 +57,8 @@ last five million lines (500 MB) took 1.1 s and 520 MB.
 
 ## What's proved
 A proof about a file assumes that the file stays as it is during that one step. The proofs of what's
-printed are about steps whose output could be written.
+printed are about steps whose output could be written. In all of them, an input's lines are its bytes
+without the zeros that begin a line.
 
 - **The opening.** A file that's read backward prints exactly its last lines, wherever the chunks'
   edges fall, and is followed from just after them. A pipe loses nothing between its turns, prints
@@ -72,8 +79,10 @@ printed are about steps whose output could be written.
   shown, it's ended before any more lines are printed, and before its file starts again. With several
   inputs, a header comes whenever the input changes. Nothing comes between two runs of whole lines
   from one input.
+- **Zeros.** No line that's left begins with a zero, and nor does a held one. Nothing but zeros is
+  left out, and nothing at all if no line begins with one.
 - **Memory.** A file's chain has at most one chunk's bytes besides its last lines, and so does a
-  pipe's after each read. That counts the bytes in linked chunks, and not spare chunks or other memory.
+  pipe's after each read, however many zeros were passed over. That counts the bytes in linked chunks, and not spare chunks or other memory.
 - **Taking turns.** A round takes as many turns as there are inputs, and counts as busy if any of
   them was. That each input gets one of them is only tested. In a turn, a followed file is read on
   until it's caught up or fails, or else 32 times.
@@ -98,4 +107,4 @@ the command.
   is read to its end, however slow its reads are.
 - Signals, that they cut no line short without a word, and that an old file's line comes first.
 - The reuse of spare chunks, and real time and memory. The scripts in test/ try a sparse terabyte
-  file and a 2 GB pipe, and compare the output with `tail`'s.
+  file, a 2 GB pipe and a log that was emptied at 1 GB, and compare the output with `tail`'s.

@@ -80,6 +80,21 @@ pub fn Chain.prepend(edit self, take bytes: List<u8>) {
   @pieces = proof_only([@chunks[link].bytes] + @pieces)
 }
 
+// Links in a run of zeros that comes just before the bytes in the chain.
+pub fn Chain.prepend_zeros(edit self, count: Size, chunk_size: ChunkSize) {
+  claim @contents() == repeated_byte(0, count) + (old self).contents()
+
+  var left = count
+  while left > 0 {
+    invariant left <= count
+    invariant @contents() == repeated_byte(0, count - left) + (old self).contents()
+
+    size = min(left, chunk_size)
+    @prepend(List.filled(size, u8(0)))
+    left -= size
+  }
+}
+
 // Adds the bytes that come just after those in the chain. They fill up the last chunk first, so
 // input that arrives a byte at a time takes no more memory.
 pub fn Chain.append(edit self, bytes: [u8], chunk_size: ChunkSize) {

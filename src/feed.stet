@@ -4,6 +4,7 @@ import ./chain { Drain }
 import ./held { HeldLine }
 import ./lines { finished_part, unfinished_part }
 import ./output { Label, Printer }
+import ./padding { unpadded }
 
 pub type Feed { pub readonly label: Label, pub readonly held: HeldLine }
 
@@ -26,8 +27,8 @@ pub fn Feed.open(edit self, take last_lines: Drain, edit printer: Printer) {
   spec opening = (old last_lines).bytes()
   claim @label == old @label
   claim if succeeds {
-    io.printed() == (old printer).gap_before(@label) + finished_part(opening)
-      and @held.bytes == unfinished_part(opening)
+    io.printed() == (old printer).gap_before(@label) + finished_part(unpadded(opening))
+      and @held.bytes == unfinished_part(unpadded(opening))
       and printer == (old printer).showing(@label, false)
   }
 
@@ -35,11 +36,11 @@ pub fn Feed.open(edit self, take last_lines: Drain, edit printer: Printer) {
   spec var given: [u8] = []
   while last_lines.next() is some(piece) {
     invariant given + last_lines.bytes() == opening and @label == old @label
-    invariant io.printed() == (old printer).gap_before(@label) + finished_part(given)
-    invariant @held.bytes == unfinished_part(given)
+    invariant io.printed() == (old printer).gap_before(@label) + finished_part(unpadded(given))
+    invariant @held.bytes == unfinished_part(unpadded(given))
       and printer == (old printer).showing(@label, false)
 
-    proof lines.parts_of_join(given, piece)
+    proof padding.parts_of_join(given, piece)
     @add(piece, edit printer)
     spec given = given + piece
   }
@@ -47,8 +48,8 @@ pub fn Feed.open(edit self, take last_lines: Drain, edit printer: Printer) {
 
 // Shows the lines that these bytes finish, and holds the rest.
 pub fn Feed.add(edit self, fresh: [u8], edit printer: Printer) {
-  spec whole_lines = finished_part(old @held.bytes + fresh)
-  claim @label == old @label and @held.bytes == unfinished_part(old @held.bytes + fresh)
+  spec whole_lines = finished_part(unpadded(old @held.bytes + fresh))
+  claim @label == old @label and @held.bytes == unfinished_part(unpadded(old @held.bytes + fresh))
   claim if succeeds {
     io.printed() == (old printer).output_for(@label, whole_lines)
       and printer == (old printer).after(@label, whole_lines)

@@ -1,5 +1,6 @@
 // Holds an input's unfinished line, so that only whole lines are passed on.
 import ./lines { finished_part, newline, unfinished_part }
+import ./padding { unpadded }
 
 pub type HeldLine { pub readonly bytes: List<u8> = [] }
   // A finished line is never held back.
@@ -10,13 +11,20 @@ pub type HeldLine { pub readonly bytes: List<u8> = [] }
 pub fn HeldLine.new() -> HeldLine { HeldLine {} }
 
 // Takes in the input's next bytes, and returns the lines that they finish.
-pub fn HeldLine.add(edit self, fresh: [u8]) -> List<u8> {
-  // No byte is lost, repeated or moved.
-  claim result + @bytes == old @bytes + fresh
+pub fn HeldLine.add(edit self, raw: [u8]) -> List<u8> {
+  // No byte of a line is lost, repeated or moved.
+  spec given = unpadded(old @bytes + raw)
+  claim result + @bytes == given
   claim result.is_empty() or result[result.size - 1] == '\n'
-  claim result == finished_part(old @bytes + fresh)
-      and @bytes == unfinished_part(old @bytes + fresh) by {
-    lines.last_finished_is_unique(@bytes, old @bytes + fresh, 0)
+  claim result == finished_part(given) and @bytes == unfinished_part(given) by {
+    lines.last_finished_is_unique(@bytes, given, 0)
+  }
+
+  fresh: [u8] = if raw.has(0) { padding.strip(raw, not @bytes.is_empty()) } else { raw }
+  prove @bytes + fresh == given by {
+    prove padding.has_no_padding(@bytes, false)
+    prove raw.has(0) or padding.has_no_padding(raw, @bytes.size > 0)
+    padding.unpadded_of_join(@bytes, raw, false)
   }
 
   last = fresh.find_last(newline) else {

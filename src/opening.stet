@@ -3,6 +3,7 @@ import io
 import ./bookmark { Bookmark, Change }
 import ./chain { Chain, ChunkSize, Drain }
 import ./lines { LineCount, last_finished }
+import ./padding { unpadded }
 
 // A log that's emptied and filled again within a tick of the disk's clock keeps its Stat, so one
 // read that disagrees with the size isn't enough to give up following it.
@@ -28,7 +29,7 @@ pub fn can_read_backward(file: io.File) -> Bool {
 
 pub data Opening { last_lines: Drain, end: Bookmark }
 
-// What a file with these contents has to open with.
+// What a file with these lines has to open with.
 pub spec fn opening_of(contents: [u8], count: Int, holds_unfinished: Bool) -> [u8] {
   if holds_unfinished { last_finished(contents, count) } else { lines.last_lines(contents, count) }
 }
@@ -48,67 +49,155 @@ pub fn read(
     if io.holds(file.name, contents) {
       fails io.Error
         or (succeeds
-          and result.last_lines.bytes() == opening_of(contents, count, holds_unfinished)
+          and result.last_lines.bytes() == opening_of(unpadded(contents), count, holds_unfinished)
           and result.end.offset == contents.size
           and result.end.fits(contents))
     }
   }
 
   end = Bookmark.at(file, file.size()) else fail Change.shrank
-  wanted = if holds_unfinished {
-    some(count)
-  } else {
-    lines.finished_among(count, lines.ends_mid_line(end.recent))
-  }
-
-  finished = wanted else return Opening { last_lines: Drain.empty(), end }
-  chain = read_backward(file, end.offset, finished, chunk_size) else fail Change.shrank
+  if count == 0 and not holds_unfinished { return Opening { last_lines: Drain.empty(), end } }
+  chain =
+    read_backward(file, end.offset, count, holds_unfinished, chunk_size) else fail Change.shrank
   if end.find_change(file) is some(change) { fail change }
+  finished = finished_wanted(chain, count, holds_unfinished)
   Opening { last_lines: chain.drain(finished), end }
 }
 
-// Links chunks from `end` toward the start of the file, until they hold the last `count` finished
-// lines. Returns none if the file no longer reaches `end`.
-fn read_backward(file: io.File, end: Size, count: LineCount, chunk_size: ChunkSize) -> Chain? {
+// How many of the last `count` lines are finished, going by a chain that has the file's end.
+fn finished_wanted(chain: Chain, count: LineCount, holds_unfinished: Bool) -> Int {
+  count - Int(not holds_unfinished and chain.ends_mid_line())
+}
+
+// Links chunks from `end` toward the start of the file, until they hold the last `count` lines.
+// Returns none if the file no longer reaches `end`.
+fn read_backward(
+  file: io.File,
+  end: Size,
+  count: LineCount,
+  holds_unfinished: Bool,
+  chunk_size: ChunkSize,
+) -> Chain? {
+  proved require count > 0 or holds_unfinished
   claim never uses files except [files.read]
   claim every contents: List<u8> {
     if succeeds and io.holds(file.name, contents) and end == contents.size {
       result is some(chain)
-        and last_finished(chain.contents(), count) == last_finished(contents, count)
+        and opening_of(chain.contents(), count, holds_unfinished)
+          == opening_of(unpadded(contents), count, holds_unfinished)
     }
   }
 
   // However long the file is, it keeps at most one chunk's bytes besides those lines.
   claim if succeeds and result is some(chain) {
-    chain.contents().size <= last_finished(chain.contents(), count).size + chunk_size
+    chain.contents().size <= opening_of(chain.contents(), count, holds_unfinished).size + chunk_size
   }
 
-  var chain = Chain(), at = end
+  // The zeros at `at` are only counted, since it takes the byte before them to tell what they are.
+  var chain = Chain(), at = end, zeros: Size = 0
 
-  // It takes one more newline than `count` to know where the first of those lines begins.
-  while at > 0 and chain.newlines <= count {
+  // It takes one more newline than the lines have to know where the first of them begins.
+  while at > 0 and chain.newlines <= finished_wanted(chain, count, holds_unfinished) {
     invariant every contents: List<u8> {
       if io.holds(file.name, contents) and end == contents.size {
-        at <= end and chain.contents() == contents[at..]
+        at <= end
+          and chain.contents() == unpadded(contents[at..])
+          and padding.begins_with_zeros(contents[at..], zeros)
       }
     }
 
+    invariant chain.contents().size
+      <= opening_of(chain.contents(), count, holds_unfinished).size + chunk_size
+
     start = (at - 1) / chunk_size * chunk_size  // Aligned reads touch no extra pages.
     bytes = try file.read_exact(start, at - start)
-    proof lines.last_finished_of_join(bytes, chain.contents(), count)
-    chain.prepend(bytes)
+    spec before = chain.contents()
+    spec zeros_before = zeros
+    spec read = bytes
+    zeros = prepend_unpadded(edit chain, bytes, zeros, chunk_size)
+    prove chain.contents().size
+        <= opening_of(chain.contents(), count, holds_unfinished).size + chunk_size by {
+      opening_grows(unpadded(read), zeros_before, before, count, holds_unfinished)
+    }
+
+    prove every contents: List<u8> {
+      if io.holds(file.name, contents) and end == contents.size {
+        contents[start..] == read + contents[at..]
+          and chain.contents() == unpadded(contents[start..])
+          and padding.begins_with_zeros(contents[start..], zeros)
+      }
+    } by {
+      padding.unpadded_of_join(read, contents[at..], false)
+      padding.unpadded_after_zeros(contents[at..], zeros_before)
+    }
+
     at = start
   }
 
   prove every contents: List<u8> {
     if io.holds(file.name, contents) and end == contents.size {
-      last_finished(chain.contents(), count) == last_finished(contents, count)
+      opening_of(chain.contents(), count, holds_unfinished)
+        == opening_of(unpadded(contents), count, holds_unfinished)
     }
   } by {
-    if at <= contents.size {
-      lines.last_finished_of_join(contents[..at], contents[at..], count)
+    if at > 0 {
+      padding.unpadded_of_join(contents[..at], contents[at..], false)
+      padding.unpadded_after_zeros(contents[at..], zeros)
+      front = with_zeros(unpadded(contents[..at]), zeros)
+      prove unpadded(contents) == front + chain.contents()
+      lines.last_finished_of_join(
+        front,
+        chain.contents(),
+        finished_of(chain.contents(), count, holds_unfinished),
+      )
     }
   }
 
   chain
+}
+
+// Links in a chunk's lines, and the zeros that follow it if they're part of its last line. Returns
+// how many zeros are left to be judged by the chunk before it.
+fn prepend_unpadded(
+  edit chain: Chain,
+  take bytes: List<u8>,
+  zeros: Size,
+  chunk_size: ChunkSize,
+) -> Size {
+  claim chain.contents() == with_zeros(unpadded(old bytes), zeros) + (old chain).contents()
+  claim padding.begins_with_zeros(old bytes, min(result, old bytes.size))
+  claim if result >= old bytes.size { result == old bytes.size + zeros }
+
+  leading = padding.leading_zeros(bytes)
+  proof padding.unpadded_after_zeros(bytes, leading)
+  if leading == bytes.size { return leading + zeros }
+  prove bytes.has(0) or padding.has_no_padding(bytes, false)
+  if bytes.has(0) { bytes = padding.strip(bytes, false) }
+  if lines.ends_mid_line(bytes) { chain.prepend_zeros(zeros, chunk_size) }
+  chain.prepend(bytes)
+  leading
+}
+
+// Some lines, and then these zeros unless they would be padding.
+spec fn with_zeros(front: [u8], zeros: Int) -> [u8] {
+  if lines.is_unfinished(front) { front + repeated_byte(0, zeros) } else { front }
+}
+
+spec fn finished_of(bytes: [u8], count: Int, holds_unfinished: Bool) -> Int {
+  count - Int(not holds_unfinished and lines.is_unfinished(bytes))
+}
+
+// While more lines are wanted, so are all the bytes so far, and the zeros before them.
+proof fn opening_grows(front: [u8], zeros: Int, back: [u8], count: Int, holds_unfinished: Bool) {
+  require count > 0 or (holds_unfinished and count == 0)
+  require lines.newlines_in(back) <= finished_of(back, count, holds_unfinished)
+
+  spec all = with_zeros(front, zeros) + back
+  claim all.size <= opening_of(all, count, holds_unfinished).size + front.size
+
+  rest = all[front.size..]
+  prove all == front + rest
+  prove lines.newlines_in(repeated_byte(0, zeros)) == 0
+  prove lines.newlines_in(rest) == lines.newlines_in(back)
+  lines.last_finished_of_join(front, rest, finished_of(all, count, holds_unfinished))
 }

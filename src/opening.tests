@@ -40,12 +40,12 @@ test "so are they when runs of zeros span several chunks" (
 
 test "reading stops at the chunk with the newline before the first line" {
   log = "123\n".repeat(1000)
-  expect read_backward(open_log(log), log.size, 4, 8) is some(chain) and chain.newlines == 6
+  expect read_backward(open_log(log), log.size, 4, true, 8) is some(chain) and chain.newlines == 6
   expect Disk.read_at.calls.size == 3
 }
 
 test "a file that has shrunk gives no lines" {
-  expect read_backward(open_log("a\n"), 3, 1, 2) is none
+  expect read_backward(open_log("a\n"), 3, 1, true, 2) is none
 }
 
 fn can_read_backward_during(log: [u8], take moves: List<Move>) -> Bool {

@@ -3,7 +3,8 @@ import io
 import system
 import tasks
 import ./chain { Chain, ChunkSize, Drain }
-import ./lines { LineCount, last_lines, lines_in }
+import ./lines { LineCount, is_unfinished, last_lines, lines_in }
+import ./padding { unpadded }
 
 pub type Pipe {
   pub readonly input: io.Reader,
@@ -31,7 +32,7 @@ spec fn covers(kept: [u8], seen: [u8], count: Int) -> Bool {
 pub spec fn Pipe.fits(self, contents: [u8]) -> Bool {
   @input.end == system.no_limit
     and @input.position() <= contents.size <= system.no_limit
-    and covers(@chain.contents(), contents[..@input.position()], @count)
+    and covers(@chain.contents(), unpadded(contents[..@input.position()]), @count)
 }
 
 pub fn Pipe.new(
@@ -114,13 +115,13 @@ fn Pipe.read_to_line_end(edit self) {
 pub fn Pipe.drain(take self) -> Drain {
   claim every contents: List<u8> {
     if (old self).fits(contents) {
-      result.bytes() == last_lines(contents[..(old self).input.position()], old @count)
+      result.bytes() == last_lines(unpadded(contents[..(old self).input.position()]), old @count)
     }
   } by {
     if (old self).fits(contents) {
       same_last_lines(
         (old self).chain.contents(),
-        contents[..(old self).input.position()],
+        unpadded(contents[..(old self).input.position()]),
         old @count,
       )
     }
@@ -130,8 +131,31 @@ pub fn Pipe.drain(take self) -> Drain {
   (take @chain).drain(finished)
 }
 
+// Takes in the input's next bytes, without their padding.
+fn keep_last(edit chain: Chain, raw: [u8], count: LineCount, chunk_size: ChunkSize) {
+  claim every seen: List<u8> {
+    if covers((old chain).contents(), unpadded(seen), count) {
+      covers(chain.contents(), unpadded(seen + raw), count)
+    }
+  } by {
+    padding.unpadded_of_join(seen, raw, false)
+    if count > 0 and covers((old chain).contents(), unpadded(seen), count) {
+      prove is_unfinished((old chain).contents()) == is_unfinished(unpadded(seen))
+    }
+  }
+
+  claim if is_lean(old chain, count, chunk_size) { is_lean(chain, count, chunk_size) }
+
+  fresh: [u8] = if raw.has(0) { padding.strip(raw, chain.ends_mid_line()) } else { raw }
+  prove fresh == padding.unpadded_from(raw, is_unfinished(chain.contents())) by {
+    prove raw.has(0) or padding.has_no_padding(raw, is_unfinished(chain.contents()))
+  }
+
+  if not fresh.is_empty() { append_and_recycle(edit chain, fresh, count, chunk_size) }
+}
+
 // Later input can only move the start of the last lines forward, so what's before it now can go.
-fn keep_last(edit chain: Chain, bytes: [u8], count: LineCount, chunk_size: ChunkSize) {
+fn append_and_recycle(edit chain: Chain, bytes: [u8], count: LineCount, chunk_size: ChunkSize) {
   claim every seen: List<u8> {
     if covers((old chain).contents(), seen, count) { covers(chain.contents(), seen + bytes, count) }
   }
@@ -151,6 +175,6 @@ proof fn same_last_lines(kept: [u8], seen: [u8], count: Int) {
 
   if count > 0 {
     front = seen[..seen.size - kept.size]
-    lines.last_finished_of_join(front, kept, count - Int(lines.is_unfinished(kept)))
+    lines.last_finished_of_join(front, kept, count - Int(is_unfinished(kept)))
   }
 }

@@ -7,6 +7,7 @@ import ./follower { Follower }
 import ./lines { LineCount, finished_part, last_finished, unfinished_part }
 import ./opening { Opening }
 import ./output { Label, Printer }
+import ./padding { unpadded }
 import ./pipe { Pipe }
 import ./tail { Activity, OpenLog }
 
@@ -128,13 +129,15 @@ fn Source.show_opening(edit self, take log: OpenLog, edit session: Session) -> S
         and io.holds(old log.file.name, contents)
         and opening.can_read_backward returned true {
       if old session.follows {
-        io.printed() == gap + finished_part(last_finished(contents, old session.count))
-          and @feed.held.bytes == unfinished_part(last_finished(contents, old session.count))
+        io.printed() == gap + finished_part(last_finished(unpadded(contents), old session.count))
+          and @feed.held.bytes
+            == unfinished_part(last_finished(unpadded(contents), old session.count))
           and result is :followed(follower)
           and follower.current.bookmark.offset == contents.size
           and follower.current.bookmark.fits(contents)
       } else {
-        io.printed() == gap + lines.last_lines(contents, old session.count) and result is :done
+        io.printed() == gap + lines.last_lines(unpadded(contents), old session.count)
+          and result is :done
       }
     }
   }
@@ -149,6 +152,13 @@ fn Source.show_opening(edit self, take log: OpenLog, edit session: Session) -> S
   ) catch Change(change) {
     @feed.restart(change.message, edit session.printer)
     return :opened(log)
+  }
+
+  prove every contents: List<u8> {
+    spec shown = opening.opening_of(unpadded(contents), session.count, session.follows)
+    unpadded(shown) == shown
+  } by {
+    padding.last_lines_are_unpadded(contents, session.count)
   }
 
   @feed.open(last_lines, edit session.printer)
@@ -167,7 +177,8 @@ fn Source.read_pipe(edit self, take pipe: Pipe, edit printer: Printer) -> State 
         io.printed() == [] and open.fits(contents) and open.count == old pipe.count
       } else {
         io.printed()
-          == (old printer).gap_before(@feed.label) + lines.last_lines(contents, old pipe.count)
+          == (old printer).gap_before(@feed.label)
+            + lines.last_lines(unpadded(contents), old pipe.count)
       }
     }
   }
@@ -183,8 +194,17 @@ fn Source.show_piped(edit self, take pipe: Pipe, edit printer: Printer) {
     if succeeds and (old pipe).fits(contents) {
       io.printed()
         == (old printer).gap_before(@feed.label)
-          + lines.last_lines(contents[..(old pipe).input.position()], old pipe.count)
+          + lines.last_lines(unpadded(contents[..(old pipe).input.position()]), old pipe.count)
     }
+  }
+
+  prove every contents: List<u8> {
+    if pipe.fits(contents) {
+      spec shown = lines.last_lines(unpadded(contents[..pipe.input.position()]), pipe.count)
+      unpadded(shown) == shown
+    }
+  } by {
+    padding.last_lines_are_unpadded(contents[..pipe.input.position()], pipe.count)
   }
 
   @feed.open(pipe.drain(), edit printer)

@@ -4,6 +4,7 @@ import ./bookmark { Bookmark, Change }
 import ./feed { Feed }
 import ./lines { finished_part, unfinished_part }
 import ./output { Printer }
+import ./padding { unpadded }
 
 // A file that's far behind gives way to the others after this many reads.
 const reads_per_turn = 32
@@ -84,9 +85,9 @@ pub spec fn duty_for(
 // Whether that's just what has been said and printed, and the feed holds the rest.
 pub spec fn Duty.is_done(self, feed: Feed, printer: Printer) -> Bool {
   Log.line.calls.size == @notices
-    and io.printed() == @closing + @printer.output_for(feed.label, finished_part(@given))
-    and printer == @printer.after(feed.label, finished_part(@given))
-    and feed.held.bytes == unfinished_part(@given)
+    and io.printed() == @closing + @printer.output_for(feed.label, finished_part(unpadded(@given)))
+    and printer == @printer.after(feed.label, finished_part(unpadded(@given)))
+    and feed.held.bytes == unfinished_part(unpadded(@given))
 }
 
 // Shows what has been added, and returns `idle` if it reached the end of the file.
@@ -121,6 +122,7 @@ pub fn Tail.catch_up(
     }
   }
 
+  prove padding.has_no_padding(feed.held.bytes, false)
   spec var duty = Duty { notices: 0, closing: [], printer, given: feed.held.bytes }
   for turn in 0..reads_per_turn {
     invariant feed.label == old feed.label and duty.is_done(feed, printer)
@@ -141,7 +143,7 @@ pub fn Tail.catch_up(
 
     match @bookmark.read_on(@log.file, edit buffer) {
       :fresh(size) => {
-        proof lines.parts_of_join(duty.given, buffer[..size])
+        proof padding.parts_of_join(duty.given, buffer[..size])
         spec duty = Duty { ..duty, given: duty.given + buffer[..size] }
         feed.add(buffer[..size], edit printer)
         prove duty.is_done(feed, printer)
@@ -157,7 +159,7 @@ pub fn Tail.catch_up(
         spec duty = Duty {
           notices: duty.notices + 1,
           closing: duty.closing
-            + duty.printer.output_for(feed.label, finished_part(duty.given))
+            + duty.printer.output_for(feed.label, finished_part(unpadded(duty.given)))
             + feed.closing_output(printer),
           printer: feed.closed(printer),
           given: [],

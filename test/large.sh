@@ -12,7 +12,7 @@ within_mb() {
   [ "$(cat peak)" -le $((limit * 1024)) ] || { echo "$*: it took $(cat peak) KB" >&2; exit 1; }
 }
 
-# A sparse terabyte, which would take far too long to read. Its first line is all of the hole.
+# A sparse terabyte, which would take far too long to read. The hole is before its first newline.
 truncate -s 1T huge
 { echo; seq 300; } >> huge
 seq 300 > expected

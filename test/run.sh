@@ -4,7 +4,7 @@ set -e
 
 seq 200000 > numbers
 printf 'unfinished' | cat numbers - > torn
-head -c 300000 /dev/zero | cat - numbers > long
+{ printf x; head -c 300000 /dev/zero; cat numbers; } > long  # tail would show zeros that came first.
 : > empty
 
 for file in numbers torn long empty; do
