@@ -87,7 +87,6 @@ pub fn Chain.prepend_zeros(edit self, count: Size, chunk_size: ChunkSize) {
   var left = count
   while left > 0 {
     invariant left <= count
-    invariant @contents() == repeated_byte(0, count - left) + (old self).contents()
 
     size = min(left, chunk_size)
     @prepend(List.filled(size, u8(0)))

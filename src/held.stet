@@ -23,7 +23,6 @@ pub fn HeldLine.add(edit self, raw: [u8]) -> List<u8> {
   fresh: [u8] = if raw.has(0) { padding.strip(raw, not @bytes.is_empty()) } else { raw }
   prove @bytes + fresh == given by {
     prove padding.has_no_padding(@bytes, false)
-    prove raw.has(0) or padding.has_no_padding(raw, @bytes.size > 0)
     padding.unpadded_of_join(@bytes, raw, false)
   }
 

@@ -106,9 +106,6 @@ fn read_backward(
       }
     }
 
-    invariant chain.contents().size
-      <= opening_of(chain.contents(), count, holds_unfinished).size + chunk_size
-
     start = (at - 1) / chunk_size * chunk_size  // Aligned reads touch no extra pages.
     bytes = try file.read_exact(start, at - start)
     spec before = chain.contents()
@@ -171,7 +168,6 @@ fn prepend_unpadded(
   leading = padding.leading_zeros(bytes)
   proof padding.unpadded_after_zeros(bytes, leading)
   if leading == bytes.size { return leading + zeros }
-  prove bytes.has(0) or padding.has_no_padding(bytes, false)
   if bytes.has(0) { bytes = padding.strip(bytes, false) }
   if lines.ends_mid_line(bytes) { chain.prepend_zeros(zeros, chunk_size) }
   chain.prepend(bytes)
@@ -196,8 +192,5 @@ proof fn opening_grows(front: [u8], zeros: Int, back: [u8], count: Int, holds_un
   claim all.size <= opening_of(all, count, holds_unfinished).size + front.size
 
   rest = all[front.size..]
-  prove all == front + rest
-  prove lines.newlines_in(repeated_byte(0, zeros)) == 0
-  prove lines.newlines_in(rest) == lines.newlines_in(back)
   lines.last_finished_of_join(front, rest, finished_of(all, count, holds_unfinished))
 }

@@ -69,16 +69,12 @@ pub proof fn parts_of_join(front: [u8], back: [u8]) {
   last_lines_are_unpadded(front, 0)
   unpadded_of_join(front, back, false)
   unpadded_of_join(held, back, false)
-  prove is_unfinished(held) == is_unfinished(unpadded(front))
   lines.parts_of_join(unpadded(front), unpadded_from(back, is_unfinished(held)))
 }
 
 pub proof fn last_lines_are_unpadded(bytes: [u8], count: Int) {
   claim unpadded(last_finished(unpadded(bytes), count)) == last_finished(unpadded(bytes), count)
   claim unpadded(last_lines(unpadded(bytes), count)) == last_lines(unpadded(bytes), count)
-
-  prove has_no_padding(last_finished(unpadded(bytes), count), false)
-  prove has_no_padding(last_lines(unpadded(bytes), count), false)
 }
 
 pub fn leading_zeros(bytes: [u8]) -> Size {

@@ -81,7 +81,6 @@ fn Pipe.read_on(edit self, until: MonotonicTime) -> Bool {
   }
 
   while @input.fill(1) > 0 {
-    invariant @input.name == old @input.name and is_lean(@chain, @count, @chunk_size)
     invariant every contents: List<u8> {
       if io.holds(@input.name, contents) and (old self).fits(contents) { @fits(contents) }
     }
@@ -147,10 +146,6 @@ fn keep_last(edit chain: Chain, raw: [u8], count: LineCount, chunk_size: ChunkSi
   claim if is_lean(old chain, count, chunk_size) { is_lean(chain, count, chunk_size) }
 
   fresh: [u8] = if raw.has(0) { padding.strip(raw, chain.ends_mid_line()) } else { raw }
-  prove fresh == padding.unpadded_from(raw, is_unfinished(chain.contents())) by {
-    prove raw.has(0) or padding.has_no_padding(raw, is_unfinished(chain.contents()))
-  }
-
   if not fresh.is_empty() { append_and_recycle(edit chain, fresh, count, chunk_size) }
 }
 

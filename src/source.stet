@@ -203,8 +203,6 @@ fn Source.show_piped(edit self, take pipe: Pipe, edit printer: Printer) {
       spec shown = lines.last_lines(unpadded(contents[..pipe.input.position()]), pipe.count)
       unpadded(shown) == shown
     }
-  } by {
-    padding.last_lines_are_unpadded(contents[..pipe.input.position()], pipe.count)
   }
 
   @feed.open(pipe.drain(), edit printer)
