@@ -30,8 +30,8 @@ if a write finds that the output's reader has gone. NOTES.md has the finer rules
 - A line has no greatest length, so one line can take as much memory as its file. A pipe holds a
   long line until enough lines have come after it, even if it's never shown.
 - Zeros at the start of a line have to be read to be passed over, which took about half a second
-  for each GB. In a file's opening, the other inputs wait meanwhile, and a signal that isn't handled
-  within 1 s ends the command without showing their held lines.
+  for each GB. In a file's opening, the other inputs wait meanwhile. If that goes on for 1 s after a
+  signal, the command ends without showing their held lines.
 - Each name keeps one old file. What's written to it after 30 quiet seconds, or after the next move,
   is missed. Lines keep their order within a file, but not between the old file and the new.
 - A file that comes and goes while the command is more than one file behind is missed.
@@ -85,7 +85,7 @@ without the zeros that begin a line.
   pipe's after each read, however many zeros were passed over. That counts the bytes in linked chunks, and not spare chunks or other memory.
 - **Taking turns.** A round takes as many turns as there are inputs, and counts as busy if any of
   them was. That each input gets one of them is only tested. In a turn, a followed file is read on
-  until it's caught up or fails, or else 32 times.
+  until it's caught up or fails, or else 32 times. At a move, an earlier old file gets a second go.
 
 The limits in package.stet let it write no file, which is checked when it's built and as it runs. The
 compiler also checks that lines reach standard output only through a feed and the printer.

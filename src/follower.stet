@@ -59,6 +59,13 @@ pub fn Follower.take_turn(
     not (old @old_file is some(followed) and followed.is_same_file(next))
   }
 
+  // An old file is only ever let go by closing it, and a move leaves one unless its read failed.
+  claim before Follower.move_to { old @old_file is none or OldFile.close called }
+  claim if (succeeds or fails io.Error) and @old_file is none {
+    (Follower.move_to called and Follower.catch_up failed _)
+      or (not Follower.move_to called and (old @old_file is none or OldFile.close called))
+  }
+
   // A successor that has been found is moved to, or else kept while an earlier file has more.
   claim before Follower.find_successor { old @successor is none }
   claim if succeeds {
@@ -98,6 +105,18 @@ fn Follower.catch_up(
   edit printer: Printer,
   edit buffer: [u8],
 ) -> Activity {
+  claim never uses Stdout except [Tail.catch_up]
+  claim Tail.catch_up.calls.size == 1
+  claim before Tail.catch_up(reading, given) {
+    reading.bookmark == old @current.bookmark and given == old feed
+  }
+
+  claim every Tail.catch_up(reading, left) returned activity {
+    succeeds and result == activity and @current.bookmark == reading.bookmark and feed == left
+  }
+
+  claim fails == Tail.catch_up failed _
+
   @current.catch_up(edit feed, edit printer, edit buffer)
 }
 
