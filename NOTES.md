@@ -3,8 +3,8 @@
 ## Open questions
 - **What if the old file gets its name back while it's still followed?** A move starts the new file
   at its first byte, but that would show this one's lines twice, which rule 2 forbids. So the two
-  files trade places, and each goes on where it left off. The message is "it has been replaced by its
-  old file; going on with both", since "starting it again" would be untrue.
+  files trade places, and each goes on where it left off. The message is "it has been replaced by
+  its old file; going on with both", since "starting it again" would be untrue.
 
 ## Rules that must always hold
 1. I first see exactly the last lines that I asked for, from a file or a pipe, wherever the chunks'

@@ -15,8 +15,8 @@ A followed file's unfinished line is held until its newline comes. If the file s
 remembered bytes change or another file takes its name, logtail says so on standard error, and shows
 it again from its start. It remembers the file's first 4 KB, and the 4 KB that it read last.
 
-Zero bytes at the start of a line are no part of it, and are never shown or held. A log gets them when
-it's emptied under a writer that keeps its place, as with `app > log`.
+Zero bytes at the start of a line are no part of it, and are never shown or held. A log gets them
+when it's emptied under a writer that keeps its place, as with `app > log`.
 
 After a rotation, the old file is followed too, under the same name, for writers that haven't
 reopened the log yet. It's closed once 30 seconds have passed since both the move and its last byte.
@@ -57,8 +57,8 @@ last five million lines (500 MB) took 1.1 s and 520 MB.
 
 ## What's proved
 A proof about a file assumes that the file stays as it is during that one step. The proofs of what's
-printed are about steps whose output could be written. In all of them, an input's lines are its bytes
-without the zeros that begin a line.
+printed are about steps whose output could be written. In all of them, an input's lines are its
+bytes without the zeros that begin a line.
 
 - **The opening.** A file that's read backward prints exactly its last lines, wherever the chunks'
   edges fall, and is followed from just after them. A pipe loses nothing between its turns, prints
@@ -68,27 +68,28 @@ without the zeros that begin a line.
   following. A file that's shorter than at the last read, or has other remembered bytes, gets one
   message, and is shown from its first byte. A turn that says that it has caught up has reached the
   end of the file.
-- **Rotation.** The file that's opened as a successor is another regular file, with some bytes in it.
-  It's kept while the old file is read to its end, or until a read fails. Only then does the command
-  move on, with one message, to the new file's first byte. The old file keeps its place and its held
-  line, unless that read failed, and is then read on as any file is. It's closed only after a read
-  that reached its end or was reported to have failed, and its held line is then shown. No move is
-  made while an earlier old file is open. If that file is the successor, the two trade places
-  instead, and each keeps its place and its held line.
+- **Rotation.** The file that's opened as a successor is another regular file, with some bytes in
+  it. It's kept while the old file is read to its end, or until a read fails. Only then does the
+  command move on, with one message, to the new file's first byte. The old file keeps its place and
+  its held line, unless that read failed, and is then read on as any file is. It's closed only after
+  a read that reached its end or was reported to have failed, and its held line is then shown. No
+  move is made while an earlier old file is open. If that file is the successor, the two trade
+  places instead, and each keeps its place and its held line.
 - **No splices.** An unfinished line is held, with no byte lost, repeated or moved. If it has to be
-  shown, it's ended before any more lines are printed, and before its file starts again. With several
-  inputs, a header comes whenever the input changes. Nothing comes between two runs of whole lines
-  from one input.
+  shown, it's ended before any more lines are printed, and before its file starts again. With
+  several inputs, a header comes whenever the input changes. Nothing comes between two runs of whole
+  lines from one input.
 - **Zeros.** No line that's left begins with a zero, and nor does a held one. Nothing but zeros is
   left out, and nothing at all if no line begins with one.
 - **Memory.** A file's chain has at most one chunk's bytes besides its last lines, and so does a
-  pipe's after each read, however many zeros were passed over. That counts the bytes in linked chunks, and not spare chunks or other memory.
+  pipe's after each read, however many zeros were passed over. That counts the bytes in linked
+  chunks, and not spare chunks or other memory.
 - **Taking turns.** A round takes as many turns as there are inputs, and counts as busy if any of
   them was. That each input gets one of them is only tested. In a turn, a followed file is read on
   until it's caught up or fails, or else 32 times. At a move, an earlier old file gets a second go.
 
-The limits in package.stet let it write no file, which is checked when it's built and as it runs. The
-compiler also checks that lines reach standard output only through a feed and the printer.
+The limits in package.stet let it write no file, which is checked when it's built and as it runs.
+The compiler also checks that lines reach standard output only through a feed and the printer.
 
 ## What's checked as it runs
 No line is being held when an opening is shown, and no empty chunk is linked. A bug there would stop

@@ -4,8 +4,10 @@ set -e
 
 seq 200000 > numbers
 printf 'unfinished' | cat numbers - > torn
-{ printf x; head -c 300000 /dev/zero; cat numbers; } > long  # tail would show zeros that came first.
 : > empty
+
+# The letter makes the zeros part of the line, as they always are for tail.
+{ printf x; head -c 300000 /dev/zero; cat numbers; } > long
 
 for file in numbers torn long empty; do
   for count in 0 1 10 9362 9363 199999 200000 200001 200002; do
