@@ -1,23 +1,23 @@
 # Notes
 
 ## Open questions
-- **What if the old file gets its name back while it's still followed?** A move starts the new file
-  at its first byte, but that would show this one's lines twice, which rule 2 forbids. So the two
-  files trade places, and each goes on where it left off. The message is "it has been replaced by
-  its old file; going on with both", since "starting it again" would be untrue.
+None.
 
 ## Rules that must always hold
 1. I first see exactly the last lines that I asked for, from a file or a pipe, wherever the chunks'
    edges fall.
 2. After that I see every line that's added to a file while it's followed, old or new, once and in
-   that file's order.
+   that file's order. If I pick lines, then in both rules I see exactly the picked lines that I
+   asked for and their context, wherever chunks or writes cut them.
 3. No line that I see is made of two files' bytes, or of one file's bytes from before and after it
    started again. Each line is under its own file's name.
 4. When a file shrinks or its remembered bytes change, I'm told, and it starts again. A file that
    only grows never starts again.
 5. Memory depends on the lines shown, and not on the size of the files, however many zeros come
-   before those lines.
-6. A file that's missing, unreadable or very busy doesn't keep me from seeing the others.
+   before those lines, and however many lines are left out. Of those, only the one being judged and
+   those that may yet be context are kept.
+6. A file that's missing, unreadable, very busy or in a long search doesn't keep me from seeing the
+   others.
 7. My logs are only ever read.
 
 ## Other rules
@@ -31,7 +31,8 @@
   and there's no message. Zeros after any other byte of their line are shown.
 - Zeros and then a newline are one empty line. Zeros alone after the last newline, or in an input
   with nothing else, are no line: they don't count toward `-n`, and get no newline.
-- Whether a file has shrunk, changed or had a byte added goes by its real bytes, zeros included.
+- Whether a file has shrunk, changed or had a byte added goes by its real bytes, including zeros and
+  lines that are left out.
 - An unfinished line is shown when its input ends or its file is closed, before its file starts
   again, and at SIGINT or SIGTERM, where an old file's comes before the new one's. It gets a newline
   if anything is printed after it, or at a signal.
@@ -48,6 +49,9 @@
   name, and says so. What the old file holds by then comes first, apart from its unfinished line.
 - The old file is still followed, under the same name, and is read before the new one in each turn.
   It's closed, with no message, once 30 s have passed since both the move and its last added byte.
+- If the old file gets its name back while it's still followed, the two files trade places, and each
+  goes on where it left off. The message is "it has been replaced by its old file; going on with
+  both".
 - Each name keeps one old file at most. At the next move, that one is read to its end and closed.
 - An old file that shrinks or changes starts again, as any file does, and the bytes that it then
   holds count as added. One that can't be read is reported once, and closed.
@@ -73,3 +77,27 @@
   only at its next write.
 - A file or a pipe that standard output is redirected to is refused as an input. So is a pipe that
   another input is reading, under any name.
+
+### Picking and context
+- A text is the argument's own bytes, even if they aren't UTF-8 or begin with a dash. One that's
+  empty or has a newline is a wrong command line. `-i` makes A to Z equal a to z, and no other bytes.
+- A line is judged once, whole. An unfinished one is judged as it stands, at the moment when it
+  would be shown if no lines were left out. Until then it's neither picked nor context.
+- With no text, every line is picked, so `-n 2 -B 1` opens with three lines.
+- A picked line that's too early for the opening can be context, but brings none of its own.
+- Lines that the opening still owes as context are shown as they come. A new picked line gets the
+  lines before it, even those from before the command began, also with `-n 0`.
+- `--` comes just before the later of its two lines, after any header, and only if `-A` or `-B` is
+  above 0. It never comes before a file's first shown line.
+- Each file has its own context and `--`. An old file keeps its own, even if it gets its name back.
+  Neither carries into a new file, or one that starts again.
+- An opening with nothing picked still gets its header, and is no failure. Later, lines that are
+  left out bring no header.
+
+### Long searches
+- When following, the search for a file's opening gives way to the other inputs after each 2 MB,
+  with or without picking. So files whose openings need under 1 MB read keep their order.
+- An opening is shown all at once, when its search ends. Lines added meanwhile come after it, and so
+  do those of a file that took the name meanwhile, which is kept open as the successor.
+- At a signal, a file that's open but hasn't shown its opening shows no lines and no header, and says
+  "stopped before its last lines were found".
