@@ -9,6 +9,9 @@ import ./padding { unpadded }
 // read that disagrees with the size isn't enough to give up following it.
 const size_checks = 8
 
+// A search gives way to the other inputs after this many reads.
+const reads_per_turn = 32
+
 // Whether this is a regular file whose size is where it ends. Those in /proc and /sys aren't.
 pub fn can_read_backward(file: io.File) -> Bool {
   before = file.stat()
@@ -34,123 +37,159 @@ pub spec fn opening_of(contents: [u8], count: Int, holds_unfinished: Bool) -> [u
   if holds_unfinished { last_finished(contents, count) } else { lines.last_lines(contents, count) }
 }
 
-// Reads the last `count` lines. An unfinished line counts as one of them unless it's to be held.
-// Fails with a Change if the file changed meanwhile, since the chunks may not belong together.
-pub fn read(
+// Links chunks from a file's end toward its start, until they hold the last `count` lines. An
+// unfinished line counts as one of them unless it's to be held.
+pub type Search {
+  pub readonly count: LineCount,
+  pub readonly holds_unfinished: Bool,
+  chunk_size: ChunkSize,
+  end: Bookmark,
+  at: Size,  // how far back it has read
+  // Those at `at` are only counted, until the byte before them says what they are.
+  zeros: Size = 0,
+  chain: Chain,
+}
+  // However long the file is, it keeps at most one chunk's bytes besides those lines.
+  claim @chain.contents().size
+    <= opening_of(@chain.contents(), @count, @holds_unfinished).size + @chunk_size
+
+// Whether it has the end of a file with these contents, as far back as it has read.
+pub spec fn Search.fits(self, contents: [u8]) -> Bool {
+  @end.offset == contents.size
+    and @end.fits(contents)
+    and @at <= contents.size
+    and @chain.contents() == unpadded(contents[@at..])
+    and padding.begins_with_zeros(contents[@at..], @zeros)
+}
+
+pub fn Search.new(
   file: io.File,
   count: LineCount,
   holds_unfinished: Bool,
   chunk_size: ChunkSize,
-) -> Opening {
+) -> Search {
   claim never uses files except [files.read]
+  claim if succeeds {
+    result.count == count and result.holds_unfinished == holds_unfinished
+  }
 
-  // A file that stays as it is gives exactly its last lines, and is followed from just after them.
   claim every contents: List<u8> {
-    if io.holds(file.name, contents) {
-      fails io.Error
-        or (succeeds
-          and result.last_lines.bytes() == opening_of(unpadded(contents), count, holds_unfinished)
-          and result.end.offset == contents.size
-          and result.end.fits(contents))
-    }
+    if io.holds(file.name, contents) { fails io.Error or (succeeds and result.fits(contents)) }
   }
 
   end = Bookmark.at(file, file.size()) else fail Change.shrank
-  if count == 0 and not holds_unfinished { return Opening { last_lines: Drain.empty(), end } }
-  chain =
-    read_backward(file, end.offset, count, holds_unfinished, chunk_size) else fail Change.shrank
-  if end.find_change(file) is some(change) { fail change }
-  finished = finished_wanted(chain, count, holds_unfinished)
-  Opening { last_lines: chain.drain(finished), end }
+  Search { count, holds_unfinished, chunk_size, at: end.offset, end, chain: Chain() }
 }
 
-// How many of the last `count` lines are finished, going by a chain that has the file's end.
-fn finished_wanted(chain: Chain, count: LineCount, holds_unfinished: Bool) -> Int {
-  count - Int(not holds_unfinished and chain.ends_mid_line())
-}
-
-// Links chunks from `end` toward the start of the file, until they hold the last `count` lines.
-// Returns none if the file no longer reaches `end`.
-fn read_backward(
-  file: io.File,
-  end: Size,
-  count: LineCount,
-  holds_unfinished: Bool,
-  chunk_size: ChunkSize,
-) -> Chain? {
-  proved require count > 0 or holds_unfinished
-  claim never uses files except [files.read]
-  claim every contents: List<u8> {
-    if succeeds and io.holds(file.name, contents) and end == contents.size {
-      result is some(chain)
-        and opening_of(chain.contents(), count, holds_unfinished)
-          == opening_of(unpadded(contents), count, holds_unfinished)
-    }
-  }
-
-  // However long the file is, it keeps at most one chunk's bytes besides those lines.
-  claim if succeeds and result is some(chain) {
-    chain.contents().size <= opening_of(chain.contents(), count, holds_unfinished).size + chunk_size
-  }
-
-  // The zeros at `at` are only counted, since it takes the byte before them to tell what they are.
-  var chain = Chain(), at = end, zeros: Size = 0
-
+pub fn Search.is_over(self) -> Bool {
   // It takes one more newline than the lines have to know where the first of them begins.
-  while at > 0 and chain.newlines <= finished_wanted(chain, count, holds_unfinished) {
-    invariant every contents: List<u8> {
-      if io.holds(file.name, contents) and end == contents.size {
-        at <= end
-          and chain.contents() == unpadded(contents[at..])
-          and padding.begins_with_zeros(contents[at..], zeros)
-      }
-    }
+  @at == 0 or @wants_nothing() or @chain.newlines > @finished_wanted()
+}
 
-    start = (at - 1) / chunk_size * chunk_size  // Aligned reads touch no extra pages.
-    bytes = try file.read_exact(start, at - start)
-    spec before = chain.contents()
-    spec zeros_before = zeros
-    spec read = bytes
-    zeros = prepend_unpadded(edit chain, bytes, zeros, chunk_size)
-    prove chain.contents().size
-        <= opening_of(chain.contents(), count, holds_unfinished).size + chunk_size by {
-      opening_grows(unpadded(read), zeros_before, before, count, holds_unfinished)
-    }
+// Takes one turn. Fails with a Change if the file has changed, since the chunks may not belong
+// together.
+pub fn Search.read_on(edit self, file: io.File) {
+  claim never uses files except [files.read]
+  claim @count == old @count and @holds_unfinished == old @holds_unfinished
 
-    prove every contents: List<u8> {
-      if io.holds(file.name, contents) and end == contents.size {
-        contents[start..] == read + contents[at..]
-          and chain.contents() == unpadded(contents[start..])
-          and padding.begins_with_zeros(contents[start..], zeros)
-      }
-    } by {
-      padding.unpadded_of_join(read, contents[at..], false)
-      padding.unpadded_after_zeros(contents[at..], zeros_before)
-    }
+  // It gives way after 32 chunks, whatever is in them, and no sooner.
+  claim Search.read_chunk.calls.size <= 32
+  claim if succeeds and not @is_over() { Search.read_chunk.calls.size == 32 }
 
-    at = start
+  // Nothing is lost between turns, and a file that stays as it is isn't taken to have changed.
+  claim every contents: List<u8> {
+    if io.holds(file.name, contents) and (old self).fits(contents) {
+      fails io.Error or (succeeds and @fits(contents))
+    }
   }
+
+  for _ in 0..reads_per_turn {
+    invariant every contents: List<u8> {
+      if io.holds(file.name, contents) and (old self).fits(contents) { @fits(contents) }
+    }
+
+    if @is_over() { break }
+    @read_chunk(file)
+  }
+
+  if @end.find_change(file) is some(change) { fail change }
+}
+
+pub fn Search.finish(take self) -> Opening {
+  proved require @is_over()
+
+  // A file that stays as it is gives exactly its last lines, and is followed from just after them.
+  claim every contents: List<u8> {
+    if (old self).fits(contents) {
+      result.last_lines.bytes() == opening_of(unpadded(contents), old @count, old @holds_unfinished)
+        and result.end.offset == contents.size
+        and result.end.fits(contents)
+    }
+  }
+
+  if @wants_nothing() { return Opening { last_lines: Drain.empty(), end: @end } }
 
   prove every contents: List<u8> {
-    if io.holds(file.name, contents) and end == contents.size {
-      opening_of(chain.contents(), count, holds_unfinished)
-        == opening_of(unpadded(contents), count, holds_unfinished)
+    if @fits(contents) {
+      opening_of(@chain.contents(), @count, @holds_unfinished)
+        == opening_of(unpadded(contents), @count, @holds_unfinished)
     }
   } by {
-    if at > 0 {
-      padding.unpadded_of_join(contents[..at], contents[at..], false)
-      padding.unpadded_after_zeros(contents[at..], zeros)
-      front = with_zeros(unpadded(contents[..at]), zeros)
-      prove unpadded(contents) == front + chain.contents()
+    if @at > 0 {
+      padding.unpadded_of_join(contents[..@at], contents[@at..], false)
+      padding.unpadded_after_zeros(contents[@at..], @zeros)
+      front = with_zeros(unpadded(contents[..@at]), @zeros)
+      prove unpadded(contents) == front + @chain.contents()
       lines.last_finished_of_join(
         front,
-        chain.contents(),
-        finished_of(chain.contents(), count, holds_unfinished),
+        @chain.contents(),
+        finished_of(@chain.contents(), @count, @holds_unfinished),
       )
     }
   }
 
-  chain
+  finished = @finished_wanted()
+  Opening { last_lines: (take @chain).drain(finished), end: @end }
+}
+
+fn Search.wants_nothing(self) -> Bool { @count == 0 and not @holds_unfinished }
+
+// How many of the last `count` lines are finished.
+fn Search.finished_wanted(self) -> Int {
+  @count - Int(not @holds_unfinished and @chain.ends_mid_line())
+}
+
+fn Search.read_chunk(edit self, file: io.File) {
+  proved require not @is_over()
+  claim never uses files except [files.read]
+  claim @count == old @count and @holds_unfinished == old @holds_unfinished
+  claim every contents: List<u8> {
+    if io.holds(file.name, contents) and (old self).fits(contents) {
+      fails io.Error or (succeeds and @fits(contents))
+    }
+  }
+
+  start = (@at - 1) / @chunk_size * @chunk_size  // Aligned reads touch no extra pages.
+  bytes = file.read_exact(start, @at - start) else fail Change.shrank
+  spec read = bytes
+  @zeros = prepend_unpadded(edit @chain, bytes, @zeros, @chunk_size)
+  prove @chain.contents().size
+      <= opening_of(@chain.contents(), @count, @holds_unfinished).size + @chunk_size by {
+    opening_grows(unpadded(read), old @zeros, (old @chain).contents(), @count, @holds_unfinished)
+  }
+
+  prove every contents: List<u8> {
+    if io.holds(file.name, contents) and (old self).fits(contents) {
+      contents[start..] == read + contents[@at..]
+        and @chain.contents() == unpadded(contents[start..])
+        and padding.begins_with_zeros(contents[start..], @zeros)
+    }
+  } by {
+    padding.unpadded_of_join(read, contents[@at..], false)
+    padding.unpadded_after_zeros(contents[@at..], old @zeros)
+  }
+
+  @at = start
 }
 
 // Links in a chunk's lines, and the zeros that follow it if they're part of its last line. Returns

@@ -9,6 +9,12 @@ fn open_log(log: [u8]) -> io.File {
   io.open("log")
 }
 
+fn read(file: io.File, count: LineCount, holds_unfinished: Bool, chunk_size: ChunkSize) -> Opening {
+  var search = Search(file, count, holds_unfinished, chunk_size)
+  while not search.is_over() { search.read_on(file) }
+  search.finish()
+}
+
 test "the last lines are exact, wherever chunk edges fall" (
   symbols: List<Symbol>,
   count: SmallCount,
@@ -39,13 +45,20 @@ test "so are they when runs of zeros span several chunks" (
 }
 
 test "reading stops at the chunk with the newline before the first line" {
-  log = "123\n".repeat(1000)
-  expect read_backward(open_log(log), log.size, 4, true, 8) is some(chain) and chain.newlines == 6
-  expect Disk.read_at.calls.size == 3
+  file = open_log("123\n".repeat(1000))
+  var search = Search(file, 4, true, 8)
+  search.read_on(file)
+  expect search.is_over() and search.chain.newlines == 6
+
+  // It takes two reads to remember the file's bytes, and two to compare them.
+  expect Disk.read_at.calls.size == 2 + 3 + 2
 }
 
 test "a file that has shrunk gives no lines" {
-  expect read_backward(open_log("a\n"), 3, 1, true, 2) is none
+  file = open_log("a\nb")
+  var search = Search(file, 1, true, 2)
+  io.open_to_write("log").resize(2)
+  expect search.read_chunk(file) fails Change.shrank
 }
 
 fn can_read_backward_during(log: [u8], take moves: List<Move>) -> Bool {

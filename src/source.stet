@@ -5,7 +5,7 @@ import ./bookmark { Bookmark, Change }
 import ./feed { Feed }
 import ./follower { Follower }
 import ./lines { LineCount, finished_part, last_finished, unfinished_part }
-import ./opening { Opening }
+import ./opening { Opening, Search }
 import ./output { Label, Printer }
 import ./padding { unpadded }
 import ./pipe { Pipe }
@@ -19,6 +19,7 @@ const buffer_size = 128 * 1024
 const pipe_turn = 25ms
 
 const pipe_in_use = "it's the same pipe as another input"
+const stopped_early = "stopped before its last lines were found"
 
 // What all the sources share.
 pub type Session {
@@ -51,10 +52,13 @@ pub type Source {
 
 type State =
   | unopened(was_missing: Bool)
-  | opened(OpenLog)  // Its last lines haven't been shown yet.
+  | opened(OpenLog)  // Its last lines haven't been looked for yet.
+  | searched(SearchedLog)
   | piped(Pipe)
   | followed(Follower)
   | done
+
+data SearchedLog { log: OpenLog, search: Search }
 
 pub fn Source.new(take label: Label, take path: Path?) -> Source {
   Source { path, feed: Feed(label) }
@@ -66,7 +70,8 @@ pub fn Source.is_done(self) -> Bool { @state is :done }
 pub fn Source.take_turn(edit self, edit session: Session) -> Activity {
   next = match replace(edit @state, :done) {
     :unopened(was_missing) => @open(was_missing, edit session)
-    :opened(log) => @show_opening(log, edit session)
+    :opened(log) => @begin_reading(log, edit session)
+    :searched(searched) => @search_on(searched, edit session.printer)
     :piped(pipe) => @read_pipe(pipe, edit session.printer)
     :followed(follower) => return @follow(follower, edit session)
     :done => return :idle
@@ -84,7 +89,9 @@ pub fn Source.stop(edit self, edit session: Session) {
   match replace(edit @state, :done) {
     :piped(pipe) => @stop_reading(pipe, edit session.printer)
     :followed(follower) => follower.stop(edit @feed, edit session.printer, edit session.buffer)
-    :unopened(_) | :opened(_) | :done => {}
+    :opened(log) => if log.stat.kind is :file { session.printer.notify(@feed.label, stopped_early) }
+    :searched(_) => session.printer.notify(@feed.label, stopped_early)
+    :unopened(_) | :done => {}
   }
 }
 
@@ -119,26 +126,41 @@ fn Source.open_piped_stdin(self, edit session: Session) -> State {
   :piped(Pipe(io.stdin(), session.count, chunk_size))
 }
 
-fn Source.show_opening(edit self, take log: OpenLog, edit session: Session) -> State {
-  claim never uses files except [files.read]
+// Whether a turn of the search in a file with these contents has left it in this state. It prints
+// nothing until it's over. Then it prints exactly the last lines, and follows from just after them.
+spec fn Source.has_searched(
+  self,
+  next: State,
+  contents: [u8],
+  count: Int,
+  follows: Bool,
+  gap: [u8],
+) -> Bool {
+  if next is :searched(searched) {
+    io.printed() == []
+      and searched.search.fits(contents)
+      and searched.search.count == count
+      and searched.search.holds_unfinished == follows
+  } else if follows {
+    io.printed() == gap + finished_part(last_finished(unpadded(contents), count))
+      and @feed.held.bytes == unfinished_part(last_finished(unpadded(contents), count))
+      and next is :followed(follower)
+      and follower.current.bookmark.offset == contents.size
+      and follower.current.bookmark.fits(contents)
+  } else {
+    io.printed() == gap + lines.last_lines(unpadded(contents), count) and next is :done
+  }
+}
 
-  // A file that stays as it is prints exactly its last lines, and is followed from just after them.
+// A search takes its first turn at once, so that the short ones keep their order.
+fn Source.begin_reading(edit self, take log: OpenLog, edit session: Session) -> State {
+  claim never uses files except [files.read]
   spec gap = (old session).printer.gap_before(old @feed.label)
   claim every contents: List<u8> {
     if succeeds
         and io.holds(old log.file.name, contents)
         and opening.can_read_backward returned true {
-      if old session.follows {
-        io.printed() == gap + finished_part(last_finished(unpadded(contents), old session.count))
-          and @feed.held.bytes
-            == unfinished_part(last_finished(unpadded(contents), old session.count))
-          and result is :followed(follower)
-          and follower.current.bookmark.offset == contents.size
-          and follower.current.bookmark.fits(contents)
-      } else {
-        io.printed() == gap + lines.last_lines(unpadded(contents), old session.count)
-          and result is :done
-      }
+      @has_searched(result, contents, old session.count, old session.follows, gap)
     }
   }
 
@@ -147,23 +169,69 @@ fn Source.show_opening(edit self, take log: OpenLog, edit session: Session) -> S
     return :piped(Pipe((take log.file).into_reader(), session.count, chunk_size, is_on_disk))
   }
 
-  Opening { last_lines, end } = opening.read(
-    log.file, session.count, session.follows, chunk_size,
-  ) catch Change(change) {
-    @feed.restart(change.message, edit session.printer)
-    return :opened(log)
+  search = Search(log.file, session.count, session.follows, chunk_size) catch Change(change) {
+    return @search_again(log, change, edit session.printer)
   }
+
+  @search_on(SearchedLog { log, search }, edit session.printer)
+}
+
+fn Source.search_on(edit self, take searched: SearchedLog, edit printer: Printer) -> State {
+  claim never uses files except [files.read]
+  spec gap = (old printer).gap_before(old @feed.label)
+  spec begun = old searched.search
+  claim every contents: List<u8> {
+    if succeeds and io.holds(old searched.log.file.name, contents) and begun.fits(contents) {
+      @has_searched(result, contents, begun.count, begun.holds_unfinished, gap)
+    }
+  }
+
+  searched.search.read_on(searched.log.file) catch Change(change) {
+    return @search_again(take searched.log, change, edit printer)
+  }
+
+  if searched.search.is_over() {
+    @show_opening(searched, edit printer)
+  } else {
+    :searched(searched)
+  }
+}
+
+fn Source.search_again(
+  edit self,
+  take log: OpenLog,
+  change: Change,
+  edit printer: Printer,
+) -> State {
+  @feed.restart(change.message, edit printer)
+  :opened(log)
+}
+
+fn Source.show_opening(edit self, take searched: SearchedLog, edit printer: Printer) -> State {
+  proved require searched.search.is_over()
+  spec gap = (old printer).gap_before(old @feed.label)
+  spec ended = old searched.search
+  claim every contents: List<u8> {
+    if succeeds and ended.fits(contents) {
+      @has_searched(result, contents, ended.count, ended.holds_unfinished, gap)
+    }
+  }
+
+  claim if succeeds { result is not :searched(_) }
 
   prove every contents: List<u8> {
-    spec shown = opening.opening_of(unpadded(contents), session.count, session.follows)
+    spec shown = opening.opening_of(unpadded(contents), ended.count, ended.holds_unfinished)
     unpadded(shown) == shown
   } by {
-    padding.last_lines_are_unpadded(contents, session.count)
+    padding.last_lines_are_unpadded(contents, ended.count)
   }
 
-  @feed.open(last_lines, edit session.printer)
-  if session.follows { return :followed(Follower(@path, log, end)) }
-  @feed.flush(edit session.printer)
+  SearchedLog { log, search } = take searched
+  follows = search.holds_unfinished
+  Opening { last_lines, end } = search.finish()
+  @feed.open(last_lines, edit printer)
+  if follows { return :followed(Follower(@path, log, end)) }
+  @feed.flush(edit printer)
   :done
 }
 

@@ -479,3 +479,50 @@ test "a log that's emptied at any moment is still followed, and no line mixes tw
   expect Stdout.out.split('\n').all(line => line.all(letter => letter == line[0]))
   expect Stdout.out.ends_with(model.last_lines(log, 1))
 }
+
+// Leaves "log" in the middle of its search, which has 5 MB of zeros to pass. Returns the file.
+fn begin_long_search(edit source: Source, edit session: Session) -> io.File {
+  log = io.open_to_write("log")
+  log.add("first\n")
+  log.write_at(5_000_000, "last\nha")
+  for _ in 0..2 { expect source.take_turn(edit session) is :busy }
+  expect source.state is :searched(_) and Stdout.out.is_empty()
+  log
+}
+
+test "a long search gives way, and lines that are added meanwhile come after the opening" {
+  var source = new_source(), session = new_session()
+  begin_long_search(edit source, edit session).add("lf\nnew\n")
+  take_turns(edit source, edit session)
+  expect Stdout.out == "last\nhalf\nnew\n".bytes and Log.lines.is_empty()
+}
+
+test "an opening that needs 1 MB read takes one turn" {
+  io.open_to_write("log").write_at(1024 * 1024, "last\n")
+  var source = new_source(), session = new_session()
+  for _ in 0..2 { _ = source.take_turn(edit session) }
+  expect Stdout.out == "last\n".bytes
+}
+
+test "a file that changes between its search's turns is searched again" {
+  var source = new_source(), session = new_session()
+  begin_long_search(edit source, edit session).write_at(5_000_000, "LAST")
+  _ = source.take_turn(edit session)
+  expect Log.lines == ["logtail: log: its contents have changed; starting it again"]
+  take_turns(edit source, edit session)
+  expect Stdout.out == "LAST\n".bytes and Log.lines.size == 1
+}
+
+test "a file that's stopped before or during its search shows no lines, and says so" {
+  var source = new_source(), session = new_session()
+  if each(true, false) {
+    _ = begin_long_search(edit source, edit session)
+  } else {
+    Fs.files["log"] = copy "1\n2".bytes
+    _ = source.take_turn(edit session)
+  }
+
+  source.stop(edit session)
+  expect Stdout.out.is_empty()
+  expect Log.lines == ["logtail: log: stopped before its last lines were found"]
+}
