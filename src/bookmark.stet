@@ -64,6 +64,19 @@ pub fn Bookmark.find_change(self, file: io.File) -> Change? fails io.Error {
   if recent == @recent and head == @head { none } else { :rewritten }
 }
 
+// Remembers how long the file is now, so that it's known to have shrunk if it loses unread bytes.
+pub fn Bookmark.note_size(edit self, file: io.File) fails io.Error {
+  claim never uses files except [files.read]
+  claim @offset == old @offset
+  claim every contents: List<u8> {
+    if succeeds and io.holds(file.name, contents) and (old self).fits(contents) {
+      @fits(contents) and @seen_size == contents.size
+    }
+  }
+
+  @seen_size = max(@seen_size, file.size())
+}
+
 pub type Reading = fresh(Size) | changed(Change)
 
 // Reads what follows the bookmark into the start of `buffer`, and moves the bookmark past it.
@@ -100,7 +113,7 @@ pub fn Bookmark.read_on(edit self, file: io.File, edit buffer: [u8]) -> Reading 
   // are no earlier bytes to show that, so the newly remembered ones are compared too.
   var moved = copy self
   moved.advance(buffer[..size])
-  if size == buffer.size { moved.seen_size = max(@seen_size, file.size()) }
+  if size == buffer.size { moved.note_size(file) }
   if moved.find_change(file) is some(change) { return :changed(change) }
   self = moved
   :fresh(size)

@@ -18,8 +18,21 @@ pub type Follower {
 // What the followed name leads to now.
 type Lookup = same | reopened(OpenLog) | successor(OpenLog) | problem(Text)
 
-pub fn Follower.new(take path: Path?, take log: OpenLog, take bookmark: Bookmark) -> Follower {
-  Follower { path, current: Tail { log, bookmark } }
+pub fn Follower.new(
+  take path: Path?,
+  take log: OpenLog,
+  take bookmark: Bookmark,
+  take successor: OpenLog? = none,
+) -> Follower {
+  Follower { path, current: Tail { log, bookmark }, successor }
+}
+
+// Opens the file that has taken the name of one that isn't followed yet. Any problem with the name
+// is left for its Follower to find and report.
+pub fn successor_of(current: OpenLog, path: Path?) -> OpenLog? {
+  lookup = look_up(current, path) catch _ { return none }
+  :successor(log) = take lookup else return none
+  log
 }
 
 // Shows what has been added to the current file, or moves on from it. `buffer` is scratch space.
@@ -229,7 +242,7 @@ fn Follower.move_back(edit self, edit feed: Feed, edit printer: Printer) {
 }
 
 fn Follower.find_successor(edit self, label: Label, edit printer: Printer) -> OpenLog? {
-  lookup = @look_up() catch e { Lookup.problem("{e.reason}") }
+  lookup = look_up(@current.log, @path) catch e { Lookup.problem("{e.reason}") }
   reported = @name_problem.take()
   match take lookup {
     :same => none
@@ -249,28 +262,28 @@ fn Follower.find_successor(edit self, label: Label, edit printer: Printer) -> Op
   }
 }
 
-fn Follower.look_up(self) -> Lookup {
+fn look_up(current: OpenLog, name: Path?) -> Lookup {
   // These are about the file that was opened, whatever had the name a moment before.
-  claim if succeeds and result is :reopened(log) { log.stat.is_same_file(@current.log.stat) }
+  claim if succeeds and result is :reopened(log) { log.stat.is_same_file(current.stat) }
   claim if succeeds and result is :successor(log) {
-    not log.stat.is_same_file(@current.log.stat)
+    not log.stat.is_same_file(current.stat)
       and log.stat.kind is :file
       and log.stat.size != 0
       and output.is_written_to(log.stat) returned false
   }
 
-  path = @path else return :same
+  path = name else return :same
   named = io.stat(path) else fail io.error(path, :missing)
 
   // It may have gone stale.
-  is_open = named.is_same_file(@current.log.file.stat()) catch _ { false }
+  is_open = named.is_same_file(current.file.stat()) catch _ { false }
   if is_open { return :same }
 
   // A pipe or a device is left unopened, since opening one can disturb its writer.
   if named.kind is not :file { return :problem("it's no longer a regular file") }
   log = OpenLog.of(io.open(path))
   if log.stat.kind is not :file { fail io.error(path, :not_file) }
-  if log.stat.is_same_file(@current.log.stat) { return :reopened(log) }
+  if log.stat.is_same_file(current.stat) { return :reopened(log) }
   if output.is_written_to(log.stat) { return :problem("it's now the output") }
 
   // After a rotation, the log's writer keeps adding to the old file until it opens the new one.

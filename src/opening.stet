@@ -112,6 +112,7 @@ pub fn Search.read_on(edit self, file: io.File) {
     @read_chunk(file)
   }
 
+  if not @is_over() { @end.note_size(file) }
   if @end.find_change(file) is some(change) { fail change }
 }
 

@@ -3,7 +3,7 @@ import io
 import system { FsError }
 import ./bookmark { Bookmark, Change }
 import ./feed { Feed }
-import ./follower { Follower }
+import ./follower { Follower, successor_of }
 import ./lines { LineCount, finished_part, last_finished, unfinished_part }
 import ./opening { Opening, Search }
 import ./output { Label, Printer }
@@ -18,6 +18,9 @@ const buffer_size = 128 * 1024
 // since sleeping instead of reading would hold up its writer.
 const pipe_turn = 25ms
 
+// This is about as long as a search's turn, so that a quiet pipe doesn't slow it to a crawl.
+const pipe_turn_beside_search = 1ms
+
 const pipe_in_use = "it's the same pipe as another input"
 const stopped_early = "stopped before its last lines were found"
 
@@ -28,6 +31,7 @@ pub type Session {
   pub printer: Printer,
   buffer: List<u8>,
   pipes: Map<Int, io.Stat> = Map(),  // those that are being read, by their input's position
+  searches: Set<Int> = Set(),        // the positions of the inputs that are being searched
   pub readonly has_failed: Bool = false,
 }
 
@@ -41,6 +45,10 @@ fn Session.reserve(edit self, label: Label, file: io.Stat) -> Bool {
   if @pipes.any((_, pipe) => pipe.is_same_file(file)) { return false }
   @pipes[label.position] = file
   true
+}
+
+fn Session.time_for_pipe(self) -> Duration {
+  if @searches.is_empty() { pipe_turn } else { pipe_turn_beside_search }
 }
 
 pub type Source {
@@ -58,7 +66,11 @@ type State =
   | followed(Follower)
   | done
 
-data SearchedLog { log: OpenLog, search: Search }
+data SearchedLog {
+  log: OpenLog,
+  search: Search,
+  successor: OpenLog? = none,  // kept open, since it may lose the name before the search ends
+}
 
 pub fn Source.new(take label: Label, take path: Path?) -> Source {
   Source { path, feed: Feed(label) }
@@ -72,7 +84,7 @@ pub fn Source.take_turn(edit self, edit session: Session) -> Activity {
     :unopened(was_missing) => @open(was_missing, edit session)
     :opened(log) => @begin_reading(log, edit session)
     :searched(searched) => @search_on(searched, edit session.printer)
-    :piped(pipe) => @read_pipe(pipe, edit session.printer)
+    :piped(pipe) => @read_pipe(pipe, session.time_for_pipe(), edit session.printer)
     :followed(follower) => return @follow(follower, edit session)
     :done => return :idle
   } catch io.Error(e) {
@@ -80,7 +92,14 @@ pub fn Source.take_turn(edit self, edit session: Session) -> Activity {
   }
 
   @state = next
-  if @state is :done { _ = session.pipes.swap_remove(@feed.label.position) }
+  position = @feed.label.position
+  if @state is :done { _ = session.pipes.swap_remove(position) }
+  if @state is :searched(_) {
+    session.searches.add(position)
+  } else {
+    _ = session.searches.swap_remove(position)
+  }
+
   if @state is :unopened(_) { :idle } else { :busy }
 }
 
@@ -190,11 +209,12 @@ fn Source.search_on(edit self, take searched: SearchedLog, edit printer: Printer
     return @search_again(take searched.log, change, edit printer)
   }
 
-  if searched.search.is_over() {
-    @show_opening(searched, edit printer)
-  } else {
-    :searched(searched)
+  if searched.search.is_over() { return @show_opening(searched, edit printer) }
+  if searched.search.holds_unfinished and searched.successor is none {
+    searched.successor = successor_of(searched.log, @path)
   }
+
+  :searched(searched)
 }
 
 fn Source.search_again(
@@ -226,16 +246,16 @@ fn Source.show_opening(edit self, take searched: SearchedLog, edit printer: Prin
     padding.last_lines_are_unpadded(contents, ended.count)
   }
 
-  SearchedLog { log, search } = take searched
+  SearchedLog { log, search, successor } = take searched
   follows = search.holds_unfinished
   Opening { last_lines, end } = search.finish()
   @feed.open(last_lines, edit printer)
-  if follows { return :followed(Follower(@path, log, end)) }
+  if follows { return :followed(Follower(@path, log, end, successor)) }
   @feed.flush(edit printer)
   :done
 }
 
-fn Source.read_pipe(edit self, take pipe: Pipe, edit printer: Printer) -> State {
+fn Source.read_pipe(edit self, take pipe: Pipe, time: Duration, edit printer: Printer) -> State {
   claim never uses files except [files.read]
 
   // A pipe prints nothing until it ends, and then exactly its last lines.
@@ -251,7 +271,7 @@ fn Source.read_pipe(edit self, take pipe: Pipe, edit printer: Printer) -> State 
     }
   }
 
-  if not pipe.read_for(pipe_turn) { return :piped(pipe) }
+  if not pipe.read_for(time) { return :piped(pipe) }
   @show_piped(pipe, edit printer)
   :done
 }

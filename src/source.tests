@@ -526,3 +526,39 @@ test "a file that's stopped before or during its search shows no lines, and says
   expect Stdout.out.is_empty()
   expect Log.lines == ["logtail: log: stopped before its last lines were found"]
 }
+
+test "a file that grows and then shrinks during its search is searched again" {
+  var source = new_source(), session = new_session()
+  log = begin_long_search(edit source, edit session)
+  log.add("lf\n")
+  _ = source.take_turn(edit session)
+  log.resize(log.size() - 1)
+  take_turns(edit source, edit session)
+  expect Stdout.out == "last\n".bytes
+  expect Log.lines == ["logtail: log: it has shrunk; starting it again"]
+}
+
+test "a file that takes the name during a search is shown, even if it's rotated away too" {
+  var source = new_source(), session = new_session()
+  _ = begin_long_search(edit source, edit session)
+  io.save("log", "second\n")
+  _ = source.take_turn(edit session)
+  io.save("log", "third\n")
+  while source.take_turn(edit session) is :busy {}
+  expect Stdout.out == "last\nsecond\nha\nthird\n".bytes
+}
+
+test "a quiet pipe takes short turns just while a search goes on"
+    with Stdin = FakeStdin { input: [], stays_open: true } {
+  sim.set_max_delay(0ms)
+  var source = new_source(), session = new_session()
+  var piped = Source(Label { position: 1, name: "-" }, none)
+  _ = piped.take_turn(edit session)
+  _ = begin_long_search(edit source, edit session)
+  for expected in [1ms, 25ms] {
+    began = Clock.monotonic()
+    _ = piped.take_turn(edit session)
+    expect Clock.monotonic() - began == expected
+    take_turns(edit source, edit session)
+  }
+}

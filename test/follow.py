@@ -305,6 +305,23 @@ def test_a_log_that_is_emptied_under_a_writer_that_keeps_its_place():
     assert Path("out").read_text() == "before\nafter 1\nafter 2\n" and len(errors()) == 1
 
 
+def test_a_long_search_gives_way_and_is_stopped_by_a_signal():
+    append("hole", "first\n")
+    os.truncate("hole", 2**40)
+    append("hole", "last\nhalf")
+    for options in [[]]:
+        Path("small").write_text("before\n")
+        with following(*options, "hole", "small") as process:
+            wait_for("before\n")
+            append("small", "during\nheld")
+            wait_for("during\n")
+            check_memory(process)
+            process.terminate()
+            assert process.wait(30) == -signal.SIGTERM
+        assert Path("out").read_text() == "==> small <==\nbefore\nduring\nheld\n"
+        assert errors() == ["logtail: hole: stopped before its last lines were found"]
+
+
 for name, test in list(globals().items()):
     if name.startswith("test_"):
         test()
