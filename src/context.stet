@@ -11,6 +11,12 @@ pub spec fn Reach.excerpt(self, lines: [Line]) -> List<List<u8>> {
   @excerpt_up_to(lines, lines.size)
 }
 
+// What the excerpt gains when more lines come.
+pub spec fn Reach.due_for(self, lines: [Line], more: [Line]) -> List<List<u8>> {
+  whole = @excerpt(lines + more)
+  whole.slice(@excerpt(lines).size, whole.size) else []
+}
+
 spec fn Reach.excerpt_up_to(self, lines: [Line], end: Int) -> List<List<u8>> {
   line = lines.get(end - 1) else return []
   earlier = @excerpt_up_to(lines, end - 1)
@@ -105,7 +111,27 @@ spec fn Reach.first_waiting(self, lines: [Line]) -> Int {
   max(@shown_end(lines), lines.size - @before)
 }
 
-// A new line only ever adds to the end of the excerpt.
+pub proof fn due_of_join(reach: Reach, lines: [Line], front: [Line], back: [Line]) {
+  claim reach.due_for(lines, front + back)
+    == reach.due_for(lines, front) + reach.due_for(lines + front, back)
+
+  excerpt_grows(reach, lines, front)
+  excerpt_grows(reach, lines + front, back)
+  prove lines + (front + back) == lines + front + back
+}
+
+// New lines only ever add to the end of the excerpt.
+pub proof fn excerpt_grows(reach: Reach, lines: [Line], more: [Line]) {
+  claim reach.excerpt(lines + more) == reach.excerpt(lines) + reach.due_for(lines, more)
+
+  if more.last() is some(last) {
+    earlier = more[..more.size - 1]
+    excerpt_grows(reach, lines, earlier)
+    one_more_line(reach, lines + earlier, last)
+    prove lines + more == lines + earlier + [last]
+  }
+}
+
 proof fn one_more_line(reach: Reach, lines: [Line], line: Line) {
   spec first = reach.first_waiting(lines)
   spec is_separated = first > reach.shown_end(lines) and last_pick(lines) >= 0 and reach != Reach {}

@@ -11,6 +11,15 @@ pub spec fn is_unfinished(bytes: [u8]) -> Bool { bytes.size > 0 and bytes[bytes.
 // An unfinished line counts as one of these.
 pub spec fn lines_in(bytes: [u8]) -> Int { newlines_in(bytes) + Int(is_unfinished(bytes)) }
 
+pub spec fn first_line_size(bytes: [u8]) -> Int {
+  claim min(1, bytes.size) <= result <= bytes.size
+  claim result == bytes.size or bytes[result - 1] == '\n'
+  claim every at in 0..result - 1 { bytes[at] != '\n' }
+
+  first = bytes.first() else return 0
+  if first == '\n' { 1 } else { 1 + first_line_size(bytes[1..]) }
+}
+
 // Whether `part` is the end of `bytes`, from the start of a line on.
 pub spec fn is_ending(part: [u8], bytes: [u8]) -> Bool {
   part.size <= bytes.size
@@ -88,6 +97,8 @@ pub fn ends_mid_line(bytes: [u8]) -> Bool {
 
 // Returns the bytes up to and including the first newline, or all of them if there's none.
 pub fn first_line(bytes: [u8]) -> [u8] {
+  claim result == bytes[..first_line_size(bytes)]
+
   if bytes.find(newline) is some(at) { bytes[..=at] } else { bytes }
 }
 
