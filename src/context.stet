@@ -67,6 +67,7 @@ pub fn Context.add(edit self, line: [u8], is_picked: Bool, edit shown: List<List
   claim @reach == old @reach and @seen == old @seen + [Line { bytes: line, is_picked }]
   claim shown.size >= old shown.size and shown[..old shown.size] == old shown
   claim @shown() == (old self).shown() + shown[old shown.size..]
+  claim shown == old shown or shown.last() == line
 
   proof one_more_line(@reach, @seen, Line { bytes: line, is_picked })
   if is_picked {

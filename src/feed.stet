@@ -1,31 +1,49 @@
-// Carries one input's bytes to the printer, in whole lines.
+// Carries one input's bytes to the printer, in whole lines, less those that its picker leaves out.
 import io
 import ./chain { Drain }
 import ./held { HeldLine }
 import ./lines { finished_part, unfinished_part }
 import ./output { Label, Printer }
 import ./padding { unpadded }
+import ./picker { Picker, Picking }
 
-pub type Feed { pub readonly label: Label, pub readonly held: HeldLine }
+pub type Feed {
+  pub readonly label: Label,
+  pub readonly held: HeldLine,
+  pub readonly picker: Picker,
+}
+
+// What has to be shown for the held line, if it's judged as it stands.
+pub spec fn Feed.due_for_held(self) -> [u8] { @picker.history().due_for(@held.bytes) }
 
 // What has to be printed before the input starts again: its held line, and an end to that line.
 pub spec fn Feed.closing_output(self, printer: Printer) -> [u8] {
-  is_open = @held.bytes.size > 0 or printer.is_mid_line
-  printer.output_for(@label, @held.bytes) + if is_open { "\n".bytes } else { [] }
+  is_open = printer.after(@label, @due_for_held()).is_mid_line
+  printer.output_for(@label, @due_for_held()) + if is_open { "\n".bytes } else { [] }
 }
 
 // How the printer is left after that.
 pub spec fn Feed.closed(self, printer: Printer) -> Printer {
-  printer.after(@label, @held.bytes).with_line_ended()
+  printer.after(@label, @due_for_held()).with_line_ended()
 }
 
-pub fn Feed.new(take label: Label) -> Feed { Feed { label, held: HeldLine() } }
+// It leaves nothing out at first, since an opening's lines have been picked already.
+pub fn Feed.new(take label: Label) -> Feed {
+  Feed { label, held: HeldLine(), picker: Picker(Picking.all()) }
+}
+
+pub fn Feed.pick_with(edit self, take picker: Picker) { @picker = picker }
+
+// Returns a feed for the next file with this one's name, which gets none of its context.
+pub fn Feed.for_successor(self) -> Feed {
+  Feed { label: @label, held: HeldLine(), picker: Picker(@picker.picking) }
+}
 
 // Shows an input's name, even if it has no lines, and then its opening lines.
 pub fn Feed.open(edit self, take last_lines: Drain, edit printer: Printer) {
-  require @held.bytes.is_empty()
+  require @held.bytes.is_empty() and @picker.picking.is_plain()
   spec opening = (old last_lines).bytes()
-  claim @label == old @label
+  claim @label == old @label and @picker.picking.is_plain()
   claim if succeeds {
     io.printed() == (old printer).gap_before(@label) + finished_part(unpadded(opening))
       and @held.bytes == unfinished_part(unpadded(opening))
@@ -35,6 +53,7 @@ pub fn Feed.open(edit self, take last_lines: Drain, edit printer: Printer) {
   printer.show(@label, [])
   spec var given: [u8] = []
   while last_lines.next() is some(piece) {
+    invariant @picker.picking.is_plain()
     invariant given + last_lines.bytes() == opening and @label == old @label
     invariant io.printed() == (old printer).gap_before(@label) + finished_part(unpadded(given))
     invariant @held.bytes == unfinished_part(unpadded(given))
@@ -49,29 +68,32 @@ pub fn Feed.open(edit self, take last_lines: Drain, edit printer: Printer) {
 // Shows the lines that these bytes finish, and holds the rest.
 pub fn Feed.add(edit self, fresh: [u8], edit printer: Printer) {
   spec whole_lines = finished_part(unpadded(old @held.bytes + fresh))
+  spec due = (old @picker).history().due_for(whole_lines)
   claim @label == old @label and @held.bytes == unfinished_part(unpadded(old @held.bytes + fresh))
+  claim @picker.history() == (old @picker).history().after(whole_lines)
   claim if succeeds {
-    io.printed() == (old printer).output_for(@label, whole_lines)
-      and printer == (old printer).after(@label, whole_lines)
+    io.printed() == (old printer).output_for(@label, due)
+      and printer == (old printer).after(@label, due)
   }
 
   // It never leaves a line open, for something else to break in two.
   claim if succeeds and printer.is_mid_line { old printer.is_mid_line and io.printed() == [] }
 
-  finished = @held.add(fresh)
-  if not finished.is_empty() { printer.show(@label, finished) }
+  shown = @picker.pick(@held.add(fresh))
+  if not shown.is_empty() { printer.show(@label, shown) }
 }
 
-// Shows the unfinished line, once nothing can finish it.
+// Judges and shows the unfinished line, once nothing can finish it.
 pub fn Feed.flush(edit self, edit printer: Printer) {
   claim @label == old @label and @held.bytes.is_empty()
+  claim @picker.history() == (old @picker).history().after(old @held.bytes)
   claim if succeeds {
-    io.printed() == (old printer).output_for(@label, old @held.bytes)
-      and printer == (old printer).after(@label, old @held.bytes)
+    io.printed() == (old printer).output_for(@label, (old self).due_for_held())
+      and printer == (old printer).after(@label, (old self).due_for_held())
   }
 
-  unfinished = @held.release()
-  if not unfinished.is_empty() { printer.show(@label, unfinished) }
+  shown = @picker.pick(@held.release())
+  if not shown.is_empty() { printer.show(@label, shown) }
 }
 
 // Says why the input starts again, and keeps its old bytes apart from its new ones.
@@ -81,9 +103,11 @@ pub fn Feed.restart(edit self, reason: Str, edit printer: Printer) {
     io.printed() == (old self).closing_output(old printer)
       and printer == (old self).closed(old printer)
       and Log.line.calls.size == 1
+      and @picker.history() == (old @picker).history().cleared()
   }
 
   @flush(edit printer)
+  @picker = Picker(@picker.picking)
   printer.notify(@label, "{reason}; starting it again")
 }
 

@@ -179,10 +179,11 @@ fn Follower.move_to(
 ) {
   proved require @old_file is none
 
-  // It starts at the new file's first byte, with nothing left of the old one's line.
+  // It starts at the new file's first byte, with nothing left of the old one's line or context.
   claim if succeeds {
     feed.held.bytes.is_empty()
       and feed.label == old feed.label
+      and feed.picker.history() == (old feed).picker.history().cleared()
       and not printer.is_mid_line
       and @current.log.file.name == old successor.file.name
       and @current.bookmark.offset == 0
@@ -209,7 +210,7 @@ fn Follower.move_to(
 
   old_file = OldFile(
     replace(edit @current, Tail { log: successor, bookmark: Bookmark.at_start() }),
-    replace(edit feed, Feed(feed.label)),
+    replace(edit feed, feed.for_successor()),
   )
 
   if failure is some(reason) {

@@ -69,7 +69,7 @@ pub fn OldFile.report_unreadable(self, reason: FsError, edit printer: Printer) {
 // Shows its unfinished line, which nothing can finish now.
 pub fn OldFile.close(take self, edit printer: Printer) {
   claim if succeeds {
-    io.printed() == (old printer).output_for(old @feed.label, old @feed.held.bytes)
+    io.printed() == (old printer).output_for(old @feed.label, (old @feed).due_for_held())
       and Log.line never called
   }
 

@@ -54,6 +54,7 @@ pub fn Picker.new(take picking: Picking) -> Picker {
 pub fn Picker.pick(edit self, take bytes: List<u8>) -> List<u8> {
   claim @history() == (old self).history().after(old bytes)
   claim result == (old self).history().due_for(old bytes)
+  claim is_unfinished(old bytes) or not is_unfinished(result)
 
   if @picking.is_plain() { return bytes }
   var shown = List<List<u8>>(), rest = bytes[..]
@@ -62,6 +63,8 @@ pub fn Picker.pick(edit self, take bytes: List<u8>) -> List<u8> {
     invariant @context.seen + judged(@picking.filter, rest)
       == old @context.seen + judged(@picking.filter, bytes)
     invariant @context.shown() == (old @context).shown() + shown
+    invariant is_unfinished(bytes) or not is_unfinished(rest)
+    invariant if not is_unfinished(bytes) and shown.last() is some(last) { last.last() == '\n' }
 
     line = lines.first_line(rest)
     @context.add(line, @picking.filter.picks(line), edit shown)

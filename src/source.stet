@@ -8,6 +8,7 @@ import ./lines { LineCount, finished_part, last_finished, unfinished_part }
 import ./opening { Opening, Search }
 import ./output { Label, Printer }
 import ./padding { unpadded }
+import ./picker { Picker, Picking }
 import ./pipe { Pipe }
 import ./tail { Activity, OpenLog }
 
@@ -28,6 +29,7 @@ const stopped_early = "stopped before its last lines were found"
 pub type Session {
   count: LineCount,
   follows: Bool,
+  picking: Picking,
   pub printer: Printer,
   buffer: List<u8>,
   pipes: Map<Int, io.Stat> = Map(),  // those that are being read, by their input's position
@@ -35,8 +37,13 @@ pub type Session {
   pub readonly has_failed: Bool = false,
 }
 
-pub fn Session.new(count: LineCount, follows: Bool, take printer: Printer) -> Session {
-  Session { count, follows, printer, buffer: List.filled(buffer_size, u8(0)) }
+pub fn Session.new(
+  count: LineCount,
+  follows: Bool,
+  take printer: Printer,
+  take picking: Picking = Picking.all(),
+) -> Session {
+  Session { count, follows, picking, printer, buffer: List.filled(buffer_size, u8(0)) }
 }
 
 // Returns false if this is a pipe that another input is reading. Each would get some of its bytes.
@@ -133,6 +140,7 @@ fn Source.open(edit self, was_missing: Bool, edit session: Session) -> State {
 
   // All of its lines were written since the command began, so none is skipped.
   session.printer.notify(@feed.label, "it has appeared")
+  @feed.pick_with(Picker(session.picking))
   :followed(Follower(@path, log, Bookmark.at_start()))
 }
 

@@ -3,7 +3,8 @@ import sim
 import system { FakeDisk, FakeLog, FakeStdin, FakeStdout }
 import tasks
 import ./faults { TroubledDisk }
-import ./model { SmallChunk, SmallCount, Symbol }
+import ./model { Request, SmallChunk, SmallCount, Symbol }
+import ./requests { picking_for }
 import ./writer { Move, RacingWriter }
 
 with Fs, Disk, FileInfo, FileControl = FakeDisk.new()
@@ -561,4 +562,21 @@ test "a quiet pipe takes short turns just while a search goes on"
     expect Clock.monotonic() - began == expected
     take_turns(edit source, edit session)
   }
+}
+
+test "a file that appears is picked from, and has no context left when it starts again" {
+  var source = new_source(), session = new_session()
+  session.picking = picking_for(Request { wanted: :two_letters, before: 1, after: 1 })
+  take_turns(edit source, edit session)
+  log = io.open_to_write("log")
+  for bytes in ["1\n2\na", "a\n3\n4\n5\naa"] {
+    log.add(bytes)
+    take_turns(edit source, edit session)
+  }
+
+  expect Stdout.out == "2\naa\n3\n".bytes
+  log.resize(0)
+  log.add("6\n7\naa\n")
+  take_turns(edit source, edit session)
+  expect Stdout.out == "2\naa\n3\n--\n5\naa\n7\naa\n".bytes
 }

@@ -5,6 +5,7 @@ import ./feed { Feed }
 import ./lines { finished_part, unfinished_part }
 import ./output { Printer }
 import ./padding { unpadded }
+import ./picker { History }
 
 // A file that's far behind gives way to the others after this many reads.
 const reads_per_turn = 32
@@ -53,8 +54,11 @@ pub spec data Duty {
   notices: Int,      // how many times it says that the file starts again
   closing: [u8],     // what it prints to end the old file's last line
   printer: Printer,  // the printer after that
-  given: [u8],       // the bytes whose lines it then shows, from the start of a line
+  given: [u8],       // the bytes whose lines it then judges, from the start of a line
+  history: History,  // the lines that were judged before those
 }
+
+spec fn Duty.due(self) -> [u8] { @history.due_for(finished_part(unpadded(@given))) }
 
 // A file that has only grown goes on where it left off. Any other is reported once, and starts
 // again.
@@ -71,6 +75,7 @@ pub spec fn duty_for(
       closing: [],
       printer,
       given: feed.held.bytes + (contents.slice(bookmark.offset, end) else []),
+      history: feed.picker.history(),
     }
   } else {
     Duty {
@@ -78,6 +83,7 @@ pub spec fn duty_for(
       closing: feed.closing_output(printer),
       printer: feed.closed(printer),
       given: contents.slice(0, end) else [],
+      history: feed.picker.history().cleared(),
     }
   }
 }
@@ -85,9 +91,10 @@ pub spec fn duty_for(
 // Whether that's just what has been said and printed, and the feed holds the rest.
 pub spec fn Duty.is_done(self, feed: Feed, printer: Printer) -> Bool {
   Log.line.calls.size == @notices
-    and io.printed() == @closing + @printer.output_for(feed.label, finished_part(unpadded(@given)))
-    and printer == @printer.after(feed.label, finished_part(unpadded(@given)))
+    and io.printed() == @closing + @printer.output_for(feed.label, @due())
+    and printer == @printer.after(feed.label, @due())
     and feed.held.bytes == unfinished_part(unpadded(@given))
+    and feed.picker.history() == @history.after(finished_part(unpadded(@given)))
 }
 
 // Shows what has been added, and returns `idle` if it reached the end of the file.
@@ -106,7 +113,8 @@ pub fn Tail.catch_up(
   claim before Feed.restart { last Bookmark.read_on returned :changed(_) }
   claim after Bookmark.read_on returned :changed(_) { Feed.restart called }
 
-  // Each line is shown once and in order. A read that fails loses none from a file that has grown.
+  // Each line that's due is shown once and in order. A read that fails loses none from a file that
+  // has grown.
   claim every contents: List<u8> {
     if io.holds(@log.file.name, contents)
         and (succeeds or (fails io.Error and (old @bookmark).fits(contents))) {
@@ -123,14 +131,16 @@ pub fn Tail.catch_up(
   }
 
   prove padding.has_no_padding(feed.held.bytes, false)
-  spec var duty = Duty { notices: 0, closing: [], printer, given: feed.held.bytes }
+  spec history = feed.picker.history()
+  spec first_duty = Duty { notices: 0, closing: [], printer, given: feed.held.bytes, history }
+  spec var duty = first_duty
   for turn in 0..reads_per_turn {
     invariant feed.label == old feed.label and duty.is_done(feed, printer)
     invariant if turn == 0 {
       @bookmark == old @bookmark
         and feed == old feed
         and printer == old printer
-        and duty == Duty { notices: 0, closing: [], printer, given: feed.held.bytes }
+        and duty == first_duty
     }
 
     invariant every contents: List<u8> {
@@ -144,6 +154,11 @@ pub fn Tail.catch_up(
     match @bookmark.read_on(@log.file, edit buffer) {
       :fresh(size) => {
         proof padding.parts_of_join(duty.given, buffer[..size])
+        proof picker.picks_of_join(
+          duty.history,
+          finished_part(unpadded(duty.given)),
+          finished_part(unpadded(feed.held.bytes + buffer[..size])),
+        )
         spec duty = Duty { ..duty, given: duty.given + buffer[..size] }
         feed.add(buffer[..size], edit printer)
         prove duty.is_done(feed, printer)
@@ -159,10 +174,11 @@ pub fn Tail.catch_up(
         spec duty = Duty {
           notices: duty.notices + 1,
           closing: duty.closing
-            + duty.printer.output_for(feed.label, finished_part(unpadded(duty.given)))
+            + duty.printer.output_for(feed.label, duty.due())
             + feed.closing_output(printer),
           printer: feed.closed(printer),
           given: [],
+          history: duty.history.cleared(),
         }
 
         feed.restart(change.message, edit printer)
