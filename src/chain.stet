@@ -166,6 +166,26 @@ pub fn Chain.drain(take self, count: LineCount) -> Drain {
   Drain { chain: self, count }
 }
 
+pub fn Chain.drain_all(take self) -> Drain {
+  claim result.bytes() == (old self).contents()
+
+  Drain { count: @newlines, chain: self }
+}
+
+// Empties the chain, and returns its bytes in one piece.
+pub fn Chain.take_all(edit self) -> List<u8> {
+  claim result == (old self).contents() and @contents().is_empty()
+
+  var bytes = List<u8>(), drain = replace(edit self, Chain()).drain_all()
+  while drain.next() is some(piece) {
+    invariant bytes + drain.bytes() == (old self).contents()
+
+    bytes.append(piece)
+  }
+
+  bytes
+}
+
 pub Drain is Iterator {
   fn next(edit self) -> List<u8>? {
     claim (old self).bytes() == (result else []) + @bytes()

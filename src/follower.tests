@@ -2,7 +2,8 @@
 import sim
 import system { FakeDisk, FakeLog, FakeStdout }
 import tasks
-import ./model { Symbol }
+import ./model { Request, Symbol }
+import ./requests { picking_for }
 import ./source { Session, Source }
 
 with Fs, Disk, FileInfo, FileControl = FakeDisk.new()
@@ -27,12 +28,14 @@ type Step =
 data ModelFile {
   is_followed: Bool = true,
   size: Int = 0,
+  judged: List<List<u8>> = [],  // its lines since it last started
   held: List<u8> = [],
   quiet_for: Duration = 0s,  // since its last added byte, or the move if that's later
 }
 
 // The files are in order of Age.
 data Expected {
+  request: Request,
   files: List<ModelFile> = [ModelFile {}, ModelFile { is_followed: false }],
   stdout: List<u8> = [],
   stderr: List<Text> = [],
@@ -61,11 +64,22 @@ fn Expected.append(edit self, age: Age, bytes: [u8]) {
   if not @follows(age) or bytes.is_empty() { return }
   edit file = @files[Int(age)]
   (finished, unfinished) = model.split_lines(file.held + bytes)
-  file = ModelFile { size: file.size + bytes.size, held: unfinished }
-  @show(finished.flatten())
+  file = ModelFile { size: file.size + bytes.size, judged: file.judged, held: unfinished }
+  @judge(age, finished)
 }
 
-fn Expected.show_held(edit self, age: Age) { @show(replace(edit @files[Int(age)].held, [])) }
+fn Expected.judge(edit self, age: Age, lines: [List<u8>]) {
+  edit judged = @files[Int(age)].judged
+  size_before = @request.shown_of(judged, 0, 0).size
+  judged.extend(lines)
+  shown = @request.shown_of(judged, 0, 0)
+  @show(shown[size_before..])
+}
+
+fn Expected.show_held(edit self, age: Age) {
+  held = replace(edit @files[Int(age)].held, [])
+  if not held.is_empty() { @judge(age, [held]) }
+}
 
 fn Expected.close_older(edit self) {
   @show_held(:older)
@@ -83,6 +97,7 @@ fn Expected.take_step(edit self, step: Step) {
       open(age).resize(0)
       if @follows(age) and replace(edit @files[Int(age)].size, 0) > 0 {
         @show_held(age)
+        @files[Int(age)].judged.clear()
         @say("it has shrunk; starting it again")
       }
     }
@@ -119,12 +134,13 @@ fn settle(edit source: Source, edit session: Session) {
   while source.take_turn(edit session) is :busy {}
 }
 
-fn check_steps(steps: [Step]) {
+fn check_steps(steps: [Step], request: Request = Request {}) {
   sim.set_max_delay(0ms)  // Time passes only in the pauses.
   for age in Age.all { _ = open(age) }
   var source = Source(Label { position: 0, name: "log" }, path_of(:newest))
-  var session = Session(0, follows: true, printer: Printer(has_headers: false))
-  var expected = Expected {}
+  printer = Printer(has_headers: false)
+  var session = Session(0, follows: true, printer: printer, picking: picking_for(request))
+  var expected = Expected { request }
   settle(edit source, edit session)
   for step in steps {
     expected.take_step(step)
@@ -141,6 +157,13 @@ fn check_steps(steps: [Step]) {
 
 test "every line that's added to a followed file is shown, old or new" (steps: List<Step>) {
   check_steps(steps)
+}
+
+test "or just the picked ones, and each file has its own context" (
+  steps: List<Step>,
+  request: Request,
+) {
+  check_steps(steps, request)
 }
 
 test "an old file is closed 30 s after the move or its last byte, and no sooner" {

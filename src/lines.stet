@@ -102,6 +102,13 @@ pub fn first_line(bytes: [u8]) -> [u8] {
   if bytes.find(newline) is some(at) { bytes[..=at] } else { bytes }
 }
 
+// Returns the last line, whether or not it's finished.
+pub fn last_line(bytes: [u8]) -> [u8] {
+  require not bytes.is_empty()
+
+  if bytes[..bytes.size - 1].find_last(newline) is some(at) { bytes[at + 1..] } else { bytes }
+}
+
 // Returns where the last `count` finished lines begin, or 0 if there aren't that many. They're
 // followed by the unfinished line, if there is one.
 pub fn start_of_last(bytes: [u8], count: LineCount) -> Size {
@@ -144,5 +151,6 @@ expect start_of_last("a\nb\nc", 0) == 4
 expect start_of_last("\n\n\n", 1) == 2
 expect start_of_last("", Int.max_value()) == 0
 expect first_line("a\nb\n") == "a\n".bytes and first_line("ab") == "ab".bytes
+expect last_line("a\nb\n") == "b\n".bytes and last_line("a\nb") == "b".bytes
 expect count_newlines("a\r\n\rb\n") == 2
 expect ends_mid_line("a\nb") and not ends_mid_line("a\n") and not ends_mid_line("")

@@ -14,6 +14,9 @@ pub type SmallChunk = Int where 1 <= it <= 9
 
 pub fn bytes_of(symbols: [Symbol]) -> List<u8> { symbols.map(symbol => symbol.byte) }
 
+// This makes logs with more lines than `bytes_of` does.
+pub fn log_of(rows: [List<Symbol>]) -> List<u8> { rows.map(row => bytes_of(row)).join(['\n']) }
+
 // Returns the finished lines, each with its newline, and then the unfinished one. Zeros at the
 // start of a line are no part of it.
 pub fn split_lines(log: [u8]) -> (List<List<u8>>, List<u8>) {
@@ -28,11 +31,12 @@ pub fn split_lines(log: [u8]) -> (List<List<u8>>, List<u8>) {
 }
 
 // An unfinished line counts as one of these.
-pub fn last_lines(log: [u8], count: Size) -> List<u8> {
+pub fn each_line(log: [u8]) -> List<List<u8>> {
   (finished, unfinished) = split_lines(log)
-  all = if unfinished.is_empty() { finished } else { finished + [unfinished] }
-  all.last_items(count).flatten()
+  if unfinished.is_empty() { finished } else { finished + [unfinished] }
 }
+
+pub fn last_lines(log: [u8], count: Size) -> List<u8> { each_line(log).last_items(count).flatten() }
 
 pub fn all_lines(log: [u8]) -> List<u8> { last_lines(log, log.size) }
 

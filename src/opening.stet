@@ -1,9 +1,11 @@
 // Finds the last lines of a file by reading it backward.
 import io
+import ./backward_picker { BackwardPicker }
 import ./bookmark { Bookmark, Change }
 import ./chain { Chain, ChunkSize, Drain }
 import ./lines { LineCount, last_finished }
 import ./padding { unpadded }
+import ./picker { Picker, Picking }
 
 // A log that's emptied and filled again within a tick of the disk's clock keeps its Stat, so one
 // read that disagrees with the size isn't enough to give up following it.
@@ -30,7 +32,8 @@ pub fn can_read_backward(file: io.File) -> Bool {
   false
 }
 
-pub data Opening { last_lines: Drain, end: Bookmark }
+// The lines to show, and where and how to go on from them.
+pub data Opening { last_lines: Drain, end: Bookmark, picker: Picker = Picker(Picking.all()) }
 
 // What a file with these lines has to open with.
 pub spec fn opening_of(contents: [u8], count: Int, holds_unfinished: Bool) -> [u8] {
@@ -48,14 +51,20 @@ pub type Search {
   // Those at `at` are only counted, until the byte before them says what they are.
   zeros: Size = 0,
   chain: Chain,
+  picker: BackwardPicker?,  // If lines are picked, it takes each from the chain once it's whole.
 }
-  // However long the file is, it keeps at most one chunk's bytes besides those lines.
-  claim @chain.contents().size
-    <= opening_of(@chain.contents(), @count, @holds_unfinished).size + @chunk_size
+  // However long the file is, the chain has at most one chunk's bytes besides those lines.
+  claim if @picker is none {
+    @chain.contents().size
+      <= opening_of(@chain.contents(), @count, @holds_unfinished).size + @chunk_size
+  }
+  // Or else it has only the line that's to be judged next.
+  claim if @picker is not none { lines.lines_in(@chain.contents()) <= 1 }
 
-// Whether it has the end of a file with these contents, as far back as it has read.
+// Whether it's a plain search that has the end of these contents, as far back as it has read.
 pub spec fn Search.fits(self, contents: [u8]) -> Bool {
-  @end.offset == contents.size
+  @picker is none
+    and @end.offset == contents.size
     and @end.fits(contents)
     and @at <= contents.size
     and @chain.contents() == unpadded(contents[@at..])
@@ -67,6 +76,7 @@ pub fn Search.new(
   count: LineCount,
   holds_unfinished: Bool,
   chunk_size: ChunkSize,
+  picking: Picking = Picking.all(),
 ) -> Search {
   claim never uses files except [files.read]
   claim if succeeds {
@@ -74,16 +84,22 @@ pub fn Search.new(
   }
 
   claim every contents: List<u8> {
-    if io.holds(file.name, contents) { fails io.Error or (succeeds and result.fits(contents)) }
+    if io.holds(file.name, contents) and picking.is_plain() {
+      fails io.Error or (succeeds and result.fits(contents))
+    }
   }
 
   end = Bookmark.at(file, file.size()) else fail Change.shrank
-  Search { count, holds_unfinished, chunk_size, at: end.offset, end, chain: Chain() }
+  picker = if picking.is_plain() { none } else { BackwardPicker(picking, count, holds_unfinished) }
+  Search { count, holds_unfinished, chunk_size, at: end.offset, end, chain: Chain(), picker }
 }
 
 pub fn Search.is_over(self) -> Bool {
+  if @at == 0 or @wants_nothing() { return true }
+
   // It takes one more newline than the lines have to know where the first of them begins.
-  @at == 0 or @wants_nothing() or @chain.newlines > @finished_wanted()
+  if @picker is some(picker) { return picker.has_enough() and @chain.newlines > 0 }
+  @chain.newlines > @finished_wanted()
 }
 
 // Takes one turn. Fails with a Change if the file has changed, since the chunks may not belong
@@ -125,7 +141,13 @@ pub fn Search.finish(take self) -> Opening {
       result.last_lines.bytes() == opening_of(unpadded(contents), old @count, old @holds_unfinished)
         and result.end.offset == contents.size
         and result.end.fits(contents)
+        and result.picker.picking.is_plain()
     }
+  }
+
+  if @picker.take() is some(backward) {
+    (last_lines, picker) = backward.finish()
+    return Opening { last_lines, end: @end, picker }
   }
 
   if @wants_nothing() { return Opening { last_lines: Drain.empty(), end: @end } }
@@ -173,9 +195,12 @@ fn Search.read_chunk(edit self, file: io.File) {
   start = (@at - 1) / @chunk_size * @chunk_size  // Aligned reads touch no extra pages.
   bytes = file.read_exact(start, @at - start) else fail Change.shrank
   spec read = bytes
+  newlines_before = @chain.newlines
   @zeros = prepend_unpadded(edit @chain, bytes, @zeros, @chunk_size)
-  prove @chain.contents().size
-      <= opening_of(@chain.contents(), @count, @holds_unfinished).size + @chunk_size by {
+  prove if @picker is none {
+    @chain.contents().size
+      <= opening_of(@chain.contents(), @count, @holds_unfinished).size + @chunk_size
+  } by {
     opening_grows(unpadded(read), old @zeros, (old @chain).contents(), @count, @holds_unfinished)
   }
 
@@ -191,6 +216,19 @@ fn Search.read_chunk(edit self, file: io.File) {
   }
 
   @at = start
+  if edit @picker is some(picker) and (start == 0 or @chain.newlines > newlines_before) {
+    hand_over_lines(edit @chain, edit picker, is_at_start: start == 0)
+  }
+}
+
+// Leaves only the chain's first line, unless the file has no more of that.
+fn hand_over_lines(edit chain: Chain, edit picker: BackwardPicker, is_at_start: Bool) {
+  claim lines.lines_in(chain.contents()) <= 1
+
+  bytes = chain.take_all()
+  partial = if is_at_start { [] } else { lines.first_line(bytes) }
+  if not partial.is_empty() { chain.prepend(partial) }
+  picker.prepend(bytes[partial.size..])
 }
 
 // Links in a chunk's lines, and the zeros that follow it if they're part of its last line. Returns

@@ -1,5 +1,6 @@
 import system { FakeDisk }
-import ./model { SmallChunk, SmallCount, Symbol }
+import ./model { Request, SmallChunk, SmallCount, Symbol }
+import ./requests { picking_for }
 import ./writer { Move, RacingWriter }
 
 with Fs, Disk, FileInfo, FileControl = FakeDisk.new()
@@ -9,8 +10,14 @@ fn open_log(log: [u8]) -> io.File {
   io.open("log")
 }
 
-fn read(file: io.File, count: LineCount, holds_unfinished: Bool, chunk_size: ChunkSize) -> Opening {
-  var search = Search(file, count, holds_unfinished, chunk_size)
+fn read(
+  file: io.File,
+  count: LineCount,
+  holds_unfinished: Bool,
+  chunk_size: ChunkSize,
+  request: Request = Request {},
+) -> Opening {
+  var search = Search(file, count, holds_unfinished, chunk_size, picking_for(request))
   while not search.is_over() { search.read_on(file) }
   search.finish()
 }
@@ -22,7 +29,7 @@ test "the last lines are exact, wherever chunk edges fall" (
   chunk_size: SmallChunk,
 ) {
   log = model.bytes_of(symbols)
-  Opening { last_lines, end } = read(open_log(log), count, holds_unfinished, chunk_size)
+  Opening { last_lines, end, .. } = read(open_log(log), count, holds_unfinished, chunk_size)
   shown = last_lines.list().flatten()
   expect end.offset == log.size
   if holds_unfinished {
@@ -42,6 +49,57 @@ test "so are they when runs of zeros span several chunks" (
     .flat_map(byte => List.filled(if byte == 0 { 3 * run } else { 1 }, byte))
   Opening { last_lines, .. } = read(open_log(log), count, false, chunk_size)
   expect last_lines.list().flatten() == model.last_lines(log, count)
+}
+
+test "the last picked lines and their context are exact, wherever chunk edges fall" (
+  rows: List<List<Symbol>>,
+  request: Request,
+  count: SmallCount,
+  chunk_size: SmallChunk,
+) {
+  log = model.log_of(rows)
+  all = model.each_line(log)
+  Opening { last_lines, .. } = read(open_log(log), count, false, chunk_size, request)
+  expect last_lines.list().flatten() == request.shown_of(all, all.size, count)
+}
+
+fn check_following(first: [u8], added: [u8], request: Request, count: Size, chunk_size: ChunkSize) {
+  opening = read(open_log(first), count, true, chunk_size, request)
+  var picker = opening.picker
+  (finished, held) = model.split_lines(first)
+  shown = request.shown_of(finished, finished.size, count)
+  expect (take opening.last_lines).list().flatten() == shown + held
+
+  all = model.each_line(concat([first, added]))
+  expect shown + picker.pick(all[finished.size..].flatten())
+    == request.shown_of(all, finished.size, count)
+}
+
+test "context carries on from the opening into following" (
+  first: List<List<Symbol>>,
+  added: List<List<Symbol>>,
+  request: Request,
+  count: SmallCount,
+  chunk_size: SmallChunk,
+) {
+  check_following(model.log_of(first), model.log_of(added), request, count, chunk_size)
+}
+
+test "it does so wherever the opening falls between two picked lines" {
+  request = Request { wanted: :letter, before: each(0..3), after: each(0..3) }
+  count = each(0, 1)
+  for distance in 0..8 {
+    log = concat(["a\n", "1\n2\n3\n4\n5\n6\n7\n".bytes[..2 * distance], "a\n"])
+    for cut in 0..log.size { check_following(log[..cut], log[cut..], request, count, 4) }
+  }
+}
+
+test "picking reads back only to the newline before the first line that may be shown" {
+  (count, before, stop) = each((0, 0, 4005), (0, 1, 4001), (1, 0, 3999), (1, 2, 3991))
+  file = open_log("123\n".repeat(1000) + "a\n123\n")
+  var search = Search(file, count, true, 1, picking_for(Request { wanted: :letter, before }))
+  search.read_on(file)
+  expect search.is_over() and search.at == stop
 }
 
 test "reading stops at the chunk with the newline before the first line" {

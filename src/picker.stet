@@ -1,5 +1,5 @@
 // Picks from one file's lines as they come.
-import ./context { Context, Line, Reach }
+import ./context { Context, Line, Reach, due_of_join }
 import ./filter { Filter }
 import ./lines { is_unfinished }
 
@@ -50,6 +50,22 @@ pub fn Picker.new(take picking: Picking) -> Picker {
   Picker { context: Context(picking.reach), picking }
 }
 
+// Goes on from an opening. After its last picked line, if it had one, came `passed` lines that
+// can't be shown any more, and then `newest`.
+pub fn Picker.after_opening(
+  take picking: Picking,
+  has_picked: Bool,
+  passed: Size,
+  newest: [List<u8>],
+) -> Picker {
+  // Empty lines stand in for those that weren't kept. One more than is owed is enough for a gap.
+  var context = Context(picking.reach), already_shown = List<List<u8>>()
+  if has_picked { context.add([], true, edit already_shown) }
+  for _ in 0..=min(passed - 1, picking.reach.after) { context.add([], false, edit already_shown) }
+  for line in newest { context.add(line, false, edit already_shown) }
+  Picker { picking, context }
+}
+
 // Takes in the file's next whole lines, and returns those that are now due.
 pub fn Picker.pick(edit self, take bytes: List<u8>) -> List<u8> {
   claim @history() == (old self).history().after(old bytes)
@@ -82,12 +98,7 @@ pub proof fn picks_of_join(history: History, front: [u8], back: [u8]) {
 
   filter = history.picking.filter
   judged_of_join(filter, front, back)
-  context.due_of_join(
-    history.picking.reach,
-    history.seen,
-    judged(filter, front),
-    judged(filter, back),
-  )
+  due_of_join(history.picking.reach, history.seen, judged(filter, front), judged(filter, back))
 }
 
 proof fn judged_of_join(filter: Filter, front: [u8], back: [u8]) {

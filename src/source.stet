@@ -196,7 +196,9 @@ fn Source.begin_reading(edit self, take log: OpenLog, edit session: Session) -> 
     return :piped(Pipe((take log.file).into_reader(), session.count, chunk_size, is_on_disk))
   }
 
-  search = Search(log.file, session.count, session.follows, chunk_size) catch Change(change) {
+  search = Search(
+    log.file, session.count, session.follows, chunk_size, session.picking,
+  ) catch Change(change) {
     return @search_again(log, change, edit session.printer)
   }
 
@@ -256,9 +258,13 @@ fn Source.show_opening(edit self, take searched: SearchedLog, edit printer: Prin
 
   SearchedLog { log, search, successor } = take searched
   follows = search.holds_unfinished
-  Opening { last_lines, end } = search.finish()
+  Opening { last_lines, end, picker } = search.finish()
   @feed.open(last_lines, edit printer)
-  if follows { return :followed(Follower(@path, log, end, successor)) }
+  if follows {
+    @feed.pick_with(picker)
+    return :followed(Follower(@path, log, end, successor))
+  }
+
   @feed.flush(edit printer)
   :done
 }
