@@ -5,6 +5,8 @@ import tasks
 import ./chain { Chain, ChunkSize, Drain }
 import ./lines { LineCount, is_unfinished, last_lines, lines_in }
 import ./padding { unpadded }
+import ./picker { Picking }
+import ./pipe_picker { PipePicker }
 
 pub type Pipe {
   pub readonly input: io.Reader,
@@ -12,6 +14,7 @@ pub type Pipe {
   chunk_size: ChunkSize,
   is_on_disk: Bool,  // Its reads may be slow, but never wait for a writer.
   chain: Chain,
+  picker: PipePicker?,  // If lines are picked, it gets the input in place of the chain.
 }
   claim is_lean(@chain, @count, @chunk_size)
 
@@ -28,9 +31,10 @@ spec fn covers(kept: [u8], seen: [u8], count: Int) -> Bool {
     or (kept.size <= seen.size and kept == seen[seen.size - kept.size..] and lines_in(kept) > count)
 }
 
-// Whether it has kept what it needs of an input with these contents, as far as it has read.
+// Whether it's a plain pipe that has kept what it needs of these contents, as far as it has read.
 pub spec fn Pipe.fits(self, contents: [u8]) -> Bool {
-  @input.end == system.no_limit
+  @picker is none
+    and @input.end == system.no_limit
     and @input.position() <= contents.size <= system.no_limit
     and covers(@chain.contents(), unpadded(contents[..@input.position()]), @count)
 }
@@ -39,15 +43,18 @@ pub fn Pipe.new(
   take input: io.Reader,
   count: LineCount,
   chunk_size: ChunkSize,
+  picking: Picking = Picking.all(),
   is_on_disk: Bool = false,
 ) -> Pipe {
   proved require input.position() == 0 and input.end == system.no_limit
   claim result.count == count and result.input.name == old input.name
   claim every contents: List<u8> {
-    if contents.size <= system.no_limit { result.fits(contents) }
+    if contents.size <= system.no_limit and picking.is_plain() { result.fits(contents) }
   }
 
-  Pipe { input, count, chunk_size, is_on_disk, chain: Chain() }
+  must_judge = count > 0 and not picking.is_plain()
+  picker = if must_judge { PipePicker(picking, count, chunk_size) } else { none }
+  Pipe { input, count, chunk_size, is_on_disk, chain: Chain(), picker }
 }
 
 // Reads for about this long, and returns whether the input has ended.
@@ -85,8 +92,7 @@ fn Pipe.read_on(edit self, until: MonotonicTime) -> Bool {
       if io.holds(@input.name, contents) and (old self).fits(contents) { @fits(contents) }
     }
 
-    keep_last(edit @chain, @input.buffered(), @count, @chunk_size)
-    @input.skip(@input.buffered().size)
+    @take_in(@input.buffered().size)
 
     // Input that's always ready gives way too.
     if not tasks.yield_now() or Clock.monotonic() >= until { return false }
@@ -103,11 +109,25 @@ pub fn Pipe.finish_line(edit self, time: Duration) {
 }
 
 fn Pipe.read_to_line_end(edit self) {
-  while @chain.ends_mid_line() and tasks.yield_now() and @input.fill(1) > 0 {
-    rest = lines.first_line(@input.buffered())
-    keep_last(edit @chain, rest, @count, @chunk_size)
-    @input.skip(rest.size)
+  while @is_mid_line() and tasks.yield_now() and @input.fill(1) > 0 {
+    @take_in(lines.first_line(@input.buffered()).size)
   }
+}
+
+fn Pipe.is_mid_line(self) -> Bool {
+  if @picker is some(picker) { picker.is_mid_line() } else { @chain.ends_mid_line() }
+}
+
+// Uses up this many of the bytes that have been read.
+fn Pipe.take_in(edit self, size: Size) {
+  raw = @input.buffered()[..size]
+  if edit @picker is some(picker) {
+    picker.add(raw)
+  } else {
+    keep_last(edit @chain, raw, @count, @chunk_size)
+  }
+
+  @input.skip(size)
 }
 
 // Returns the last lines of what has been read, in pieces.
@@ -126,6 +146,7 @@ pub fn Pipe.drain(take self) -> Drain {
     }
   }
 
+  if @picker.take() is some(picker) { return picker.drain() }
   finished = lines.finished_among(@count, @chain.ends_mid_line()) else return Drain.empty()
   (take @chain).drain(finished)
 }

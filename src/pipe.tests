@@ -1,6 +1,7 @@
 import sim
 import system { FakeStdin }
-import ./model { SmallChunk, SmallCount, Symbol }
+import ./model { Request, SmallChunk, SmallCount, Symbol }
+import ./requests { picking_for }
 
 test "the last lines are exact, wherever the edges of reads and chunks fall" (
   reads: List<List<Symbol>>,
@@ -14,6 +15,21 @@ test "the last lines are exact, wherever the edges of reads and chunks fall" (
 
   shown = pipe.drain().list().flatten()
   expect shown == model.last_lines(model.bytes_of(reads.flatten()), count)
+}
+
+test "so are the last picked lines and their context" (
+  rows: List<List<Symbol>>,
+  request: Request,
+  count: SmallCount,
+  read_size: SmallChunk,
+  chunk_size: SmallChunk,
+) {
+  log = model.log_of(rows)
+  var picker = PipePicker(picking_for(request), count, chunk_size)
+  for bytes in log.chunks(read_size) { picker.add(bytes) }
+
+  all = model.each_line(log)
+  expect picker.drain().list().flatten() == request.shown_of(all, all.size, count)
 }
 
 // Each read takes 1 ms of work, and never has to wait for input.

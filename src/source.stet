@@ -150,7 +150,7 @@ fn Source.open_piped_stdin(self, edit session: Session) -> State {
     return @give_up(pipe_in_use, edit session)
   }
 
-  :piped(Pipe(io.stdin(), session.count, chunk_size))
+  :piped(Pipe(io.stdin(), session.count, chunk_size, session.picking))
 }
 
 // Whether a turn of the search in a file with these contents has left it in this state. It prints
@@ -193,7 +193,8 @@ fn Source.begin_reading(edit self, take log: OpenLog, edit session: Session) -> 
 
   if not opening.can_read_backward(log.file) {
     is_on_disk = log.stat.kind is :file | :block_device
-    return :piped(Pipe((take log.file).into_reader(), session.count, chunk_size, is_on_disk))
+    input = (take log.file).into_reader()
+    return :piped(Pipe(input, session.count, chunk_size, session.picking, is_on_disk))
   }
 
   search = Search(

@@ -580,3 +580,16 @@ test "a file that appears is picked from, and has no context left when it starts
   take_turns(edit source, edit session)
   expect Stdout.out == "2\naa\n3\n--\n5\naa\n7\naa\n".bytes
 }
+
+test "a pipe's line is read to its end at a stop, and only then judged"
+    with Stdin = FakeStdin { input: copy "aa 1\n2\n3\na".bytes, stays_open: true } {
+  (rest, shown) = each(("a 4\naa 5\n", "3\naa 4\n"), ("a", "3\naa"), ("b", "aa 1\n"))
+  Stdin.after(1s, rest)
+  var source = Source(Label { position: 0, name: "-" }, none), session = new_session()
+  session.picking = picking_for(Request { wanted: :two_letters, before: 1 })
+  take_turns(edit source, edit session)
+  _ = tasks.sleep(1s)
+
+  source.stop(edit session)
+  expect Stdout.out == shown.bytes and Log.lines.is_empty()
+}
