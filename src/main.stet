@@ -1,10 +1,14 @@
-// logtail [-n N] [--no-follow] [FILE...]
+// logtail [-n N] [--no-follow] [--match TEXT] [--exclude TEXT] [-i] [-B K] [-A K] [FILE...]
 import cli
 import io
 import sockets
+import system
 import tasks
+import ./context { Reach }
+import ./filter { Filter }
 import ./lines { LineCount }
 import ./output { Label, Printer }
+import ./picker { Picking }
 import ./source { Session, Source }
 import ./tail { Activity }
 
@@ -14,11 +18,37 @@ const stop_grace = 1s  // After this long, a signal ends the program wherever it
 // Prints the last lines of each file, or of standard input, and then the lines that are added.
 data Options {
   files: List<cli.FileOrDash>,
-  lines: LineCount = 10,  // how many lines to show from each file
-  no_follow: Bool,        // exit after the last lines
+  lines: LineCount = 10,        // how many picked lines to show from each file
+  no_follow: Bool,              // exit after the last lines
+  matches: List<cli.AnyText>,   // pick only the lines that contain one of these texts
+  excludes: List<cli.AnyText>,  // pick no line that contains one of these texts
+  ignore_case: Bool,            // let A to Z equal a to z in those texts
+  before: LineCount = 0,        // also show this many lines before each picked one
+  after: LineCount = 0,         // also show this many lines after each picked one
 }
 
-Options is cli.Cli { files as "FILE", lines as "-n --lines N" }
+Options is cli.Cli {
+  files as "FILE",
+  lines as "-n --lines N",
+  matches as "--match TEXT",
+  excludes as "--exclude TEXT",
+  ignore_case as "-i --ignore-case",
+  before as "-B --before K",
+  after as "-A --after K"
+}
+
+fn Options.picking(self) -> Picking {
+  Picking {
+    filter: Filter(bytes_of(@matches), bytes_of(@excludes), @ignore_case),
+    reach: Reach { before: @before, after: @after },
+  }
+}
+
+fn bytes_of(texts: [cli.AnyText]) -> List<List<u8>> {
+  texts.map(text => system.raw_name_bytes(text.text()))
+}
+
+fn can_search_for(text: Str) -> Bool { not text.is_empty() and not text.has('\n') }
 
 fn sources_for(files: [cli.FileOrDash]) -> List<Source> {
   stdin_name = "standard input"
@@ -83,7 +113,7 @@ fn run(options: Options) -> u8 {
   claim never uses Stdout except [Printer.show, Printer.end_line]
 
   printer = Printer(has_headers: options.files.size > 1)
-  var session = Session(options.lines, follows: not options.no_follow, printer: printer)
+  var session = Session(options.lines, not options.no_follow, printer, options.picking())
   var sources = sources_for(options.files)
   if options.no_follow {
     show_in_order(edit sources, edit session)
@@ -98,6 +128,10 @@ fn main() -> u8 {
   options = cli.read<Options>("logtail") catch e { return cli.report(e) }
   if options.files.count(file => file.path() is none) > 1 {
     return cli.report(cli.invalid("logtail", "standard input can only be read once"))
+  }
+
+  if not (options.matches + options.excludes).all(text => can_search_for(text.text())) {
+    return cli.report(cli.invalid("logtail", "a TEXT can't be empty or have a newline"))
   }
 
   run(options) catch lost {
