@@ -31,14 +31,17 @@ pub fn BackwardPicker.has_enough(self) -> Bool {
 
 // Takes in the whole lines that come just before those so far.
 pub fn BackwardPicker.prepend(edit self, bytes: [u8]) {
+  may_pick = @picking.filter.may_pick_among(bytes)
   var found = List<List<u8>>(), rest = bytes
+  if not may_pick { rest = bytes[..@pass_over(bytes)] }
   while not rest.is_empty() {
     line = lines.last_line(rest)
     rest = rest[..rest.size - line.size]
     if @is_followed and lines.ends_mid_line(line) {
       found.push(line)  // It's to be held, and judged later.
     } else {
-      @judge(line, edit found)
+      // A line that's too early for the opening is only ever context.
+      @add(line, may_pick and @wanted > 0 and @picking.filter.picks(line), edit found)
     }
   }
 
@@ -53,9 +56,23 @@ pub fn BackwardPicker.finish(take self) -> (Drain, Picker) {
   ((take @shown).drain_all(), picker)
 }
 
-fn BackwardPicker.judge(edit self, line: [u8], edit found: List<List<u8>>) {
-  // A line that's too early for the opening is only ever context.
-  is_picked = @wanted > 0 and @picking.filter.picks(line)
+// Counts off the last of these unpicked lines, if they can't be context. Returns the size of the
+// rest.
+fn BackwardPicker.pass_over(edit self, bytes: [u8]) -> Size {
+  if @context.owed > 0 or @needs_newest() or lines.ends_mid_line(bytes) { return bytes.size }
+
+  // It leaves those that an earlier picked line would bring, and one more to mark the gap.
+  var size: Size = 0, left = 0
+  while size < bytes.size and left <= @picking.reach.after {
+    size += lines.first_line(bytes[size..]).size
+    left += 1
+  }
+
+  if not @context.has_shown { @trailing += lines.count_newlines(bytes[size..]) }
+  size
+}
+
+fn BackwardPicker.add(edit self, line: [u8], is_picked: Bool, edit found: List<List<u8>>) {
   if is_picked { @wanted -= 1 }
   @context.add(line, is_picked, edit found)
   if not @context.has_shown { @trailing += 1 }

@@ -59,6 +59,19 @@ pub fn Filter.picks(self, line: [u8]) -> Bool {
   (@matches.is_empty() or has_any(searched, @matches)) and not has_any(searched, @excludes)
 }
 
+// One search of many lines is much quicker than a search of each, and most have no match text.
+pub fn Filter.may_pick_among(self, bytes: [u8]) -> Bool {
+  claim every end in 0..bytes.size + 1 {
+    every start in 0..end { result or not @has_to_pick(bytes[start..end]) }
+  } by {
+    has_texts_of_part(bytes, start, end, @matches, @ignores_case)
+  }
+
+  if @matches.is_empty() { return true }
+  searched: [u8] = if @ignores_case { bytes.lower_ascii() } else { bytes }
+  has_any(searched, @matches)
+}
+
 fn has_any(bytes: [u8], texts: [List<u8>]) -> Bool { texts.any(text => bytes.contains(text)) }
 
 proof fn folding_keeps_text(line: [u8], text: [u8], ignores_case: Bool) {
@@ -81,6 +94,27 @@ proof fn folding_keeps_texts(line: [u8], given: [List<u8>], kept: [List<u8>], ig
     folded(line, ignores_case).contains(kept[at]) == has_text(line, given[at], ignores_case)
   } by {
     folding_keeps_text(line, given[at], ignores_case)
+  }
+}
+
+proof fn has_texts_of_part(
+  bytes: [u8],
+  start: Int,
+  end: Int,
+  texts: [List<u8>],
+  ignores_case: Bool,
+) {
+  require 0 <= start <= end <= bytes.size
+
+  spec part = folded(bytes[start..end], ignores_case)
+  claim every text in texts {
+    not part.contains(text) or folded(bytes, ignores_case).contains(text)
+  }
+
+  prove every text in texts {
+    every at in 0..part.size + 1 {
+      not appears_at(part, text, at) or appears_at(folded(bytes, ignores_case), text, start + at)
+    }
   }
 }
 

@@ -87,11 +87,25 @@ test "context carries on from the opening into following" (
 
 test "it does so wherever the opening falls between two picked lines" {
   request = Request { wanted: :letter, before: each(0..3), after: each(0..3) }
-  count = each(0, 1)
+  (count, chunk_size) = (each(0, 1), each(1, 4, 8))
   for distance in 0..8 {
     log = concat(["a\n", "1\n2\n3\n4\n5\n6\n7\n".bytes[..2 * distance], "a\n"])
-    for cut in 0..log.size { check_following(log[..cut], log[cut..], request, count, 4) }
+    for cut in 0..log.size {
+      check_following(log[..cut], log[cut..], request, count, chunk_size)
+    }
   }
+}
+
+test "it does so when whole chunks of lines are passed over" (
+  gaps: List<SmallCount>,
+  before: model.SmallReach,
+  after: model.SmallReach,
+  count: SmallCount,
+  chunk_size: SmallChunk,
+) {
+  runs = gaps.map(gap => List.filled_by(3 * gap, number => "{number}\n").join(""))
+  request = Request { wanted: :letter, before, after }
+  check_following(runs.join("a\n"), "x\na\n", request, count, 3 * chunk_size)
 }
 
 test "picking reads back only to the newline before the first line that may be shown" {

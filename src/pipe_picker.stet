@@ -44,11 +44,12 @@ pub fn PipePicker.drain(take self) -> Drain {
 }
 
 fn PipePicker.judge(edit self, bytes: [u8]) {
+  may_pick = @filter.may_pick_among(bytes)
   var shown = List<List<u8>>(), rest = bytes
   while not rest.is_empty() {
     line = lines.first_line(rest)
     rest = rest[line.size..]
-    is_picked = @filter.picks(line)
+    is_picked = may_pick and @filter.picks(line)
     @context.add(line, is_picked, edit shown)
     if is_picked {
       // The lines before it have no `--` among them, and are fewer only at the start of the input.
