@@ -77,6 +77,7 @@ pub fn Feed.add(edit self, fresh: [u8], edit printer: Printer) {
   }
 
   // It never leaves a line open, for something else to break in two.
+  claim not lines.is_unfinished(due)
   claim if succeeds and printer.is_mid_line { old printer.is_mid_line and io.printed() == [] }
 
   shown = @picker.pick(@held.add(fresh))
@@ -108,6 +109,10 @@ pub fn Feed.restart(edit self, reason: Str, edit printer: Printer) {
 
   @flush(edit printer)
   @picker = Picker(@picker.picking)
+  @report_restart(reason, edit printer)
+}
+
+pub fn Feed.report_restart(self, reason: Str, edit printer: Printer) {
   printer.notify(@label, "{reason}; starting it again")
 }
 

@@ -220,7 +220,7 @@ fn Follower.move_to(
     @old_file = old_file
   }
 
-  feed.restart("it has been replaced", edit printer)
+  feed.report_restart("it has been replaced", edit printer)
 }
 
 // The old file has its name back. Starting it again would repeat its lines.

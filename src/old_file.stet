@@ -70,6 +70,7 @@ pub fn OldFile.report_unreadable(self, reason: FsError, edit printer: Printer) {
 pub fn OldFile.close(take self, edit printer: Printer) {
   claim if succeeds {
     io.printed() == (old printer).output_for(old @feed.label, (old @feed).due_for_held())
+      and printer == (old printer).after(old @feed.label, (old @feed).due_for_held())
       and Log.line never called
   }
 

@@ -26,6 +26,8 @@ pub spec fn History.after(self, bytes: [u8]) -> History {
 }
 
 pub spec fn History.due_for(self, bytes: [u8]) -> [u8] {
+  claim if bytes.size == 0 { result == [] }
+
   if @picking.is_plain() { return bytes }
   @picking.reach.due_for(@seen, judged(@picking.filter, bytes)).flat_map(line => line)
 }

@@ -92,6 +92,13 @@ fn Pipe.read_on(edit self, until: MonotonicTime) -> Bool {
       if io.holds(@input.name, contents) and (old self).fits(contents) { @fits(contents) }
     }
 
+    prove every contents: List<u8> {
+      if io.holds(@input.name, contents) and (old self).fits(contents) {
+        contents[..@input.position() + @input.buffered().size]
+          == contents[..@input.position()] + @input.buffered()[..@input.buffered().size]
+      }
+    }
+
     @take_in(@input.buffered().size)
 
     // Input that's always ready gives way too.
@@ -120,6 +127,14 @@ fn Pipe.is_mid_line(self) -> Bool {
 
 // Uses up this many of the bytes that have been read.
 fn Pipe.take_in(edit self, size: Size) {
+  claim @input.position() == (old @input).position() + size
+  claim (@picker is none) == (old @picker is none)
+  claim every seen: List<u8> {
+    if @picker is none and covers((old @chain).contents(), unpadded(seen), @count) {
+      covers(@chain.contents(), unpadded(seen + (old @input).buffered()[..size]), @count)
+    }
+  }
+
   raw = @input.buffered()[..size]
   if edit @picker is some(picker) {
     picker.add(raw)

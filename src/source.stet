@@ -186,6 +186,7 @@ fn Source.begin_reading(edit self, take log: OpenLog, edit session: Session) -> 
   claim every contents: List<u8> {
     if succeeds
         and io.holds(old log.file.name, contents)
+        and (old session).picking.is_plain()
         and opening.can_read_backward returned true {
       @has_searched(result, contents, old session.count, old session.follows, gap)
     }
@@ -215,6 +216,10 @@ fn Source.search_on(edit self, take searched: SearchedLog, edit printer: Printer
       @has_searched(result, contents, begun.count, begun.holds_unfinished, gap)
     }
   }
+
+  // With or without picking, it takes one turn, and prints nothing if the search isn't over.
+  claim Search.read_on.calls.size == 1
+  claim if succeeds and result is :searched(_) { io.printed() == [] }
 
   searched.search.read_on(searched.log.file) catch Change(change) {
     return @search_again(take searched.log, change, edit printer)
