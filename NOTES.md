@@ -100,4 +100,5 @@ None.
 - An opening is shown all at once, when its search ends. Lines added meanwhile come after it, and so
   do those of a file that took the name meanwhile, which is kept open as the successor.
 - At a signal, a file that's open but hasn't shown its opening shows no lines and no header, and says
-  "stopped before its last lines were found".
+  "stopped before its last lines were found". With `--no-follow`, it says so once its search has
+  gone past 2 MB.

@@ -66,8 +66,16 @@ fn sources_for(files: [cli.FileOrDash]) -> List<Source> {
 }
 
 fn show_in_order(edit sources: [Source], edit session: Session) {
-  for edit source in sources {
-    while not source.is_done() { _ = source.take_turn(edit session) }
+  for at in 0..sources.size {
+    while not sources[at].is_done() {
+      _ = sources[at].take_turn(edit session)
+
+      // Signals are caught only during a long search, which has to say that it was stopped.
+      if sources[at].is_being_searched() {
+        was_stopped = follow_until_signal(edit sources[at..at + 1], edit session)
+        if was_stopped { return }
+      }
+    }
   }
 }
 
@@ -101,10 +109,12 @@ fn stop(edit sources: [Source], edit session: Session) {
   session.printer.end_line()
 }
 
-fn follow_until_signal(edit sources: [Source], edit session: Session) {
+// Returns whether a signal came, by which the program will then end.
+fn follow_until_signal(edit sources: [Source], edit session: Session) -> Bool {
   (_, received) =
     sockets.until_signal([:int, :term], stop_grace, () => follow(edit sources, edit session))
   if received is some(signal) { Signals.exit_with_signal(signal) }
+  received is not none
 }
 
 // Returns the exit code.
@@ -118,7 +128,7 @@ fn run(options: Options) -> u8 {
   if options.no_follow {
     show_in_order(edit sources, edit session)
   } else {
-    follow_until_signal(edit sources, edit session)
+    _ = follow_until_signal(edit sources, edit session)
   }
 
   if session.has_failed { 1 } else { 0 }

@@ -85,6 +85,8 @@ pub fn Source.new(take label: Label, take path: Path?) -> Source {
 
 pub fn Source.is_done(self) -> Bool { @state is :done }
 
+pub fn Source.is_being_searched(self) -> Bool { @state is :searched(_) }
+
 // Does the next piece of work. A problem with the input is reported, so only lost output fails.
 pub fn Source.take_turn(edit self, edit session: Session) -> Activity {
   next = match replace(edit @state, :done) {
@@ -101,7 +103,7 @@ pub fn Source.take_turn(edit self, edit session: Session) -> Activity {
   @state = next
   position = @feed.label.position
   if @state is :done { _ = session.pipes.swap_remove(position) }
-  if @state is :searched(_) {
+  if @is_being_searched() {
     session.searches.add(position)
   } else {
     _ = session.searches.swap_remove(position)

@@ -322,6 +322,20 @@ def test_a_long_search_gives_way_and_is_stopped_by_a_signal():
         assert errors() == ["logtail: hole: stopped before its last lines were found"]
 
 
+def test_a_signal_during_a_search_is_reported_without_following_too():
+    if not Path("/proc/self/io").exists():
+        return  # Nothing else shows that the search is under way.
+    append("quick", "line\n")
+    append("endless", "line\n")
+    os.truncate("endless", 2**40)
+    with following("--no-follow", "quick", "endless", "quick") as process:
+        wait_until(lambda: int(Path(f"/proc/{process.pid}/io").read_text().split()[1]) > 2**24)
+        process.terminate()
+        assert process.wait(30) == -signal.SIGTERM
+    assert Path("out").read_text() == "==> quick <==\nline\n"
+    assert errors() == ["logtail: endless: stopped before its last lines were found"]
+
+
 for name, test in list(globals().items()):
     if name.startswith("test_"):
         test()
