@@ -39,6 +39,14 @@ def errors():
     return Path("err").read_text().splitlines()
 
 
+def lines_by_name(names):
+    shown = dict.fromkeys(names, "")
+    for section in ("\n" + Path("out").read_text()).split("\n==> ")[1:]:
+        name, lines = section.split(" <==\n")
+        shown[name] += lines
+    return shown
+
+
 def append(name, text):
     with open(name, "a") as file:
         file.write(text)
@@ -230,11 +238,7 @@ def test_writers_that_append_and_rotate_at_once():
         wait_for("mail: no such file or folder; waiting for it\n", "err")
         expected = dict(zip(names, pool.map(write, names)))
 
-    shown = dict.fromkeys(names, "")
-    for section in ("\n" + Path("out").read_text()).split("\n==> ")[1:]:
-        name, lines = section.split(" <==\n")
-        shown[name] += lines
-    assert shown == expected
+    assert lines_by_name(names) == expected
 
 
 def test_workers_that_reopen_a_rotated_log_one_by_one():
@@ -309,7 +313,7 @@ def test_a_long_search_gives_way_and_is_stopped_by_a_signal():
     append("hole", "first\n")
     os.truncate("hole", 2**40)
     append("hole", "last\nhalf")
-    for options in [[]]:
+    for options in [[], ["--exclude", "noise", "-B", "1"]]:
         Path("small").write_text("before\n")
         with following(*options, "hole", "small") as process:
             wait_for("before\n")
@@ -334,6 +338,31 @@ def test_a_signal_during_a_search_is_reported_without_following_too():
         assert process.wait(30) == -signal.SIGTERM
     assert Path("out").read_text() == "==> quick <==\nline\n"
     assert errors() == ["logtail: endless: stopped before its last lines were found"]
+
+
+def test_picking_from_logs_that_are_written_during_their_searches():
+    def write(name):
+        sizes, at = random.Random(name), 0
+        while at < len(added):
+            size = sizes.randrange(1, 3000)
+            append(name, added[at:at + size])
+            at += size
+            time.sleep(0.001)
+
+    names = ["first", "second", "third"]
+    for name in names:
+        append(name, "ERR old\ntrace\n" + "a line that is left out\n" * 2_000_000)
+    added = "".join(f"noise\ncause\nERR {number}\ntrace\n" for number in range(10_000))
+    with following("-n", "20000", "--match", "ERR", "-B", "1", "-A", "1", *names) as process:
+        with ThreadPoolExecutor() as pool:
+            list(pool.map(write, names))
+        for name in names:
+            append(name, "noise\n" * 5_000_000 + "ERR last\n")
+        wait_until(lambda: Path("out").read_text().count("ERR last\n") == len(names))
+        check_memory(process)
+
+    expected = "ERR old\ntrace\n" + added.replace("noise", "--") + "--\nnoise\nERR last\n"
+    assert lines_by_name(names) == dict.fromkeys(names, expected) and errors() == []
 
 
 for name, test in list(globals().items()):

@@ -51,3 +51,22 @@ within_mb 110 --no-follow -n 9000000 many > out
 tail -n 9000000 many | cmp - out
 cat many | within_mb 110 -n 9000000 > out
 tail -n 9000000 many | cmp - out
+
+# Lines that are left out take no memory, even between two that are shown.
+printf '%s\n' 20000000 20000001 20000002 -- 29999998 29999999 > expected
+within_mb 16 --no-follow --match 20000001 --match 29999999 -B 1 -A 1 many > out
+cmp expected out
+cat many | within_mb 16 --match 20000001 --match 29999999 -B 1 -A 1 > out
+cmp expected out
+within_mb 16 --no-follow --match 1 emptied > out
+echo 1 | cmp - out
+
+# Nor do picked lines that are too early. Those that are shown take little more than their size.
+cat many | within_mb 16 --exclude x -B 2 > out
+tail -n 12 many | cmp - out
+within_mb 110 --no-follow -n 9000000 --exclude x many > out
+tail -n 9000000 many | cmp - out
+
+# A search stops short of the terabyte's hole once it has its lines.
+within_mb 16 --no-follow -n 1 --match 100 -B 99 huge > out
+seq 100 | cmp - out

@@ -1,5 +1,5 @@
 #!/bin/sh
-# Compares the built program, $PROGRAM, with tail. It runs in an empty folder.
+# Compares the built program, $PROGRAM, with tail and grep. It runs in an empty folder.
 set -e
 
 seq 200000 > numbers
@@ -20,6 +20,21 @@ for file in numbers torn long empty; do
     cmp expected out
   done
 done
+
+for text in 7 777 12345 finished; do
+  for context in '' '-B 2' '-A 3' '-B 20000 -A 15000'; do
+    grep -F $context $text torn > expected
+    [ "$(tail -n 1 expected)" != unfinished ] || truncate -s -1 expected  # grep ends that line.
+    "$PROGRAM" --no-follow -n 200000 $context --match $text torn > out
+    cmp expected out
+    cat torn | "$PROGRAM" -n 200000 $context --match $text > out
+    cmp expected out
+  done
+done
+
+# A text needn't be UTF-8.
+latin1=$(printf 'caf\351')
+[ "$(printf '%s\n' "$latin1" café cafe | "$PROGRAM" --match "$latin1")" = "$latin1" ]
 
 mkfifo fifo
 seq 100000 > fifo &
