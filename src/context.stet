@@ -117,8 +117,6 @@ pub proof fn due_of_join(reach: Reach, lines: [Line], front: [Line], back: [Line
     == reach.due_for(lines, front) + reach.due_for(lines + front, back)
 
   excerpt_grows(reach, lines, front)
-  excerpt_grows(reach, lines + front, back)
-  prove lines + (front + back) == lines + front + back
 }
 
 // New lines only ever add to the end of the excerpt.
@@ -129,7 +127,6 @@ pub proof fn excerpt_grows(reach: Reach, lines: [Line], more: [Line]) {
     earlier = more[..more.size - 1]
     excerpt_grows(reach, lines, earlier)
     one_more_line(reach, lines + earlier, last)
-    prove lines + more == lines + earlier + [last]
   }
 }
 
@@ -150,14 +147,8 @@ proof fn one_more_line(reach: Reach, lines: [Line], line: Line) {
   if line.is_picked {
     same_start(reach, lines, line, first)
     none_shown(reach, lines, first, lines.size)
-    prove longer[lines.size].is_picked
     all_shown(reach, longer, first, longer.size)
     prove if last_pick(lines) >= 0 { reach.shows(longer, last_pick(lines)) }
-    prove reach.separator_before(longer, first) == separator
-    prove bytes_of(longer[first..longer.size]) == bytes_of(lines[first..]) + [line.bytes]
-  } else {
-    same_start(reach, lines, line, lines.size)
-    prove reach.shows(longer, lines.size) == (reach.owed_after(lines) > 0)
   }
 }
 

@@ -53,7 +53,6 @@ pub fn Feed.open(edit self, take last_lines: Drain, edit printer: Printer) {
   printer.show(@label, [])
   spec var given: [u8] = []
   while last_lines.next() is some(piece) {
-    invariant @picker.picking.is_plain()
     invariant given + last_lines.bytes() == opening and @label == old @label
     invariant io.printed() == (old printer).gap_before(@label) + finished_part(unpadded(given))
     invariant @held.bytes == unfinished_part(unpadded(given))

@@ -37,9 +37,6 @@ pub fn Filter.new(matches: [List<u8>], excludes: [List<u8>], ignores_case: Bool)
     result.has_to_pick(line)
       == ((matches.size == 0 or any text in matches { has_text(line, text, ignores_case) })
         and not any text in excludes { has_text(line, text, ignores_case) })
-  } by {
-    folding_keeps_texts(line, matches, result.matches, ignores_case)
-    folding_keeps_texts(line, excludes, result.excludes, ignores_case)
   }
 
   if not ignores_case { return Filter { matches, excludes, ignores_case } }
@@ -73,29 +70,6 @@ pub fn Filter.may_pick_among(self, bytes: [u8]) -> Bool {
 }
 
 fn has_any(bytes: [u8], texts: [List<u8>]) -> Bool { texts.any(text => bytes.contains(text)) }
-
-proof fn folding_keeps_text(line: [u8], text: [u8], ignores_case: Bool) {
-  claim folded(line, ignores_case).contains(folded(text, ignores_case))
-    == has_text(line, text, ignores_case)
-
-  prove every start in 0..line.size + 1 {
-    appears_at(folded(line, ignores_case), folded(text, ignores_case), start)
-      == has_text_at(line, text, start, ignores_case)
-  }
-}
-
-proof fn folding_keeps_texts(line: [u8], given: [List<u8>], kept: [List<u8>], ignores_case: Bool) {
-  require kept.size == given.size
-  require every at in 0..given.size { kept[at] == folded(given[at], ignores_case) }
-  claim (any text in kept { folded(line, ignores_case).contains(text) })
-    == any text in given { has_text(line, text, ignores_case) }
-
-  prove every at in 0..given.size {
-    folded(line, ignores_case).contains(kept[at]) == has_text(line, given[at], ignores_case)
-  } by {
-    folding_keeps_text(line, given[at], ignores_case)
-  }
-}
 
 proof fn has_texts_of_part(
   bytes: [u8],

@@ -109,8 +109,6 @@ proof fn judged_of_join(filter: Filter, front: [u8], back: [u8]) {
 
   if front.size > 0 {
     size = lines.first_line_size(front)
-    prove lines.first_line_size(front + back) == size
-    prove (front + back)[..size] == front[..size] and (front + back)[size..] == front[size..] + back
     judged_of_join(filter, front[size..], back)
   }
 }

@@ -130,7 +130,6 @@ pub fn Tail.catch_up(
     }
   }
 
-  prove padding.has_no_padding(feed.held.bytes, false)
   spec history = feed.picker.history()
   spec first_duty = Duty { notices: 0, closing: [], printer, given: feed.held.bytes, history }
   spec var duty = first_duty
