@@ -80,7 +80,8 @@ None.
 
 ### Picking and context
 - A text is the argument's own bytes, even if they aren't UTF-8 or begin with a dash. One that's
-  empty or has a newline is a wrong command line. `-i` makes A to Z equal a to z, and no other bytes.
+  empty or has a newline is a wrong command line. `-i` makes A to Z equal a to z, and no other
+  bytes.
 - A line is judged once, whole. An unfinished one is judged as it stands, at the moment when it
   would be shown if no lines were left out. Until then it's neither picked nor context.
 - With no text, every line is picked, so `-n 2 -B 1` opens with three lines.
@@ -99,6 +100,6 @@ None.
   with or without picking. So files whose openings need under 1 MB read keep their order.
 - An opening is shown all at once, when its search ends. Lines added meanwhile come after it, and so
   do those of a file that took the name meanwhile, which is kept open as the successor.
-- At a signal, a file that's open but hasn't shown its opening shows no lines and no header, and says
-  "stopped before its last lines were found". With `--no-follow`, it says so once its search has
-  gone past 2 MB.
+- At a signal, a file that's open but hasn't shown its opening shows no lines and no header, and
+  says "stopped before its last lines were found". With `--no-follow`, it says so once its search
+  has gone past 2 MB.

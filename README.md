@@ -7,9 +7,19 @@ Build it with `stet release -o out/logtail`. Then:
     out/logtail -n 300 web.log db.log          # the last 300 lines of each, and all that follows
     out/logtail --no-follow -n 300 web.log     # only the last 300 lines
     zcat old.log.gz | out/logtail -n 300       # a pipe's last lines, once it ends
+    out/logtail -n 300 --match ERROR -A 20 *.log  # each log's last 300 errors, and each new one
 
 `-n` is 10 by default. With no file, or for `-`, it reads standard input. With several inputs, a
 `==> name <==` line comes before each run of lines from one of them. Ctrl-C stops it.
+
+`--match TEXT` and `--exclude TEXT` may each be repeated. A line is *picked* if it contains any
+match text, or none was given, and no exclude text. A text is plain bytes, and `-i`
+(`--ignore-case`) makes A to Z equal a to z. `-n` counts picked lines, however far back they are.
+`-B K` (`--before`) and `-A K` (`--after`) also show up to K lines before and after each, even
+excluded ones, and then a line `--` marks where some of a file's lines were left out.
+
+When following, a long search for one file's last lines gives way to the other inputs, so its
+opening may come after theirs.
 
 A followed file's unfinished line is held until its newline comes. If the file shrinks, its
 remembered bytes change or another file takes its name, logtail says so on standard error, and shows
@@ -30,8 +40,12 @@ if a write finds that the output's reader has gone. NOTES.md has the finer rules
 - A line has no greatest length, so one line can take as much memory as its file. A pipe holds a
   long line until enough lines have come after it, even if it's never shown.
 - Zeros at the start of a line have to be read to be passed over, which took about half a second
-  for each GB. In a file's opening, the other inputs wait meanwhile. If that goes on for 1 s after a
-  signal, the command ends without showing their held lines.
+  for each GB.
+- A line is judged whole and in one turn, even if it's then left out. One of 500 MB took about a
+  second, and up to three times its size in memory. The other inputs also wait while an opening is
+  printed.
+- Lines that may yet be context are kept, so a huge `-A` or `-B` can hold a whole file in memory.
+- When a pipe's lines are picked, each of the last N takes up to 16 bytes besides its own.
 - Each name keeps one old file. What's written to it after 30 quiet seconds, or after the next move,
   is missed. Lines keep their order within a file, but not between the old file and the new.
 - A file that comes and goes while the command is more than one file behind is missed.
@@ -46,6 +60,8 @@ if a write finds that the output's reader has gone. NOTES.md has the finer rules
 | lines, padding | Find where the last lines of some bytes begin, and drop the zeros before a line |
 | chain | Links 64 KB chunks, and recycles those that are no longer needed |
 | opening, pipe | Fill a chain: backward from a file, or forward from a pipe |
+| filter, context | Say which lines are picked, and pass them on with those around them |
+| picker, backward_picker, pipe_picker | Use those two for following, a file's opening and a pipe's |
 | bookmark, tail | Compare remembered bytes, and read on in one file |
 | follower, old_file | Move to a rotated log's successor, and keep following the file before it |
 | held, feed, output | Hold unfinished lines, and keep the inputs apart |
@@ -53,51 +69,65 @@ if a write finds that the output's reader has gone. NOTES.md has the finer rules
 
 On a 4 GB log in the page cache, the last 300 lines took under 10 ms, or 2 s through a pipe.
 Catching up on all of it took under 2 s of processor time. Each of those used less than 3 MB. The
-last five million lines (500 MB) took 1.1 s and 520 MB.
+last five million lines (500 MB) took 1.1 s and 520 MB. Searching all of a 2 GB log for a rare text
+took under 1 s, or 2 s through a pipe, in less than 3 MB.
 
 ## What's proved
 A proof about a file assumes that the file stays as it is during that one step. The proofs of what's
 printed are about steps whose output could be written. In all of them, an input's lines are its
 bytes without the zeros that begin a line.
 
-- **The opening.** A file that's read backward prints exactly its last lines, wherever the chunks'
-  edges fall, and is followed from just after them. A pipe loses nothing between its turns, prints
-  nothing in them until it ends, and then prints exactly its last lines.
-- **Following.** In one turn, a file that still has the remembered bytes prints its next lines once
-  and in order, and doesn't start again. A read that fails loses none of them, and doesn't end the
+- **The opening, with no text and no `-B`.** A file that's read backward prints exactly its last
+  lines, wherever the edges of chunks and turns fall, and is followed from just after them. A pipe
+  loses nothing between its turns, prints nothing in them until it ends, and then prints exactly its
+  last lines. Finding the last N *picked* lines is only tested.
+- **Picking.** A line is picked just when the rule above says so. Of the lines that a picker is
+  given, those that are *due* are exactly the picked ones and those within K of one, once and in
+  order, with `--` just at the gaps, however many come at a time. With no text and no `-B`, all are
+  due. A new file, or one that starts again, gets no context from before.
+- **Following.** In one turn, a file that still has the remembered bytes judges its next whole lines
+  once and in order, and prints just what's due.
+  A read that fails loses none of them, and doesn't end the
   following. A file that's shorter than at the last read, or has other remembered bytes, gets one
   message, and is shown from its first byte. A turn that says that it has caught up has reached the
   end of the file.
 - **Rotation.** The file that's opened as a successor is another regular file, with some bytes in
   it. It's kept while the old file is read to its end, or until a read fails. Only then does the
-  command move on, with one message, to the new file's first byte. The old file keeps its place and
-  its held line, unless that read failed, and is then read on as any file is. It's closed only after
-  a read that reached its end or was reported to have failed, and its held line is then shown. No
-  move is made while an earlier old file is open. If that file is the successor, the two trade
-  places instead, and each keeps its place and its held line.
+  command move on, with one message, to the new file's first byte. The old file keeps its place, its
+  context and its held line, unless that read failed, and is then read on as any file is. It's
+  closed only after a read that reached its end or was reported to have failed, and its held line is
+  then shown if it's due. No move is made while an earlier old file is open. If that file is the
+  successor, the two trade places instead, and each keeps its place, its context and its held line.
 - **No splices.** An unfinished line is held, with no byte lost, repeated or moved. If it has to be
   shown, it's ended before any more lines are printed, and before its file starts again. With
   several inputs, a header comes whenever the input changes. Nothing comes between two runs of whole
   lines from one input.
 - **Zeros.** No line that's left begins with a zero, and nor does a held one. Nothing but zeros is
   left out, and nothing at all if no line begins with one.
-- **Memory.** A file's chain has at most one chunk's bytes besides its last lines, and so does a
-  pipe's after each read, however many zeros were passed over. That counts the bytes in linked
-  chunks, and not spare chunks or other memory.
+- **Memory.** With no text and no `-B`, a file's chain has at most one chunk's bytes besides its
+  last lines, and so does a pipe's after each read, however many zeros were passed over. That counts
+  the bytes in linked chunks, and not spare chunks or other memory. With picking, a file's search
+  has at most one unjudged line between reads, and each list of lines that may yet be context has at
+  most K.
 - **Taking turns.** A round takes as many turns as there are inputs, and counts as busy if any of
   them was. That each input gets one of them is only tested. In a turn, a followed file is read on
   until it's caught up or fails, or else 32 times. At a move, an earlier old file gets a second go.
+  A search gives way after just 32 chunks, and prints nothing in a turn that leaves it unfinished.
 
 The limits in package.stet let it write no file, which is checked when it's built and as it runs.
 The compiler also checks that lines reach standard output only through a feed and the printer.
 
 ## What's checked as it runs
-No line is being held when an opening is shown, and no empty chunk is linked. A bug there would stop
-the command.
+No line is being held when an opening is shown, an opening isn't picked from twice, and no empty
+chunk is linked. A bug there would stop the command.
 
 ## What's only tested
 - What joins those steps: the command line, each input's moves from one state to the next, the exit
   codes, and the text of headers and messages.
+- That an opening has just the last N picked lines and their context, from a file or a pipe, that it
+  reads no further back than it needs, and that its context carries on into following. Generated
+  logs are compared with a plain model, wherever chunks and writes cut them.
+- That a long search lets the others be followed, keeps a successor, and is reported at a signal.
 - Telling a file from a pipe, finding a rotated log's successor, and waiting for a file that's
   missing, unreadable or stale.
 - When an old file's 30 seconds begin and end.
@@ -108,4 +138,5 @@ the command.
   is read to its end, however slow its reads are.
 - Signals, that they cut no line short without a word, and that an old file's line comes first.
 - The reuse of spare chunks, and real time and memory. The scripts in test/ try a sparse terabyte
-  file, a 2 GB pipe and a log that was emptied at 1 GB, and compare the output with `tail`'s.
+  file, a 2 GB pipe and a log that was emptied at 1 GB, and compare the output with `tail`'s and
+  `grep`'s.
