@@ -32,6 +32,8 @@ pub spec fn Filter.has_to_pick(self, line: [u8]) -> Bool {
 }
 
 pub fn Filter.new(matches: [List<u8>], excludes: [List<u8>], ignores_case: Bool) -> Filter {
+  claim result.picks_all() == (matches.size == 0 and excludes.size == 0)
+
   // A line is picked if it has any match text, or none was given, and has no exclude text.
   claim every line: List<u8> {
     result.has_to_pick(line)

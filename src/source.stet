@@ -173,6 +173,7 @@ spec fn Source.has_searched(
   } else if follows {
     io.printed() == gap + finished_part(last_finished(unpadded(contents), count))
       and @feed.held.bytes == unfinished_part(last_finished(unpadded(contents), count))
+      and @feed.picker.picking.is_plain()
       and next is :followed(follower)
       and follower.current.bookmark.offset == contents.size
       and follower.current.bookmark.fits(contents)
