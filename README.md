@@ -7,7 +7,7 @@ Build it with `stet release -o out/logtail`. Then:
     out/logtail -n 300 web.log db.log          # the last 300 lines of each, and all that follows
     out/logtail --no-follow -n 300 web.log     # only the last 300 lines
     zcat old.log.gz | out/logtail -n 300       # a pipe's last lines, once it ends
-    out/logtail -n 300 --match ERROR -A 20 *.log  # each log's last 300 errors, and each new one
+    out/logtail --match ERROR -A 20 *.log      # each log's last 10 errors, and each new one
 
 `-n` is 10 by default. With no file, or for `-`, it reads standard input. With several inputs, a
 `==> name <==` line comes before each run of lines from one of them. Ctrl-C stops it.
@@ -81,16 +81,16 @@ bytes without the zeros that begin a line.
   lines, wherever the edges of chunks and turns fall, and is followed from just after them. A pipe
   loses nothing between its turns, prints nothing in them until it ends, and then prints exactly its
   last lines. Finding the last N *picked* lines is only tested.
-- **Picking.** A line is picked just when the rule above says so. Of the lines that a picker is
-  given, those that are *due* are exactly the picked ones and those within K of one, once and in
-  order, with `--` just at the gaps, however many come at a time. With no text and no `-B`, all are
-  due. A new file, or one that starts again, gets no context from before.
+- **Picking.** A line is picked just when it has a match text, or none was given, and has no exclude
+  text, where `-i` joins only A to Z with a to z. Of the lines that a picker is given, those that
+  are *due* are exactly the picked ones and those within K of one, once and in order, with `--` just
+  at the gaps, however many come at a time. With no text and no `-B`, all are due. A new file, or
+  one that starts again, gets no context from before.
 - **Following.** In one turn, a file that still has the remembered bytes judges its next whole lines
-  once and in order, and prints just what's due.
-  A read that fails loses none of them, and doesn't end the
-  following. A file that's shorter than at the last read, or has other remembered bytes, gets one
-  message, and is shown from its first byte. A turn that says that it has caught up has reached the
-  end of the file.
+  once and in order, and prints just what's due. A read that fails loses none of them, and doesn't
+  end the following. A file that's shorter than at the last read, or has other remembered bytes,
+  gets one message, and is shown from its first byte. A turn that says that it has caught up has
+  reached the end of the file.
 - **Rotation.** The file that's opened as a successor is another regular file, with some bytes in
   it. It's kept while the old file is read to its end, or until a read fails. Only then does the
   command move on, with one message, to the new file's first byte. The old file keeps its place, its
@@ -102,8 +102,8 @@ bytes without the zeros that begin a line.
   shown, it's ended before any more lines are printed, and before its file starts again. With
   several inputs, a header comes whenever the input changes. Nothing comes between two runs of whole
   lines from one input.
-- **Zeros.** No line that's left begins with a zero, and nor does a held one. Nothing but zeros is
-  left out, and nothing at all if no line begins with one.
+- **Zeros.** No line that's left begins with a zero, and nor does a held one. Before lines are
+  judged, nothing but zeros is left out, and nothing at all if no line begins with one.
 - **Memory.** With no text and no `-B`, a file's chain has at most one chunk's bytes besides its
   last lines, and so does a pipe's after each read, however many zeros were passed over. That counts
   the bytes in linked chunks, and not spare chunks or other memory. With picking, a file's search
