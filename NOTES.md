@@ -1,7 +1,9 @@
 # Notes
 
 ## Open questions
-None.
+- Is a longer tag right when two inputs' names end alike? The ticket says that a tag is "normally"
+  what follows the last `/`, but that would give `web/access.log` and `api/access.log` one tag,
+  against rule 3. So they keep as many folders as it takes to tell them apart (see Tags).
 
 ## Rules that must always hold
 1. I first see exactly the last lines that I asked for, from a file or a pipe, wherever the chunks'
@@ -10,7 +12,7 @@ None.
    that file's order. If I pick lines, then in both rules I see exactly the picked lines that I
    asked for and their context, wherever chunks or writes cut them.
 3. No line that I see is made of two files' bytes, or of one file's bytes from before and after it
-   started again. Each line is under its own file's name.
+   started again. Each line is under its own file's name, or has its tag.
 4. When a file shrinks or its remembered bytes change, I'm told, and it starts again. A file that
    only grows never starts again.
 5. Memory depends on the lines shown, and not on the size of the files, however many zeros come
@@ -19,6 +21,9 @@ None.
 6. A file that's missing, unreadable, very busy or in a long search doesn't keep me from seeing the
    others.
 7. My logs are only ever read.
+8. Apart from the tags and headers, I see the same lines from each input, in the same order, with
+   `--tag` as without it.
+9. With `--tag`, each line gets exactly one tag, at its start, wherever chunks or writes cut it.
 
 ## Other rules
 - When a file is followed, its opening is its last N *finished* lines, and the unfinished one is
@@ -92,8 +97,19 @@ None.
   above 0. It never comes before a file's first shown line.
 - Each file has its own context and `--`. An old file keeps its own, even if it gets its name back.
   Neither carries into a new file, or one that starts again.
-- An opening with nothing picked still gets its header, and is no failure. Later, lines that are
+- An opening with nothing picked still gets any header, and is no failure. Later, lines that are
   left out bring no header.
+
+### Tags
+- With `--tag` there are no headers. Every line begins with its input's tag, a colon and a space,
+  even an empty line or `--`. The tag is no part of the line when it's judged.
+- A file's tag is what follows the last `/` of its name as it was given, with control characters
+  replaced. If a different name on the command line ends with the same parts, it keeps the fewest
+  folders that tell it from all such names, or else its whole name. Standard input's name,
+  `standard input`, counts as one of them.
+- Tags come from the command line alone, so a missing file counts too, and a rotation changes none.
+  Two inputs share a tag only if they'd have the same header, as when a name is given twice.
+- An input with no lines to show prints nothing, so it doesn't end another's unfinished line.
 
 ### Long searches
 - When following, the search for a file's opening gives way to the other inputs after each 2 MB,
