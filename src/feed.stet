@@ -39,7 +39,7 @@ pub fn Feed.for_successor(self) -> Feed {
   Feed { label: @label, held: HeldLine(), picker: Picker(@picker.picking) }
 }
 
-// Shows an input's name, even if it has no lines, and then its opening lines.
+// Shows an input's opening lines. Unless they're tagged, its name comes first, even if it has none.
 pub fn Feed.open(edit self, take last_lines: Drain, edit printer: Printer) {
   require @held.bytes.is_empty() and @picker.picking.is_plain()
   spec opening = (old last_lines).bytes()
@@ -50,7 +50,7 @@ pub fn Feed.open(edit self, take last_lines: Drain, edit printer: Printer) {
       and printer == (old printer).showing(@label, false)
   }
 
-  printer.show(@label, [])
+  if @label.tag is none { printer.show(@label, []) }
   spec var given: [u8] = []
   while last_lines.next() is some(piece) {
     invariant given + last_lines.bytes() == opening and @label == old @label

@@ -41,6 +41,10 @@ data Expected {
   stderr: List<Text> = [],
 }
 
+fn Expected.stdout_with(self, tag: Text?) -> List<u8> {
+  if tag is some(text) { model.tagged(text, @stdout) } else { @stdout }
+}
+
 fn Expected.end_line(edit self) {
   if @stdout.last() is some(last) and last != '\n' { @stdout.push('\n') }
 }
@@ -134,10 +138,10 @@ fn settle(edit source: Source, edit session: Session) {
   while source.take_turn(edit session) is :busy {}
 }
 
-fn check_steps(steps: [Step], request: Request = Request {}) {
+fn check_steps(steps: [Step], request: Request = Request {}, tag: Text? = none) {
   sim.set_max_delay(0ms)  // Time passes only in the pauses.
   for age in Age.all { _ = open(age) }
-  var source = Source(Label { position: 0, name: "log" }, path_of(:newest))
+  var source = Source(Label { position: 0, name: "log", tag }, path_of(:newest))
   printer = Printer(has_headers: false)
   var session = Session(0, follows: true, printer: printer, picking: picking_for(request))
   var expected = Expected { request }
@@ -145,14 +149,14 @@ fn check_steps(steps: [Step], request: Request = Request {}) {
   for step in steps {
     expected.take_step(step)
     settle(edit source, edit session)
-    expect Stdout.out == expected.stdout and Log.lines == expected.stderr
+    expect Stdout.out == expected.stdout_with(tag) and Log.lines == expected.stderr
     expect Disk.open_count() == expected.files.count(file => file.is_followed)
   }
 
   source.stop(edit session)
   expected.show_held(:older)
   expected.show_held(:newest)
-  expect Stdout.out == expected.stdout and Log.lines == expected.stderr
+  expect Stdout.out == expected.stdout_with(tag) and Log.lines == expected.stderr
 }
 
 test "every line that's added to a followed file is shown, old or new" (steps: List<Step>) {
@@ -164,6 +168,13 @@ test "or just the picked ones, and each file has its own context" (
   request: Request,
 ) {
   check_steps(steps, request)
+}
+
+test "with a tag, the same lines each get it once, old or new" (
+  steps: List<Step>,
+  request: Request?,
+) {
+  check_steps(steps, request else Request {}, "tag")
 }
 
 test "an old file is closed 30 s after the move or its last byte, and no sooner" {

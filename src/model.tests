@@ -46,6 +46,10 @@ pub fn last_finished_lines(log: [u8], count: Size) -> List<u8> {
 
 pub fn unfinished_line(log: [u8]) -> List<u8> { split_lines(log).1 }
 
+pub fn tagged(tag: Str, shown: [u8]) -> List<u8> {
+  each_line(shown).flat_map(line => concat([tag, ": ", line]))
+}
+
 pub table Word | bytes: [u8] {
   letter       | ['a']
   capital      | ['A']

@@ -4,8 +4,15 @@ import printf
 import system
 import ./lines { is_unfinished }
 
+// Tags can make short lines many times their size, so they're written about this much at a time.
+const batch_size = 128 * 1024
+
 // Which input some lines came from. A file that's named twice is two inputs.
-pub data Label { position: Int, name: Text }
+pub data Label {
+  position: Int,
+  name: Text,
+  tag: Text? = none,  // what each of its lines is marked with
+}
 
 // This isn't an io.Error, so that it can't be taken for a problem with an input.
 pub data OutputLost { cause: io.Error }
@@ -46,7 +53,7 @@ pub fn Printer.show(edit self, label: Label, bytes: [u8]) {
   claim if succeeds { self == (old self).showing(label, is_unfinished(bytes)) }
 
   write(@lead_in(label))
-  write(bytes)
+  if label.tag is some(tag) { write_prefixed("{tag}: ", bytes, batch_size) } else { write(bytes) }
   @current = label.position
   @is_mid_line = lines.ends_mid_line(bytes)
 }
@@ -110,6 +117,27 @@ fn Printer.lead_in(self, label: Label) -> Text {
 }
 
 fn header(name: Str) -> Text { "==> {printf.replace_control_chars(name)} <==\n" }
+
+// Writes each line after this prefix. A line that doesn't fit in its batch isn't copied, since it
+// may be huge.
+fn write_prefixed(prefix: [u8], bytes: [u8], max_batch: Size) {
+  var batch = List<u8>(), rest = bytes
+  while not rest.is_empty() {
+    line = lines.first_line(rest)
+    batch.extend(prefix)
+    if batch.size + line.size <= max_batch {
+      batch.extend(line)
+    } else {
+      write(batch)
+      write(line)
+      batch.clear()
+    }
+
+    rest = rest[line.size..]
+  }
+
+  write(batch)
+}
 
 fn write(bytes: [u8]) {
   if bytes.is_empty() { return }
