@@ -1,4 +1,4 @@
-// logtail [-n N] [--no-follow] [--match TEXT] [--exclude TEXT] [-i] [-B K] [-A K] [FILE...]
+// logtail [-n N] [--no-follow] [--tag] [--match TEXT] [--exclude TEXT] [-i] [-B K] [-A K] [FILE...]
 import cli
 import io
 import sockets
@@ -10,6 +10,7 @@ import ./lines { LineCount }
 import ./output { Label, Printer }
 import ./picker { Picking }
 import ./source { Session, Source }
+import ./tags
 import ./tail { Activity }
 
 const poll_interval = 100ms
@@ -20,6 +21,7 @@ data Options {
   files: List<cli.FileOrDash>,
   lines: LineCount = 10,        // how many picked lines to show from each file
   no_follow: Bool,              // exit after the last lines
+  tag: Bool,                    // begin each line with its input's short name, and print no headers
   matches: List<cli.AnyText>,   // pick only the lines that contain one of these texts
   excludes: List<cli.AnyText>,  // pick no line that contains one of these texts
   ignore_case: Bool,            // let A to Z equal a to z in those texts
@@ -50,19 +52,23 @@ fn bytes_of(texts: [cli.AnyText]) -> List<List<u8>> {
 
 fn can_search_for(text: Str) -> Bool { not text.is_empty() and not text.has('\n') }
 
-fn sources_for(files: [cli.FileOrDash]) -> List<Source> {
+fn labels_for(names: [Text], are_tagged: Bool) -> List<Label> {
+  short_names = if are_tagged { tags.for_names(names) } else { [] }
+  List.filled_by(names.size, position => {
+    tag: Text? = if are_tagged { short_names[position] } else { none }
+    Label { position, name: names[position], tag }
+  })
+}
+
+fn sources_for(files: [cli.FileOrDash], are_tagged: Bool) -> List<Source> {
   stdin_name = "standard input"
-  var sources = List<Source>()
-  for position, file in files {
-    name = if file.path() is none { stdin_name } else { file.text() }
-    sources.push(Source(Label { position, name }, file.path()))
+  var names = List<Text>()
+  for file in files {
+    names.push(if file.path() is none { stdin_name } else { file.text() })
   }
 
-  if files.is_empty() {
-    sources.push(Source(Label { position: 0, name: stdin_name }, none))
-  }
-
-  sources
+  if files.is_empty() { names.push(stdin_name) }
+  labels_for(names, are_tagged).map(label => Source(label, files.get(label.position)?.path()))
 }
 
 fn show_in_order(edit sources: [Source], edit session: Session) {
@@ -122,9 +128,9 @@ fn run(options: Options) -> u8 {
   claim never uses files except [files.read]
   claim never uses Stdout except [Printer.show, Printer.end_line]
 
-  printer = Printer(has_headers: options.files.size > 1)
+  printer = Printer(has_headers: options.files.size > 1 and not options.tag)
   var session = Session(options.lines, not options.no_follow, printer, options.picking())
-  var sources = sources_for(options.files)
+  var sources = sources_for(options.files, options.tag)
   if options.no_follow {
     show_in_order(edit sources, edit session)
   } else {
