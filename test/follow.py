@@ -365,6 +365,32 @@ def test_picking_from_logs_that_are_written_during_their_searches():
     assert lines_by_name(names) == dict.fromkeys(names, expected) and errors() == []
 
 
+def test_tagged_logs_that_are_written_at_once():
+    def write(name):
+        sizes, at = random.Random(name), 0
+        text = "".join(f"{name} {number}\n\n" for number in range(20_000)) + "end\n"
+        while at < len(text):
+            size = sizes.randrange(1, 3000)
+            append(name, text[at:at + size])
+            at += size
+            time.sleep(0.002)
+        return text
+
+    tags = {"var/web/access": "web/access", "var/api/access": "api/access", "var/db/slow": "slow"}
+    for name in tags:
+        os.makedirs(os.path.dirname(name))
+    with following("--tag", *tags), ThreadPoolExecutor() as pool:
+        wait_for("var/db/slow: no such file or folder; waiting for it\n", "err")
+        expected = dict(zip(tags.values(), pool.map(write, tags)))
+        wait_until(lambda: Path("out").read_text().count("end\n") == len(tags))
+
+    shown = {tag: [] for tag in expected}
+    for line in Path("out").read_text().splitlines(keepends=True):
+        tag, rest = line.split(": ", 1)
+        shown[tag].append(rest)
+    assert {tag: "".join(lines) for tag, lines in shown.items()} == expected
+
+
 for name, test in list(globals().items()):
     if name.startswith("test_"):
         test()

@@ -70,3 +70,9 @@ tail -n 9000000 many | cmp - out
 # A search stops short of the terabyte's hole once it has its lines.
 within_mb 16 --no-follow -n 1 --match 100 -B 99 huge > out
 seq 100 | cmp - out
+
+# Tags take no memory, even if they're 250 times the size of their lines.
+name=$(printf '%0248d' 0)
+yes '' | head -n 300000 > $name
+within_mb 16 --no-follow --tag -n 300000 $name > out
+yes "$name: " | head -n 300000 | cmp - out

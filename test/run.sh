@@ -21,6 +21,15 @@ for file in numbers torn long empty; do
   done
 done
 
+for file in numbers torn long empty; do
+  sed "s/^/$file: /" $file > expected
+  "$PROGRAM" --no-follow --tag -n 200002 ./$file > out
+  cmp expected out
+  sed 's/^/standard input: /' $file > expected
+  cat $file | "$PROGRAM" --tag -n 200002 > out
+  cmp expected out
+done
+
 for text in 7 777 12345 finished; do
   for context in '' '-B 2' '-A 3' '-B 20000 -A 15000'; do
     grep -F $context $text torn > expected
