@@ -45,21 +45,38 @@ pub fn Feed.open(edit self, take last_lines: Drain, edit printer: Printer) {
   spec opening = (old last_lines).bytes()
   claim @label == old @label and @picker.picking.is_plain()
   claim if succeeds {
-    io.printed() == (old printer).gap_before(@label) + finished_part(unpadded(opening))
+    io.printed() == (old printer).opening_for(@label, finished_part(unpadded(opening)))
       and @held.bytes == unfinished_part(unpadded(opening))
-      and printer == (old printer).showing(@label, false)
+      and printer == (old printer).after_opening(@label, finished_part(unpadded(opening)))
+  }
+
+  // Showing the held line would complete the opening.
+  claim if succeeds {
+    io.printed() is some(shown)
+      and shown + printer.output_for(@label, @due_for_held())
+        == (old printer).opening_for(@label, unpadded(opening))
+  } by {
+    output.output_of_join(old printer, @label, finished_part(unpadded(opening)), @held.bytes)
   }
 
   if @label.tag is none { printer.show(@label, []) }
   spec var given: [u8] = []
   while last_lines.next() is some(piece) {
     invariant given + last_lines.bytes() == opening and @label == old @label
-    invariant io.printed() == (old printer).gap_before(@label) + finished_part(unpadded(given))
+    invariant @picker.picking.is_plain()
+    invariant io.printed() == (old printer).opening_for(@label, finished_part(unpadded(given)))
     invariant @held.bytes == unfinished_part(unpadded(given))
-      and printer == (old printer).showing(@label, false)
+      and printer == (old printer).after_opening(@label, finished_part(unpadded(given)))
 
+    spec shown = finished_part(unpadded(given))
+    spec fresh = finished_part(unpadded(@held.bytes + piece))
     proof padding.parts_of_join(given, piece)
+    proof output.output_of_join(old printer, @label, shown, fresh)
+    prove @picker.history().due_for(fresh) == fresh
+    prove finished_part(unpadded(given + piece)) == shown + fresh
+    spec added = printer.output_for(@label, fresh)
     @add(piece, edit printer)
+    prove io.printed() == (old printer).opening_for(@label, shown) + added
     spec given = given + piece
   }
 }

@@ -82,6 +82,44 @@ pub proof fn last_finished_is_unique(part: [u8], bytes: [u8], count: Int) {
   claim part == last_finished(bytes, count)
 }
 
+// Each line with its newline, and then the unfinished one.
+pub spec fn lines_of(bytes: [u8]) -> List<List<u8>> {
+  if bytes.size == 0 { return [] }
+  size = first_line_size(bytes)
+  [bytes[..size]] + lines_of(bytes[size..])
+}
+
+// The bytes with this prefix before each of their lines.
+pub spec fn prefixed(prefix: [u8], bytes: [u8]) -> [u8] {
+  if bytes.size == 0 { return [] }
+  size = first_line_size(bytes)
+  prefix + bytes[..size] + prefixed(prefix, bytes[size..])
+}
+
+// It makes no difference how many lines get their prefix at a time.
+pub proof fn prefixed_of_join(prefix: [u8], front: [u8], back: [u8]) {
+  require not is_unfinished(front)
+  claim prefixed(prefix, front + back) == prefixed(prefix, front) + prefixed(prefix, back)
+
+  if front.size > 0 {
+    size = first_line_size(front)
+    prove first_line_size(front + back) == size
+    prefixed_of_join(prefix, front[size..], back)
+  }
+}
+
+// A reader finds the same lines in the same order, each after just one prefix.
+pub proof fn lines_of_prefixed(prefix: [u8], bytes: [u8]) {
+  require not prefix.has('\n')
+  claim lines_of(prefixed(prefix, bytes)) == lines_of(bytes).map(line => prefix + line)
+
+  if bytes.size > 0 {
+    size = first_line_size(bytes)
+    prove first_line_size(prefixed(prefix, bytes)) == prefix.size + size
+    lines_of_prefixed(prefix, bytes[size..])
+  }
+}
+
 pub fn count_newlines(bytes: [u8]) -> Size {
   claim result == newlines_in(bytes)
 

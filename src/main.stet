@@ -128,7 +128,7 @@ fn run(options: Options) -> u8 {
   claim never uses files except [files.read]
   claim never uses Stdout except [Printer.show, Printer.end_line]
 
-  printer = Printer(has_headers: options.files.size > 1 and not options.tag)
+  printer = Printer(has_headers: options.files.size > 1)
   var session = Session(options.lines, not options.no_follow, printer, options.picking())
   var sources = sources_for(options.files, options.tag)
   if options.no_follow {

@@ -2,7 +2,7 @@
 import io
 import printf
 import system
-import ./lines { is_unfinished }
+import ./lines { is_unfinished, lines_of, prefixed }
 
 // Tags can make short lines many times their size, so they're written about this much at a time.
 const batch_size = 128 * 1024
@@ -12,6 +12,20 @@ pub data Label {
   position: Int,
   name: Text,
   tag: Text? = none,  // what each of its lines is marked with
+}
+
+// These lines of the input, with its tag if it has one.
+pub spec fn Label.marked(self, bytes: [u8]) -> [u8] {
+  opaque
+  if @tag is some(tag) { prefixed(tag.bytes + ": ".bytes, bytes) } else { bytes }
+}
+
+// No line is lost, split or moved by a tag, and each gets it once, at its start.
+pub proof fn each_line_has_one_tag(label: Label, tag: Text, bytes: [u8]) {
+  require label.tag == tag and not tag.bytes.has('\n')
+  claim lines_of(label.marked(bytes)) == lines_of(bytes).map(line => tag.bytes + ": ".bytes + line)
+
+  lines.lines_of_prefixed(tag.bytes + ": ".bytes, bytes)
 }
 
 // This isn't an io.Error, so that it can't be taken for a problem with an input.
@@ -26,17 +40,40 @@ pub type Printer {
 // All that may go between the output so far and the lines of this input.
 pub spec fn Printer.gap_before(self, label: Label) -> [u8] {
   line_end = if @is_mid_line { "\n".bytes } else { [] }
-  if not @has_headers or @current == label.position { return line_end }
+  if label.tag is not none or not @has_headers or @current == label.position { return line_end }
   line_end + (if @current is none { [] } else { "\n".bytes }) + header(label.name).bytes
 }
 
 // What it has to print for these bytes of an input, and how it's left after that.
 pub spec fn Printer.output_for(self, label: Label, bytes: [u8]) -> [u8] {
-  if bytes.size == 0 { [] } else { @gap_before(label) + bytes }
+  if bytes.size == 0 { [] } else { @gap_before(label) + label.marked(bytes) }
 }
 
 pub spec fn Printer.after(self, label: Label, bytes: [u8]) -> Printer {
   if bytes.size == 0 { self } else { @showing(label, is_unfinished(bytes)) }
+}
+
+// The same for an opening. Without a tag, that gets any header even if it has no lines.
+pub spec fn Printer.opening_for(self, label: Label, bytes: [u8]) -> [u8] {
+  opaque
+  if label.tag is none { @gap_before(label) + bytes } else { @output_for(label, bytes) }
+}
+
+pub spec fn Printer.after_opening(self, label: Label, bytes: [u8]) -> Printer {
+  opaque
+  if label.tag is none { @showing(label, is_unfinished(bytes)) } else { @after(label, bytes) }
+}
+
+// It makes no difference how many of an input's lines are printed at a time.
+pub proof fn output_of_join(printer: Printer, label: Label, front: [u8], back: [u8]) {
+  require not is_unfinished(front)
+  claim printer.output_for(label, front + back)
+    == printer.output_for(label, front) + printer.after(label, front).output_for(label, back)
+  claim printer.opening_for(label, front + back)
+    == printer.opening_for(label, front)
+      + printer.after_opening(label, front).output_for(label, back)
+
+  if label.tag is some(tag) { lines.prefixed_of_join(tag.bytes + ": ".bytes, front, back) }
 }
 
 pub spec fn Printer.showing(self, label: Label, is_mid_line: Bool) -> Printer {
@@ -49,7 +86,10 @@ pub fn Printer.new(has_headers: Bool) -> Printer { Printer { has_headers } }
 
 // Prints an input's lines, under its name. `bytes` has to begin at the start of a line.
 pub fn Printer.show(edit self, label: Label, bytes: [u8]) {
-  claim if succeeds { io.printed() == (old self).gap_before(label) + bytes }
+  claim if succeeds {
+    io.printed() == (old self).gap_before(label) + label.marked(bytes)
+  }
+
   claim if succeeds { self == (old self).showing(label, is_unfinished(bytes)) }
 
   write(@lead_in(label))
@@ -103,12 +143,16 @@ fn Printer.lead_in(self, label: Label) -> Text {
   claim if @is_mid_line { result.size > 0 and result[0] == '\n' }
   claim result.is_empty() or result[result.size - 1] == '\n'
 
-  // It's never left under another input's name.
-  claim if @has_headers and @current != label.position { result.ends_with(header(label.name)) }
+  // It's never left under another input's name. A tag takes the header's place.
+  claim if label.tag is not none {
+    result == if @is_mid_line { "\n" } else { "" }
+  } else if @has_headers and @current != label.position {
+    result.ends_with(header(label.name))
+  }
 
   var text = ""
   if @is_mid_line { text.add("\n") }
-  if @has_headers and @current != label.position {
+  if @has_headers and label.tag is none and @current != label.position {
     if @current is not none { text.add("\n") }
     text.add(header(label.name))
   }
@@ -121,8 +165,13 @@ fn header(name: Str) -> Text { "==> {printf.replace_control_chars(name)} <==\n" 
 // Writes each line after this prefix. A line that doesn't fit in its batch isn't copied, since it
 // may be huge.
 fn write_prefixed(prefix: [u8], bytes: [u8], max_batch: Size) {
+  claim if succeeds { io.printed() == prefixed(prefix, bytes) }
+
   var batch = List<u8>(), rest = bytes
   while not rest.is_empty() {
+    invariant io.printed() is some(written)
+      and written + batch + prefixed(prefix, rest) == prefixed(prefix, bytes)
+
     line = lines.first_line(rest)
     batch.extend(prefix)
     if batch.size + line.size <= max_batch {

@@ -163,7 +163,8 @@ spec fn Source.has_searched(
   contents: [u8],
   count: Int,
   follows: Bool,
-  gap: [u8],
+  label: Label,
+  printer: Printer,  // as it was before the turn
 ) -> Bool {
   if next is :searched(searched) {
     io.printed() == []
@@ -171,27 +172,36 @@ spec fn Source.has_searched(
       and searched.search.count == count
       and searched.search.holds_unfinished == follows
   } else if follows {
-    io.printed() == gap + finished_part(last_finished(unpadded(contents), count))
+    io.printed()
+        == printer.opening_for(label, finished_part(last_finished(unpadded(contents), count)))
       and @feed.held.bytes == unfinished_part(last_finished(unpadded(contents), count))
       and @feed.picker.picking.is_plain()
       and next is :followed(follower)
       and follower.current.bookmark.offset == contents.size
       and follower.current.bookmark.fits(contents)
   } else {
-    io.printed() == gap + lines.last_lines(unpadded(contents), count) and next is :done
+    io.printed() == printer.opening_for(label, lines.last_lines(unpadded(contents), count))
+      and next is :done
   }
 }
 
 // A search takes its first turn at once, so that the short ones keep their order.
 fn Source.begin_reading(edit self, take log: OpenLog, edit session: Session) -> State {
   claim never uses files except [files.read]
-  spec gap = (old session).printer.gap_before(old @feed.label)
+  spec label = old @feed.label
   claim every contents: List<u8> {
     if succeeds
         and io.holds(old log.file.name, contents)
         and (old session).picking.is_plain()
         and opening.can_read_backward returned true {
-      @has_searched(result, contents, old session.count, old session.follows, gap)
+      @has_searched(
+        result,
+        contents,
+        old session.count,
+        old session.follows,
+        label,
+        old session.printer,
+      )
     }
   }
 
@@ -212,11 +222,11 @@ fn Source.begin_reading(edit self, take log: OpenLog, edit session: Session) -> 
 
 fn Source.search_on(edit self, take searched: SearchedLog, edit printer: Printer) -> State {
   claim never uses files except [files.read]
-  spec gap = (old printer).gap_before(old @feed.label)
+  spec label = old @feed.label
   spec begun = old searched.search
   claim every contents: List<u8> {
     if succeeds and io.holds(old searched.log.file.name, contents) and begun.fits(contents) {
-      @has_searched(result, contents, begun.count, begun.holds_unfinished, gap)
+      @has_searched(result, contents, begun.count, begun.holds_unfinished, label, old printer)
     }
   }
 
@@ -248,11 +258,11 @@ fn Source.search_again(
 
 fn Source.show_opening(edit self, take searched: SearchedLog, edit printer: Printer) -> State {
   proved require searched.search.is_over()
-  spec gap = (old printer).gap_before(old @feed.label)
+  spec label = old @feed.label
   spec ended = old searched.search
   claim every contents: List<u8> {
     if succeeds and ended.fits(contents) {
-      @has_searched(result, contents, ended.count, ended.holds_unfinished, gap)
+      @has_searched(result, contents, ended.count, ended.holds_unfinished, label, old printer)
     }
   }
 
@@ -287,9 +297,10 @@ fn Source.read_pipe(edit self, take pipe: Pipe, time: Duration, edit printer: Pr
       if result is :piped(open) {
         io.printed() == [] and open.fits(contents) and open.count == old pipe.count
       } else {
-        io.printed()
-          == (old printer).gap_before(@feed.label)
-            + lines.last_lines(unpadded(contents), old pipe.count)
+        io.printed() == (old printer).opening_for(
+          @feed.label,
+          lines.last_lines(unpadded(contents), old pipe.count),
+        )
       }
     }
   }
@@ -303,9 +314,10 @@ fn Source.show_piped(edit self, take pipe: Pipe, edit printer: Printer) {
   claim @feed.label == old @feed.label
   claim every contents: List<u8> {
     if succeeds and (old pipe).fits(contents) {
-      io.printed()
-        == (old printer).gap_before(@feed.label)
-          + lines.last_lines(unpadded(contents[..(old pipe).input.position()]), old pipe.count)
+      io.printed() == (old printer).opening_for(
+        @feed.label,
+        lines.last_lines(unpadded(contents[..(old pipe).input.position()]), old pipe.count),
+      )
     }
   }
 

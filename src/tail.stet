@@ -159,6 +159,12 @@ pub fn Tail.catch_up(
           finished_part(unpadded(duty.given)),
           finished_part(unpadded(feed.held.bytes + buffer[..size])),
         )
+        proof output.output_of_join(
+          duty.printer,
+          feed.label,
+          duty.due(),
+          feed.picker.history().due_for(finished_part(unpadded(feed.held.bytes + buffer[..size]))),
+        )
         spec duty = Duty { ..duty, given: duty.given + buffer[..size] }
         feed.add(buffer[..size], edit printer)
         prove duty.is_done(feed, printer)
