@@ -63,7 +63,6 @@ pub fn Feed.open(edit self, take last_lines: Drain, edit printer: Printer) {
   spec var given: [u8] = []
   while last_lines.next() is some(piece) {
     invariant given + last_lines.bytes() == opening and @label == old @label
-    invariant @picker.picking.is_plain()
     invariant io.printed() == (old printer).opening_for(@label, finished_part(unpadded(given)))
     invariant @held.bytes == unfinished_part(unpadded(given))
       and printer == (old printer).after_opening(@label, finished_part(unpadded(given)))

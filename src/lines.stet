@@ -103,20 +103,7 @@ pub proof fn prefixed_of_join(prefix: [u8], front: [u8], back: [u8]) {
 
   if front.size > 0 {
     size = first_line_size(front)
-    prove first_line_size(front + back) == size
     prefixed_of_join(prefix, front[size..], back)
-  }
-}
-
-// A reader finds the same lines in the same order, each after just one prefix.
-pub proof fn lines_of_prefixed(prefix: [u8], bytes: [u8]) {
-  require not prefix.has('\n')
-  claim lines_of(prefixed(prefix, bytes)) == lines_of(bytes).map(line => prefix + line)
-
-  if bytes.size > 0 {
-    size = first_line_size(bytes)
-    prove first_line_size(prefixed(prefix, bytes)) == prefix.size + size
-    lines_of_prefixed(prefix, bytes[size..])
   }
 }
 

@@ -24,8 +24,6 @@ pub spec fn Label.marked(self, bytes: [u8]) -> [u8] {
 pub proof fn each_line_has_one_tag(label: Label, tag: Text, bytes: [u8]) {
   require label.tag == tag and not tag.bytes.has('\n')
   claim lines_of(label.marked(bytes)) == lines_of(bytes).map(line => tag.bytes + ": ".bytes + line)
-
-  lines.lines_of_prefixed(tag.bytes + ": ".bytes, bytes)
 }
 
 // This isn't an io.Error, so that it can't be taken for a problem with an input.

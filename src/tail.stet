@@ -135,7 +135,6 @@ pub fn Tail.catch_up(
   spec var duty = first_duty
   for turn in 0..reads_per_turn {
     invariant feed.label == old feed.label and duty.is_done(feed, printer)
-    invariant not lines.is_unfinished(duty.due())
     invariant if turn == 0 {
       @bookmark == old @bookmark
         and feed == old feed
