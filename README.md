@@ -8,9 +8,15 @@ Build it with `stet release -o out/logtail`. Then:
     out/logtail --no-follow -n 300 web.log     # only the last 300 lines
     zcat old.log.gz | out/logtail -n 300       # a pipe's last lines, once it ends
     out/logtail --match ERROR -A 20 *.log      # each log's last 10 errors, and each new one
+    out/logtail --tag logs/*.log               # a short name on each line, in place of headers
 
 `-n` is 10 by default. With no file, or for `-`, it reads standard input. With several inputs, a
 `==> name <==` line comes before each run of lines from one of them. Ctrl-C stops it.
+
+With `--tag` there are no headers, and each line begins with its input's tag, as in
+`access.log: GET /`. A tag is what follows the last `/` of the name. Names that end alike keep just
+enough folders to differ, as in `web/access.log` and `api/access.log`. A tag is no part of its line,
+so `--match` and `--exclude` don't see it.
 
 `--match TEXT` and `--exclude TEXT` may each be repeated. A line is *picked* if it contains any
 match text, or none was given, and no exclude text. A text is plain bytes, and `-i`
@@ -65,17 +71,19 @@ if a write finds that the output's reader has gone. NOTES.md has the finer rules
 | bookmark, tail | Compare remembered bytes, and read on in one file |
 | follower, old_file | Move to a rotated log's successor, and keep following the file before it |
 | held, feed, output | Hold unfinished lines, and keep the inputs apart |
+| tags | Shortens the inputs' names, so that they still differ |
 | source, main | Take each input from opening to its end, in turns |
 
 On a 4 GB log in the page cache, the last 300 lines took under 10 ms, or 2 s through a pipe.
 Catching up on all of it took under 2 s of processor time. Each of those used less than 3 MB. The
 last five million lines (500 MB) took 1.1 s and 520 MB. Searching all of a 2 GB log for a rare text
-took under 1 s, or 2 s through a pipe, in less than 3 MB.
+took under 1 s, or 2 s through a pipe, in less than 3 MB. Catching up on that log took 1.2 s of
+processor time, or 2.1 s with `--tag`, in 3 MB.
 
 ## What's proved
 A proof about a file assumes that the file stays as it is during that one step. The proofs of what's
 printed are about steps whose output could be written. In all of them, an input's lines are its
-bytes without the zeros that begin a line.
+bytes without the zeros that begin a line, and any tag is printed before each of them.
 
 - **The opening, with no text and no `-B`.** A file that's read backward prints exactly its last
   lines, wherever the edges of chunks and turns fall, and is followed from just after them. A pipe
@@ -100,8 +108,12 @@ bytes without the zeros that begin a line.
   successor, the two trade places instead, and each keeps its place, its context and its held line.
 - **No splices.** An unfinished line is held, with no byte lost, repeated or moved. If it has to be
   shown, it's ended before any more lines are printed, and before its file starts again. With
-  several inputs, a header comes whenever the input changes. Nothing comes between two runs of whole
-  lines from one input.
+  several inputs and no tags, a header comes whenever the input changes. Nothing comes between two
+  runs of whole lines from one input.
+- **Tags.** In the steps above, an input with a tag prints the same lines in the same order as one
+  without. Each has the tag, a colon and a space just once, at its start, wherever chunks or writes
+  cut it. There's no header or blank line, and an opening with no lines prints nothing. Choosing the
+  tags, and that they hold no newline, is only tested.
 - **Zeros.** No line that's left begins with a zero, and nor does a held one. Before lines are
   judged, nothing but zeros is left out, and nothing at all if no line begins with one.
 - **Memory.** With no text and no `-B`, a file's chain has at most one chunk's bytes besides its
@@ -124,6 +136,8 @@ chunk is linked. A bug there would stop the command.
 ## What's only tested
 - What joins those steps: the command line, each input's moves from one state to the next, the exit
   codes, and the text of headers and messages.
+- Which tag each input gets, that different names get different ones, and that an input keeps its
+  tag for the whole run. Generated names are compared with a plain model.
 - That an opening has just the last N picked lines and their context, from a file or a pipe, that it
   reads no further back than it needs, and that its context carries on into following. Generated
   logs are compared with a plain model, wherever chunks and writes cut them.
@@ -138,5 +152,5 @@ chunk is linked. A bug there would stop the command.
   is read to its end, however slow its reads are.
 - Signals, that they cut no line short without a word, and that an old file's line comes first.
 - The reuse of spare chunks, and real time and memory. The scripts in test/ try a sparse terabyte
-  file, a 2 GB pipe and a log that was emptied at 1 GB, and compare the output with `tail`'s and
-  `grep`'s.
+  file, a 2 GB pipe and a log that was emptied at 1 GB, and compare the output with `tail`'s,
+  `grep`'s and `sed`'s.
