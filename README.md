@@ -81,31 +81,36 @@ took under 1 s, or 2 s through a pipe, in less than 3 MB. Catching up on that lo
 processor time, or 2.1 s with `--tag`, in 3 MB.
 
 ## What's proved
-A proof about a file assumes that the file stays as it is during that one step. The proofs of what's
-printed are about steps whose output could be written. In all of them, an input's lines are its
-bytes without the zeros that begin a line, and any tag is printed before each of them.
+The proofs are about single steps, such as one *turn*, which is one input's go at being read. They
+share these gaps:
+- They assume that the output can be written, and that a file stays as it is during the step. For an
+  opening, that means its whole search, so the opening of a log that grows meanwhile is only tested.
+- An opening is proved only if it's *plain*, with no `--match`, `--exclude` or `-B`. With those, its
+  lines, their context and the zeros that are dropped from them are only tested.
+- What joins the steps is only tested, including the check of whether those options were given. So
+  is most of what happens at a signal.
 
-- **The opening, with no text and no `-B`.** A file that's read backward prints exactly its last
-  lines, wherever the edges of chunks and turns fall, and is followed from just after them. A pipe
-  loses nothing between its turns, prints nothing in them until it ends, and then prints exactly its
-  last lines. Finding the last N *picked* lines is only tested.
+An input's lines are its bytes without the zeros that begin a line.
+
+- **The opening.** A file's plain opening is exactly its last lines, wherever the edges of chunks
+  and turns fall, and the file is followed from just after them. A pipe prints nothing until it
+  ends, and then its plain opening is exactly its last lines.
 - **Picking.** A line is picked just when it has a match text, or none was given, and has no exclude
-  text, where `-i` joins only A to Z with a to z. Of the lines that a picker is given, those that
-  are *due* are exactly the picked ones and those within K of one, once and in order, with `--` just
-  at the gaps, however many come at a time. With no text and no `-B`, all are due. A new file, or
-  one that starts again, gets no context from before.
-- **Following.** In one turn, a file that still has the remembered bytes judges its next whole lines
-  once and in order, and prints just what's due. A read that fails loses none of them, and doesn't
-  end the following. A file that's shorter than at the last read, or has other remembered bytes,
-  gets one message, and is shown from its first byte. A turn that says that it has caught up has
-  reached the end of the file.
-- **Rotation.** The file that's opened as a successor is another regular file, with some bytes in
-  it. It's kept while the old file is read to its end, or until a read fails. Only then does the
-  command move on, with one message, to the new file's first byte. The old file keeps its place, its
-  context and its held line, unless that read failed, and is then read on as any file is. It's
-  closed only after a read that reached its end or was reported to have failed, and its held line is
-  then shown if it's due. No move is made while an earlier old file is open. If that file is the
-  successor, the two trade places instead, and each keeps its place, its context and its held line.
+  text, where `-i` joins only A to Z with a to z. When following, the lines that are *due* are
+  exactly the picked ones and their context, once and in order, with `--` just at the gaps, however
+  many come at a time. A new file, or one that starts again, gets no context from before.
+- **Following.** In one turn, a file that still has the remembered bytes prints just what's due of
+  its next whole lines. A read that fails loses none of them, and the name is still followed. A file
+  that's shorter than at the last read, or has other remembered bytes, gets one message, and is
+  shown from its first byte. A file counts as caught up only when it has been read to its end.
+- **Rotation.** A file that's opened as the log's successor is another regular file, with some bytes
+  in it. It's kept until the old file has been read to its end or a read has failed. Only then does
+  the command move on, say so, and start at the new file's first byte. Unless that read failed, the
+  old file goes on where it was, with its context and its held line. It's closed only after a read
+  that reached its end or was reported to have failed, and its held line is then shown if it's due.
+  An earlier old file is closed before a move. If it has the name back, the two files trade places
+  instead, and each goes on where it was. Finding a successor, and keeping one through a search, are
+  only tested, and some are missed (see Limits and REVIEWS.md).
 - **No splices.** An unfinished line is held, with no byte lost, repeated or moved. If it has to be
   shown, it's ended before any more lines are printed, and before its file starts again. With
   several inputs and no tags, a header comes whenever the input changes. Nothing comes between two
@@ -114,17 +119,17 @@ bytes without the zeros that begin a line, and any tag is printed before each of
   without. Each has the tag, a colon and a space just once, at its start, wherever chunks or writes
   cut it. There's no header or blank line, and an opening with no lines prints nothing. Choosing the
   tags, and that they hold no newline, is only tested.
-- **Zeros.** No line that's left begins with a zero, and nor does a held one. Before lines are
-  judged, nothing but zeros is left out, and nothing at all if no line begins with one.
-- **Memory.** With no text and no `-B`, a file's chain has at most one chunk's bytes besides its
-  last lines, and so does a pipe's after each read, however many zeros were passed over. That counts
-  the bytes in linked chunks, and not spare chunks or other memory. With picking, a file's search
-  has at most one unjudged line between reads, and each list of lines that may yet be context has at
-  most K.
-- **Taking turns.** A round takes as many turns as there are inputs, and counts as busy if any of
-  them was. That each input gets one of them is only tested. In a turn, a followed file is read on
-  until it's caught up or fails, or else 32 times. At a move, an earlier old file gets a second go.
-  A search gives way after just 32 chunks, and prints nothing in a turn that leaves it unfinished.
+- **Zeros.** Dropping the zeros leaves no line that begins with one, held or not. It drops nothing
+  but zeros, and nothing at all if no line begins with one.
+- **Memory.** For a plain opening, the chunks in use hold at most one chunk's bytes besides the last
+  lines, from a file or a pipe, however many zeros were passed over. With picking, a file's search
+  keeps at most one unjudged line between reads, and no more than `-A` or `-B` lines wait in any one
+  list as possible context. All other memory is only tested, including spare chunks and the picked
+  lines that an opening keeps.
+- **Taking turns.** A followed file is read at most 32 times in one go, and its old file has goes of
+  its own. A search gives way after 32 chunks, and prints nothing until it's over. A round has as
+  many turns as there are inputs. That each input gets one is only tested, and nothing is proved of
+  how long a round takes.
 
 The limits in package.stet let it write no file, which is checked when it's built and as it runs.
 The compiler also checks that lines reach standard output only through a feed and the printer.
@@ -146,8 +151,8 @@ chunk is linked. A bug there would stop the command.
   missing, unreadable or stale.
 - When an old file's 30 seconds begin and end.
 - Refusing an input that's the output, or a pipe that another input is reading.
-- A file that changes in the middle of a step. A simulated writer appends to the log or empties it
-  between any two reads, and real ones race the built command.
+- A file that changes in the middle of a step or a search. A simulated writer appends to the log or
+  empties it between any two reads, and real ones race the built command.
 - That it sleeps while the logs are quiet and not while it's behind, and that a pipe gives way and
   is read to its end, however slow its reads are.
 - Signals, that they cut no line short without a word, and that an old file's line comes first.
