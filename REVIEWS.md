@@ -76,3 +76,84 @@ README.md or NOTES.md allows each of these. Each was seen, and could hurt.
    bug 1. A closed terminal's SIGHUP drops held lines too.
 5. **An old file is closed without a word.** A line written to it after 31 quiet seconds was missed.
 6. **Zeros after the start of a line are held.** `half`, a hole of 500 MB and a newline took 790 MB.
+
+## 2027-01-07, of b13e009, a second look
+The code is the same as above, so those findings stand, and aren't repeated. Three more bugs: one at
+a signal with hundreds of logs, and two of speed with pipes. None shows on a few plain files.
+
+### What was tried
+All of it was on the built command, and in places that the first review doesn't mention.
+- 300 random histories of one name, of 30 steps each, against a separate model with picking, context
+  and tags. They mix rotations, moves back, hard links, late writers, held lines, and emptying the
+  old file or the new. None differed.
+- Denied files and folders, at the start and at a rotation, running out of open files, and file
+  times from 1901 to 2400. The denials gave the same output from a release build.
+- A real terminal, with Ctrl-D, Ctrl-S, Ctrl-Z and background jobs. Sockets and non-blocking pipes
+  as input and output, and standard error sent to the log itself.
+- Texts that look like options, each byte above 127 in a text and a name, and 1,000 texts at once.
+- Speed when inputs meet: pipes with one writer, a pipe beside a file that's behind, and a search
+  beside 5,000 logs.
+
+Not tried: a network disk. README.md's "What's proved" wasn't checked again, as the issue asked.
+
+### Bugs
+**1. Ctrl-C while some hundreds of logs are being searched loses the held lines.** It needs no pipe
+and no slow reader, unlike the first review's cases.
+
+    seq -f 'GET /health %g' 2000000 > big; printf 'FATAL half' > log
+    for i in {1..400}; do ln big q$i; done
+    timeout -s INT 3 logtail --exclude health log q* > out
+
+- Right: `FATAL half`, and "stopped before its last lines were found" for each of the 400. NOTES.md
+  promises both at a signal. The output is tiny and goes to a file, so the second is ample.
+- Seen: neither, but "stopped: the grace period after a signal ran out". Nothing says which logs
+  weren't searched to the end, or that a line was held.
+- It depends on when the signal comes. It failed in 2 of 5 runs with 200 logs, in 3 of 5 with 400,
+  and in none of 10 with 50 or 100. With 600 logs of longer lines, it failed in 5 of 5.
+
+**2. Two pipes from one writer take minutes, where a second would do.**
+
+    mkfifo p; seq 100000000 | tee p | logtail -n 1 - p
+
+- Right: the last line of each in about 1.3 s, which is what two commands take, with a pipe each.
+  README.md gives 2 s for 4 GB through a pipe, and this is 0.9 GB through each.
+- Seen: the right lines after 136 s, with the processor nearly idle. The writer is held to 6.5 MB a
+  second for all that time.
+- A job's output and errors do the same, as in `job 2> p | logtail - p`. With 100 MB on each, the
+  job took 16 s in place of 1.7 s. Two pipes with a writer each are fast.
+
+**3. A pipe that sends nothing makes a file catch up 12 times slower, and four make it 47 times.**
+
+    : > log; logtail --tag log <(sleep 200) <(sleep 200) <(sleep 200) <(sleep 200) &
+    sleep 1; truncate -s 4G log; echo NEW >> log
+
+The second line leaves what a 4 GB log holds once it's emptied under a writer that keeps its place.
+
+- Right: `log: NEW` after about 2 s, as with no pipe. README.md gives half a second for each GB of
+  zeros, and the pipes have nothing to read.
+- Seen: 2.3 s with no pipe, 28 s with one, and 106 s with four. The log shows nothing meanwhile.
+- The first review saw quiet pipes add 25 ms each to a new line. Here one pipe is enough to hurt.
+
+### For the owner to decide
+README.md or NOTES.md allows each of these, or doesn't rule it out. Each was seen, and could hurt.
+1. **A removed log's disk space isn't freed.** After `rm log`, with no new file at that name, the
+   command still had it open 33 s later. It says "still following the old file", but an operator
+   who removes a huge log to mend a full disk has to stop the command too.
+2. **`logtail --tag *.log | tee out.log` feeds on itself** if out.log is there from an earlier run.
+   300 lines became 9,000 in 3 s, and were still growing. Only direct redirection is refused.
+3. **Each emptying under a writer that keeps its place costs all of the zeros again.** Once that
+   writer had reached 50 GB, the next line came 30 s late, each of two times.
+4. **A UTF-16 log, as Windows writes, is corrupted with no message.** The zero after each newline is
+   dropped, so every other line turns to nonsense when the output is decoded. `tail`'s decodes
+   rightly. `--match ERROR` finds nothing in it.
+5. **A huge file that takes the name is printed whole.** `sed -i 1d log` on a followed 200 MB log
+   printed all 200 MB, as did moving one to a name that was being waited for.
+6. **`logtail log*` repeats a whole log at each rotation,** since `log.1` then names what `log` did.
+   A late writer's line comes twice, once under each name.
+7. **`logtail < log` goes silent for good at a rotation,** with no message.
+8. **A FIFO is dropped without a word when its first writer closes it.** The command goes on with
+   its files, and the FIFO's next writer hangs.
+9. **With more logs than it may open, rotations aren't followed.** Under `ulimit -n 64` with 70
+   logs, one that was open never moved on to its successor. It does say why.
+10. **Quiet logs slow a search.** A rare text in 2 GB took 0.9 s alone, 9 s beside 1,000 quiet logs,
+    and 44 s beside 5,000.
