@@ -102,6 +102,28 @@ test "a wrong command line exits with 2" with scenarios {
   })
 }
 
+test "a count for -n that begins with + is a wrong command line" with scenarios {
+  (arguments, count) = each(
+    ("--no-follow -n +2 log", "+2"),
+    ("--lines=+1", "+1"),
+    ("--tag a.log b.log -n+300", "+300"),
+    ("--lines +0 -", "+0"),
+  )
+
+  with_files([("log", numbered(1, 5)), ("a.log", "a\n"), ("b.log", "b\n")], () => {
+    refusal = run_command(arguments, input: numbered(1, 5))
+    expect refusal is CommandResult { exit_code: 2, stdout: "", .. }
+    expect refusal.stderr.contains(count)
+  })
+}
+
+test "any other argument may begin with +" with scenarios {
+  with_files([("log", numbered(1, 5)), ("+2", "sort -n\nsort -r\n")], () => {
+    expect run_once("-n 1 --match 3 -B +1 -A +1 log") == CommandResult { stdout: "2\n3\n4\n" }
+    expect run_once("--tag --match -n +2") == CommandResult { stdout: "+2: sort -n\n" }
+  })
+}
+
 // Runs `f` as another program on the same machine, and then gives the follower time to notice.
 fn meanwhile(f: fn()) {
   main_host().run_function(f)
