@@ -117,6 +117,41 @@ test "a count for -n that begins with + is a wrong command line" with scenarios 
   })
 }
 
+table CountOption | text: Str {
+  short           | "-n "
+  short_joined    | "-n"
+  after_a_flag    | "-in "
+  long            | "--lines "
+  long_joined     | "--lines="
+}
+
+table CountStart | text: Str {
+  bare           | ""
+  zero           | "0"
+  plus           | "+"
+  plus_zero      | "+0"
+  plus_letter    | "+x"
+}
+
+data GivenCount { option: CountOption, start: CountStart, number: SmallCount }
+
+test "counts give the lines that tail would, or else are refused by name" (given: List<GivenCount>)
+    with scenarios {
+  texts = given.map(count => "{count.start.text}{count.number}")
+  options = List.filled_by(given.size, at => "{given[at].option.text}{texts[at]}")
+  with_files([("log", numbered(1, 20))], () => {
+    answer = run_once("{options.join(" ")} log")
+
+    // For tail, only digits alone count from the end.
+    if texts.first_where(text => text.parse_digits(10) is none) is some(refused) {
+      expect answer is CommandResult { exit_code: 2, stdout: "", .. }
+      expect answer.stderr.contains(refused)
+    } else {
+      expect answer == CommandResult { stdout: numbered(21 - (given.last()?.number else 10), 20) }
+    }
+  })
+}
+
 test "any other argument may begin with +" with scenarios {
   with_files([("log", numbered(1, 5)), ("+2", "sort -n\nsort -r\n")], () => {
     expect run_once("-n 1 --match 3 -B +1 -A +1 log") == CommandResult { stdout: "2\n3\n4\n" }
