@@ -28,6 +28,8 @@
 ## Other rules
 - When a file is followed, its opening is its last N *finished* lines, and the unfinished one is
   held. When it isn't followed, nothing can finish that line, so it's shown, as one of the N.
+- If `-n` is repeated, the last one counts. But any count for it that begins with `+` is a wrong
+  command line, and the message has that count. `-A +1` and `-B +1` mean 1.
 - A file starts again at its first byte, and not at its last N lines.
 - A line has no greatest length, and is never split.
 - Only LF ends a line. Every byte of a line is printed as it is, even to a terminal. Control

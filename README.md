@@ -10,8 +10,9 @@ Build it with `stet release -o out/logtail`. Then:
     out/logtail --match ERROR -A 20 *.log      # each log's last 10 errors, and each new one
     out/logtail --tag logs/*.log               # a short name on each line, in place of headers
 
-`-n` is 10 by default. With no file, or for `-`, it reads standard input. With several inputs, a
-`==> name <==` line comes before each run of lines from one of them. Ctrl-C stops it.
+`-n` is 10 by default, and always counts from the end, so `tail`'s `-n +2` is refused. With no file,
+or for `-`, it reads standard input. With several inputs, a `==> name <==` line comes before each
+run of lines from one of them. Ctrl-C stops it.
 
 With `--tag` there are no headers, and each line begins with its input's tag, as in
 `access.log: GET /`. A tag is what follows the last `/` of the name. Names that end alike keep just

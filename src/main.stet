@@ -19,7 +19,7 @@ const stop_grace = 1s  // After this long, a signal ends the program wherever it
 // Prints the last lines of each file, or of standard input, and then the lines that are added.
 data Options {
   files: List<cli.FileOrDash>,
-  lines: LineCount = 10,        // how many picked lines to show from each file
+  lines: List<Text>,            // how many picked lines to show from each file (10 by default)
   no_follow: Bool,              // exit after the last lines
   tag: Bool,                    // begin each line with its input's short name, and print no headers
   matches: List<cli.AnyText>,   // pick only the lines that contain one of these texts
@@ -37,6 +37,21 @@ Options is cli.Cli {
   ignore_case as "-i --ignore-case",
   before as "-B --before K",
   after as "-A --after K"
+}
+
+data Count { lines: LineCount = 10 }
+
+Count is cli.Cli
+
+// Reads the last count for `-n`. They come as text, since a number wouldn't keep its `+`.
+fn Options.count(self) -> LineCount {
+  // To tail, `-n +2` means from line 2 on.
+  if @lines.first_where(text => text.starts_with("+")) is some(signed) {
+    fail cli.invalid("logtail", "--lines can't begin with a plus: {system.unquoted_line(signed)}")
+  }
+
+  words = @lines.map(text => "--lines={text}")
+  cli.parse<Count>("logtail", words.map(word => word[..])).lines
 }
 
 fn Options.picking(self) -> Picking {
@@ -124,12 +139,12 @@ fn follow_until_signal(edit sources: [Source], edit session: Session) -> Bool {
 }
 
 // Returns the exit code.
-fn run(options: Options) -> u8 {
+fn run(options: Options, count: LineCount) -> u8 {
   claim never uses files except [files.read]
   claim never uses Stdout except [Printer.show, Printer.end_line]
 
   printer = Printer(has_headers: options.files.size > 1)
-  var session = Session(options.lines, not options.no_follow, printer, options.picking())
+  var session = Session(count, not options.no_follow, printer, options.picking())
   var sources = sources_for(options.files, options.tag)
   if options.no_follow {
     show_in_order(edit sources, edit session)
@@ -142,6 +157,7 @@ fn run(options: Options) -> u8 {
 
 fn main() -> u8 {
   options = cli.read<Options>("logtail") catch e { return cli.report(e) }
+  count = options.count() catch e { return cli.report(e) }
   if options.files.count(file => file.path() is none) > 1 {
     return cli.report(cli.invalid("logtail", "standard input can only be read once"))
   }
@@ -150,7 +166,7 @@ fn main() -> u8 {
     return cli.report(cli.invalid("logtail", "a TEXT can't be empty or have a newline"))
   }
 
-  run(options) catch lost {
+  run(options, count) catch lost {
     if lost.cause.reason is :closed { return 141 }  // The reader has had enough, as with `| head`.
     io.report(3, "logtail: the output is incomplete: {lost.cause}")
   }
