@@ -627,6 +627,36 @@ test "inputs whose names end alike get different tags" with scenarios {
   })
 }
 
+test "a name's bytes that aren't UTF-8 are written as in messages" with scenarios {
+  first = system.decode_file_name(concat([[0xe2, 0xe5, 0xe1], ".log"]))
+  second = system.decode_file_name(concat([[0xea, 0xfd, 0xf8], ".log"]))
+  with_files([(first, "a\n"), (second, "b\n")], () => {
+    expect run_once("--tag {first} {second}").stdout.lines()
+      == [`\x{e2}\x{e5}\x{e1}.log: a`, `\x{ea}\x{fd}\x{f8}.log: b`]
+    expect run_once("{first} {second}").stdout.lines()
+      == [`==> \x{e2}\x{e5}\x{e1}.log <==`, "a", "", `==> \x{ea}\x{fd}\x{f8}.log <==`, "b"]
+  })
+}
+
+test "a name that's UTF-8 loses only its control characters" with scenarios {
+  with_files([("журнал.log", "один\n"), ("a\\b.log", "two\n"), ("c\td.log", "three\n")], () => {
+    expect run_once("журнал.log 'a\\b.log' 'c\td.log'") == CommandResult {
+      stdout: "==> журнал.log <==\nодин\n\n==> a\\b.log <==\ntwo\n"
+        + "\n==> c\u{fffd}d.log <==\nthree\n",
+    }
+  })
+}
+
+test "so does its tag" with scenarios {
+  with_files(
+    [("logs/веб/café.log", "one\n"), ("logs/кэш/café.log", "two\n"), ("logs/a\\b.log", "three\n")],
+    () => {
+      expect run_once("--tag logs/веб/café.log logs/кэш/café.log 'logs/a\\b.log'")
+        == CommandResult { stdout: "веб/café.log: one\nкэш/café.log: two\na\\b.log: three\n" }
+    },
+  )
+}
+
 test "a tag waits with its unfinished line" with scenarios {
   with_files([("logs/web.log", "")], () => {
     process = start_following("--tag -n 0 logs/web.log")

@@ -45,6 +45,10 @@ done
 latin1=$(printf 'caf\351')
 [ "$(printf '%s\n' "$latin1" café cafe | "$PROGRAM" --match "$latin1")" = "$latin1" ]
 
+# Nor need a name. Its lines are still printed as they are.
+printf '%s\n' "$latin1" > "$latin1"
+[ "$("$PROGRAM" --no-follow --tag "$latin1")" = "caf\\x{e9}: $latin1" ]
+
 mkfifo fifo
 seq 100000 > fifo &
 [ "$("$PROGRAM" -n 1 fifo)" = 100000 ]
