@@ -657,6 +657,33 @@ test "so does its tag" with scenarios {
   )
 }
 
+// What names are made of. `escape` is valid, but it's what the system turns the byte 0xff into.
+table NamePiece | bytes: [u8]              | printed: Str {
+  accented      | [0xc3, 0xa9]             | "é"
+  backslash     | ['\\']                   | `\`
+  tab           | ['\t']                   | "\u{fffd}"
+  direction     | [0xe2, 0x80, 0xae]       | "\u{fffd}"
+  escape        | [0xf4, 0x8f, 0xbb, 0xbf] | "\u{fffd}\u{fffd}\u{fffd}\u{fffd}"
+  latin1        | [0xe9]                   | `\x{e9}`
+  never_valid   | [0xff]                   | `\x{ff}`
+  cut_short     | [0xe2, 0x82]             | `\x{e2}\x{82}`
+  overlong      | [0xc0, 0xaf]             | `\x{c0}\x{af}`
+  surrogate     | [0xed, 0xa0, 0x80]       | `\x{ed}\x{a0}\x{80}`
+}
+
+type DrawnName = List<NamePiece> where 1 <= it.size <= 8
+
+test "headers and tags show all of a name but its control characters" (name: DrawnName)
+    with scenarios {
+  given = system.decode_file_name(name.flat_map(piece => copy piece.bytes))
+  printed = name.map(piece => piece.printed).join("")
+  with_files([(given, "1\n")], () => {
+    expect run_once("--tag '{given}'") == CommandResult { stdout: "{printed}: 1\n" }
+    expect run_once("'{given}' -")
+      == CommandResult { stdout: "==> {printed} <==\n1\n\n==> standard input <==\n" }
+  })
+}
+
 test "a tag waits with its unfinished line" with scenarios {
   with_files([("logs/web.log", "")], () => {
     process = start_following("--tag -n 0 logs/web.log")

@@ -1,9 +1,12 @@
-// There are few parts, so that names often end alike. The last two look the same when printed.
-table Part | text: Str | printed: Str {
-  short    | "a"       | "a"
-  long     | "aa"      | "aa"
-  tab      | "a\t"     | "a\u{fffd}"
-  newline  | "a\n"     | "a\u{fffd}"
+// There are few parts, so that names often end alike. Two have a byte that isn't UTF-8, in the form
+// that arguments come in. The last two look the same when printed.
+table Part    | text: Str     | printed: Str {
+  short       | "a"           | "a"
+  long        | "aa"          | "aa"
+  latin1      | "a\u{10fee9}" | `a\x{e9}`
+  never_valid | "a\u{10feff}" | `a\x{ff}`
+  tab         | "a\t"         | "a\u{fffd}"
+  newline     | "a\n"         | "a\u{fffd}"
 }
 
 type Name = List<Part> where 1 <= it.size <= 4
