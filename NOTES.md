@@ -1,9 +1,7 @@
 # Notes
 
 ## Open questions
-- Is a longer tag right when two inputs' names end alike? The ticket says that a tag is "normally"
-  what follows the last `/`, but that would give `web/access.log` and `api/access.log` one tag,
-  against rule 3. So they keep as many folders as it takes to tell them apart (see Tags).
+None.
 
 ## Rules that must always hold
 1. I first see exactly the last lines that I asked for, from a file or a pipe, wherever the chunks'
@@ -32,8 +30,9 @@
   command line, and the message has that count. `-A +1` and `-B +1` mean 1.
 - A file starts again at its first byte, and not at its last N lines.
 - A line has no greatest length, and is never split.
-- Only LF ends a line. Every byte of a line is printed as it is, even to a terminal. Control
-  characters in a file's *name* are replaced.
+- Only LF ends a line. Every byte of a line is printed as it is, even to a terminal.
+- In a header or a tag, a name's control characters are replaced, and each byte that isn't valid
+  UTF-8 is written as in messages, such as `\x{e2}`. A backslash is left as it is.
 - Zero bytes at the start of a line, however many, are no part of it. They're never shown or held,
   and there's no message. Zeros after any other byte of their line are shown.
 - Zeros and then a newline are one empty line. Zeros alone after the last newline, or in an input
@@ -105,10 +104,10 @@
 ### Tags
 - With `--tag` there are no headers. Every line begins with its input's tag, a colon and a space,
   even an empty line or `--`. The tag is no part of the line when it's judged.
-- A file's tag is what follows the last `/` of its name as it was given, with control characters
-  replaced. If a different name on the command line ends with the same parts, it keeps the fewest
-  folders that tell it from all such names, or else its whole name. Standard input's name,
-  `standard input`, counts as one of them.
+- A file's tag is what follows the last `/` of its name as a header would show it. If a different
+  name on the command line ends with the same parts, it keeps the fewest folders that tell it from
+  all such names, or else its whole name. Standard input's name, `standard input`, counts as one of
+  them.
 - Tags come from the command line alone, so a missing file counts too, and a rotation changes none.
   Two inputs share a tag only if they'd have the same header, as when a name is given twice.
 - An input with no lines to show prints nothing, so it doesn't end another's unfinished line.

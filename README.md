@@ -17,7 +17,8 @@ run of lines from one of them. Ctrl-C stops it.
 With `--tag` there are no headers, and each line begins with its input's tag, as in
 `access.log: GET /`. A tag is what follows the last `/` of the name. Names that end alike keep just
 enough folders to differ, as in `web/access.log` and `api/access.log`. A tag is no part of its line,
-so `--match` and `--exclude` don't see it.
+so `--match` and `--exclude` don't see it. In tags and headers, a byte that isn't UTF-8 is written
+like `\x{e2}`.
 
 `--match TEXT` and `--exclude TEXT` may each be repeated. A line is *picked* if it contains any
 match text, or none was given, and no exclude text. A text is plain bytes, and `-i`
@@ -142,8 +143,9 @@ chunk is linked. A bug there would stop the command.
 ## What's only tested
 - What joins those steps: the command line, each input's moves from one state to the next, the exit
   codes, and the text of headers and messages.
-- Which tag each input gets, that different names get different ones, and that an input keeps its
-  tag for the whole run. Generated names are compared with a plain model.
+- How a name is printed, which tag each input gets, that names with different headers get different
+  ones, and that an input keeps its tag for the whole run. Generated names are compared with a plain
+  model.
 - That an opening has just the last N picked lines and their context, from a file or a pipe, that it
   reads no further back than it needs, and that its context carries on into following. Generated
   logs are compared with a plain model, wherever chunks and writes cut them.

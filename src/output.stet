@@ -158,7 +158,24 @@ fn Printer.lead_in(self, label: Label) -> Text {
   text
 }
 
-fn header(name: Str) -> Text { "==> {printf.replace_control_chars(name)} <==\n" }
+fn header(name: Str) -> Text { "==> {printable(name)} <==\n" }
+
+// Returns a name as headers and tags show it. A byte that isn't UTF-8 is written as in messages.
+pub fn printable(name: Str) -> Text {
+  raw = system.raw_name_bytes(name)
+  var shown = "", at = 0
+  while at < raw.size {
+    if raw.decode_char(at) is some((_, size)) {
+      shown.add(printf.replace_control_chars(system.decode_file_name(raw[at..at + size])))
+      at += size
+    } else {
+      shown.add("\\x\{{Int(raw[at]).hex(2)}}")
+      at += 1
+    }
+  }
+
+  shown
+}
 
 // Writes each line after this prefix. A line that doesn't fit in its batch isn't copied, since it
 // may be huge.

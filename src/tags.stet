@@ -1,9 +1,9 @@
 // Shortens the inputs' names to tags, but never so far that two names can't be told apart.
-import printf
+import ./output
 
 // Returns a tag for each name. Names are compared as they'd be printed.
 pub fn for_names(names: [Text]) -> List<Text> {
-  shortened(names.map(name => printf.replace_control_chars(name)))
+  shortened(names.map(name => output.printable(name)))
 }
 
 fn shortened(names: [Text]) -> List<Text> {
