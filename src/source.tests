@@ -549,6 +549,22 @@ test "a file that takes the name during a search is shown, even if it's rotated 
   expect Stdout.out == "last\nsecond\nha\nthird\n".bytes
 }
 
+test "so is one that took the name before the searched file was emptied" {
+  var source = new_source(), session = new_session()
+  searched = begin_long_search(edit source, edit session)
+  io.save("log", "b1\n")
+  _ = source.take_turn(edit session)
+  io.save("log", "c1\n")
+  searched.resize(0)
+  while source.take_turn(edit session) is :busy {}
+  expect Stdout.out == "b1\nc1\n".bytes
+  expect Log.lines == [
+    "logtail: log: it has shrunk; starting it again",
+    "logtail: log: it has been replaced; starting it again",
+    "logtail: log: it has been replaced; starting it again",
+  ]
+}
+
 test "a quiet pipe takes short turns just while a search goes on"
     with Stdin = FakeStdin { input: [], stays_open: true } {
   sim.set_max_delay(0ms)
