@@ -565,6 +565,41 @@ test "so is one that took the name before the searched file was emptied" {
   ]
 }
 
+// What happens to the searched file before a turn. `misleads` has it shrink as its size is taken.
+type Mishap = nothing | shrinks | changes | misleads
+type Mishaps = List<Mishap> where it.size <= 4
+
+fn take_turn_after(mishap: Mishap, searched: io.File, edit source: Source, edit session: Session) {
+  match mishap {
+    :nothing => {}
+    :shrinks => searched.resize(searched.size() - 1)
+    :changes => searched.write_at(0, if searched.read_exact(0, 1) == ['a'] { "b" } else { "a" })
+    :misleads => Disk.size.answer_next(:ok(searched.size() + 1))
+  }
+
+  _ = source.take_turn(edit session)
+}
+
+test "a file that has the name for a turn is shown, whatever happens to the searched one" (
+  before: Mishaps,
+  during: Mishap,
+  after: Mishaps,
+) {
+  var source = new_source(), session = new_session()
+  searched = io.open_to_write("log")
+  searched.write_at(4_500_000, "last\n")
+  _ = source.take_turn(edit session)
+  for mishap in before { take_turn_after(mishap, searched, edit source, edit session) }
+  io.save("log", "second\n")
+  take_turn_after(during, searched, edit source, edit session)
+  io.save("log", "third\n")
+  for mishap in after { take_turn_after(mishap, searched, edit source, edit session) }
+  while source.take_turn(edit session) is :busy {}
+
+  expect Stdout.out.split('\n').filter(line => line == "second".bytes or line == "third".bytes)
+    == ["second".bytes, "third".bytes]
+}
+
 test "a quiet pipe takes short turns just while a search goes on"
     with Stdin = FakeStdin { input: [], stays_open: true } {
   sim.set_max_delay(0ms)
