@@ -116,7 +116,8 @@ None.
 - When following, the search for a file's opening gives way to the other inputs after each 2 MB,
   with or without picking. So files whose openings need under 1 MB read keep their order.
 - An opening is shown all at once, when its search ends. Lines added meanwhile come after it, and so
-  do those of a file that took the name meanwhile, which is kept open as the successor.
+  do those of a file that took the name meanwhile, which is kept open as the successor, however often
+  the search has to start again.
 - At a signal, a file that's open but hasn't shown its opening shows no lines and no header, and
   says "stopped before its last lines were found". With `--no-follow`, it says so once its search
   has gone past 2 MB.

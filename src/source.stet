@@ -63,6 +63,10 @@ pub type Source {
   feed: Feed,
   state: State = :unopened(was_missing: false),
   delay: FsError? = none,  // what it's waiting out, so that it's reported only once
+
+  // The file that took the name before the opening was shown. It's kept open, since it may lose the
+  // name too, and kept here, since the search may start again.
+  successor: OpenLog? = none,
 }
 
 type State =
@@ -73,11 +77,7 @@ type State =
   | followed(Follower)
   | done
 
-data SearchedLog {
-  log: OpenLog,
-  search: Search,
-  successor: OpenLog? = none,  // kept open, since it may lose the name before the search ends
-}
+data SearchedLog { log: OpenLog, search: Search }
 
 pub fn Source.new(take label: Label, take path: Path?) -> Source {
   Source { path, feed: Feed(label) }
@@ -89,6 +89,7 @@ pub fn Source.is_being_searched(self) -> Bool { @state is :searched(_) }
 
 // Does the next piece of work. A problem with the input is reported, so only lost output fails.
 pub fn Source.take_turn(edit self, edit session: Session) -> Activity {
+  if session.follows and @successor is none { @successor = @find_successor() }
   next = match replace(edit @state, :done) {
     :unopened(was_missing) => @open(was_missing, edit session)
     :opened(log) => @begin_reading(log, edit session)
@@ -102,7 +103,11 @@ pub fn Source.take_turn(edit self, edit session: Session) -> Activity {
 
   @state = next
   position = @feed.label.position
-  if @state is :done { _ = session.pipes.swap_remove(position) }
+  if @state is :done {
+    _ = session.pipes.swap_remove(position)
+    @successor = none
+  }
+
   if @is_being_searched() {
     session.searches.add(position)
   } else {
@@ -120,6 +125,15 @@ pub fn Source.stop(edit self, edit session: Session) {
     :opened(log) => if log.stat.kind is :file { session.printer.notify(@feed.label, stopped_early) }
     :searched(_) => session.printer.notify(@feed.label, stopped_early)
     :unopened(_) | :done => {}
+  }
+}
+
+// Once the file is followed, its Follower does this.
+fn Source.find_successor(self) -> OpenLog? {
+  match @state {
+    :opened(log) => successor_of(log, @path)
+    :searched(searched) => successor_of(searched.log, @path)
+    else => none
   }
 }
 
@@ -239,10 +253,6 @@ fn Source.search_on(edit self, take searched: SearchedLog, edit printer: Printer
   }
 
   if searched.search.is_over() { return @show_opening(searched, edit printer) }
-  if searched.search.holds_unfinished and searched.successor is none {
-    searched.successor = successor_of(searched.log, @path)
-  }
-
   :searched(searched)
 }
 
@@ -275,13 +285,13 @@ fn Source.show_opening(edit self, take searched: SearchedLog, edit printer: Prin
     padding.last_lines_are_unpadded(contents, ended.count)
   }
 
-  SearchedLog { log, search, successor } = take searched
+  SearchedLog { log, search } = take searched
   follows = search.holds_unfinished
   Opening { last_lines, end, picker } = search.finish()
   @feed.open(last_lines, edit printer)
   if follows {
     @feed.pick_with(picker)
-    return :followed(Follower(@path, log, end, successor))
+    return :followed(Follower(@path, log, end, @successor.take()))
   }
 
   @feed.flush(edit printer)
