@@ -111,6 +111,73 @@ def test_open_pipes_do_not_hold_up_a_file():
         wait_for("==> standard input <==\npiped\n")
 
 
+@contextlib.contextmanager
+def following_with_pipes(count, *arguments, sent=b""):
+    """Yields the process, and a writer for each of its pipes by name. They come after its logs."""
+    with contextlib.ExitStack() as stack:
+        writers = {}
+        for name in (f"pipe{number}" for number in range(count)):
+            os.mkfifo(name)
+            stack.callback(os.remove, name)
+            writers[name] = stack.enter_context(open(name, "r+b", buffering=0))
+            writers[name].write(sent)
+        yield stack.enter_context(following("--tag", *arguments, *writers)), writers
+
+
+def seconds_for(work):
+    began = time.monotonic()
+    work()
+    return time.monotonic() - began
+
+
+def test_two_pipes_from_one_writer_are_about_as_fast_as_with_two_commands():
+    def shell(script):
+        return seconds_for(lambda: subprocess.run(script, shell=True, check=True))
+
+    os.mkfifo("teed")
+    feed = 'seq 20000000 | tee teed | "$PROGRAM" --tag -n 1'
+    apart = shell(f'"$PROGRAM" teed > /dev/null & {feed} > /dev/null; wait')
+    together = shell(f"{feed} - teed > out")
+    shown = sorted(Path("out").read_text().splitlines())
+    assert shown == ["standard input: 20000000", "teed: 20000000"]
+    assert together < 3 * apart + 1, (together, apart)
+
+
+def test_quiet_pipes_do_not_slow_a_log_that_is_far_behind():
+    def catch_up_beside(pipes):
+        Path("behind").write_text("old\n")
+        with following_with_pipes(pipes, "behind"):
+            wait_for("old\n")
+            os.truncate("behind", 2**30)
+            append("behind", "new\n")
+            return seconds_for(lambda: wait_for("new\n"))
+
+    alone = catch_up_beside(0)
+    for pipes in [1, 4, 900]:
+        beside = catch_up_beside(pipes)
+        assert beside < 3 * alone + 1, (pipes, beside, alone)
+
+
+def test_quiet_pipes_delay_no_new_line_and_take_no_processor_time():
+    def processor_seconds(process):
+        fields = Path(f"/proc/{process.pid}/stat").read_text().rsplit(")", 1)[1].split()
+        return (int(fields[11]) + int(fields[12])) / os.sysconf("SC_CLK_TCK")
+
+    append("prompt", "ready\n")
+    with following_with_pipes(900, "prompt") as (process, _):
+        wait_for("ready\n")
+        delays = []
+        for number in range(5):
+            append("prompt", f"{number}\n")
+            delays.append(seconds_for(lambda: wait_for(f"{number}\n")))
+        assert sorted(delays)[2] < 0.2, delays
+
+        if Path("/proc/self/stat").exists():
+            before = processor_seconds(process)
+            time.sleep(1)
+            assert processor_seconds(process) - before < 0.05
+
+
 def test_input_that_is_always_ready_does_not_hold_up_a_file():
     for number, device in enumerate(["-", "/dev/zero"]):
         name = f"drowned{number}"
