@@ -67,3 +67,41 @@ pub TroubledDisk is Disk {
   forward truncate_and_reopen, lock, is_locked, sync_parent, unlink, keep_open, free_space, close
   forward real_path
 }
+
+// A disk where some files are named pipes that never end, and reads of the others take time. It
+// has no state, so several tasks can use it.
+pub data DiskWithPipes { pipes: List<Stat>, read_time: Duration = 0s }
+
+fn DiskWithPipes.is_pipe(self, file: OpenFile) -> Bool {
+  Disk.stat_file(file) is :ok(stat) and @pipes.any(pipe => pipe.is_same_file(stat))
+}
+
+pub DiskWithPipes is Disk {
+  fn read_at_yielding(self, file: OpenFile, at: Int, edit into: [u8]) -> Disk.read_at_yielding {
+    if not @is_pipe(file) {
+      Timer.block_core(@read_time)
+      return Disk.read_at_yielding(file, at, edit into)
+    }
+
+    while Disk.size(file) is :ok(size) and size <= at {
+      if tasks.sleep(5ms) is not :woke { return :canceled }
+    }
+
+    Disk.read_at_yielding(file, at, edit into)
+  }
+
+  fn read_at(self, file: OpenFile, at: Int, edit into: [u8]) -> Disk.read_at {
+    Timer.block_core(@read_time)
+    Disk.read_at(file, at, edit into)
+  }
+
+  fn stat_file(self, file: OpenFile) -> Disk.stat_file {
+    answer = Disk.stat_file(file)
+    if answer is :ok(stat) and @is_pipe(file) { :ok(Stat { ..stat, kind: :pipe }) } else { answer }
+  }
+
+  forward open, open_like, open_to_change, open_above, save_target, draft, draft_in_turn, draft_like
+  forward create_to_replace, publish, copy_range, write_at, sync, sync_yielding, resize, reserve
+  forward truncate_and_reopen, lock, is_locked, sync_parent, unlink, keep_open, free_space, close
+  forward real_path, size
+}

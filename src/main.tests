@@ -4,6 +4,7 @@ import sim
 import system { FakeDisk, FakeLog, FakeStdout }
 import unix { SignalKind }
 import server/scenarios { CommandResult, HostProcess, main_host, wait, run_command, start_command }
+import ./faults { DiskWithPipes }
 import ./model { SmallCount, Symbol }
 
 fn with_files(files: [(Str, [u8])], scene: fn()) {
@@ -401,6 +402,51 @@ test "there's no sleep while any one log is behind"
   backlog = "{"x".repeat(999)}\n".repeat(5000)  // It's more than one turn reads.
   follow_for(50ms, () => append("./{each(0..3)}", backlog))
   expect Stdout.out.size == backlog.size
+}
+
+// Follows the inputs "0", "1" and so on, with tags, while `scene` runs. Its end stands for a
+// signal.
+fn follow_during(count: Size, disk: DiskWithPipes, scene: concurrent fn()) {
+  sim.set_max_delay(0ms)
+  var session = Session(1, follows: true, printer: Printer(has_headers: false))
+  var sources = List.filled_by(count, position => {
+    Source(Label { position, name: "{position}", tag: "{position}" }, "./{position}")
+  })
+
+  tasks.cancel_when(() => with Disk = disk { follow(edit sources, edit session) }, scene)
+}
+
+fn make_pipe(position: Int, sent: Str) -> io.Stat {
+  append("./{position}", sent)
+  io.stat("./{position}") else panic("it has just been made")
+}
+
+type QuietInput = silent_pipe | pipe_with_a_line | pipe_mid_line | empty_log | missing_log
+
+test "no input with nothing to read delays a log's line, however far behind that is" (
+  before: List<QuietInput>,
+  after: List<QuietInput>,
+  is_far_behind: Bool,
+) with Fs, Disk, FileInfo, FileControl = FakeDisk.new(), Stdout, Console = FakeStdout.new() {
+  inputs = before + [QuietInput.empty_log] + after
+  var pipes = List<io.Stat>()
+  for position, input in inputs {
+    match input {
+      :silent_pipe => pipes.push(make_pipe(position, ""))
+      :pipe_with_a_line => pipes.push(make_pipe(position, "up\n"))
+      :pipe_mid_line => pipes.push(make_pipe(position, "up\nhal"))
+      :empty_log => append("./{position}", "")
+      :missing_log => {}
+    }
+  }
+
+  follow_during(inputs.size, DiskWithPipes { pipes }, () => {
+    _ = tasks.sleep(150ms)
+    log = io.open_to_write("./{before.size}") catch e { panic("{e}") }
+    log.write_at(if is_far_behind { 5_000_000 } else { 0 }, "new\n") catch e { panic("{e}") }
+    _ = tasks.sleep(100ms)
+    expect Stdout.out == "{before.size}: new\n".bytes
+  })
 }
 
 type Name = a | b
