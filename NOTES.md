@@ -17,7 +17,7 @@ None.
    before those lines, and however many lines are left out. Of those, only the one being judged and
    those that may yet be context are kept.
 6. A file that's missing, unreadable, very busy or in a long search doesn't keep me from seeing the
-   others.
+   others. An input with nothing to read doesn't make the others wait for it.
 7. My logs are only ever read.
 8. Apart from the tags and headers, I see the same lines from each input, in the same order, with
    `--tag` as without it.
@@ -70,6 +70,8 @@ None.
 - A file that changes while its last lines are being read is reported, and they're read again.
 - While following, a file that can't be opened or read on is reported once and tried again. One that
   was missing is shown from its start when it appears. Any other failure gives up on that input.
+- Pipes are read side by side, as their bytes come, so nothing waits for a quiet one. They get 25 ms
+  in all at the start, so that those that end at once are shown in the command line's order.
 - A pipe, a device, or a file that misreports its size (as in /proc) is read to its end and isn't
   followed. Files are followed meanwhile, unless `--no-follow` is given, which keeps the inputs in
   order. A signal shows a pipe's last lines so far, unless `--no-follow` is given.

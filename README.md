@@ -68,6 +68,7 @@ if a write finds that the output's reader has gone. NOTES.md has the finer rules
 | lines, padding | Find where the last lines of some bytes begin, and drop the zeros before a line |
 | chain | Links 64 KB chunks, and recycles those that are no longer needed |
 | opening, pipe | Fill a chain: backward from a file, or forward from a pipe |
+| readers | Reads each pipe in a task of its own, until it ends |
 | filter, context | Say which lines are picked, and pass them on with those around them |
 | picker, backward_picker, pipe_picker | Use those two for following, a file's opening and a pipe's |
 | bookmark, tail | Compare remembered bytes, and read on in one file |

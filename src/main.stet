@@ -9,11 +9,13 @@ import ./filter { Filter }
 import ./lines { LineCount }
 import ./output { Label, Printer }
 import ./picker { Picking }
+import ./readers { Loan, Readers }
 import ./source { Session, Source }
 import ./tags
 import ./tail { Activity }
 
 const poll_interval = 100ms
+const pipes_head_start = 25ms
 const stop_grace = 1s  // After this long, a signal ends the program wherever it is.
 
 // Prints the last lines of each file, or of standard input, and then the lines that are added.
@@ -100,29 +102,46 @@ fn show_in_order(edit sources: [Source], edit session: Session) {
   }
 }
 
-// Gives each source a turn.
+// Gives each source a turn, and lends out any pipe that one has opened.
 fn take_round(edit sources: [Source], edit session: Session) -> Activity {
   // One source that's behind makes the round busy, wherever it is on the command line.
   claim if succeeds { Source.take_turn.calls.size == sources.size }
   claim if succeeds { (result is :busy) == Source.take_turn returned :busy }
 
   var activity = Activity.idle
-  for edit source in sources {
+  for position in 0..sources.size {
+    edit source = sources[position]
     if source.take_turn(edit session) is :busy { activity = :busy }
+    if source.lend_pipe() is some(pipe) { Readers.lend(Loan { position, pipe }) }
   }
 
   activity
 }
 
+fn return_pipes(edit sources: [Source], take loans: List<Loan>) {
+  for loan in take loans {
+    sources[loan.position].take_back(take loan.pipe, loan.failure)
+  }
+}
+
+// A cancel waits for a round to end, or it could drop lines that have been read.
+fn take_rounds(edit sources: [Source], edit session: Session) {
+  // The first round opens the inputs. Pipes that end at once then keep their places among them.
+  var activity = tasks.uncanceled(forever, () => take_round(edit sources, edit session))
+  readers.wait_for_all(pipes_head_start)
+  while not sources.all(source => source.is_done()) {
+    if activity is :idle { readers.wait_for_one(poll_interval) } else { _ = tasks.sleep(0s) }
+    if tasks.is_canceled() { return }
+    return_pipes(edit sources, Readers.take_back())
+    activity = tasks.uncanceled(forever, () => take_round(edit sources, edit session))
+  }
+}
+
 // Runs until it's canceled or all the sources are done, which a followed file never is.
 fn follow(edit sources: [Source], edit session: Session) {
-  while not sources.all(source => source.is_done()) {
-    // A cancel waits for the round to end, or it could drop lines that have been read.
-    activity = tasks.uncanceled(forever, () => take_round(edit sources, edit session))
-    if tasks.sleep(if activity is :idle { poll_interval } else { 0s }) is not :woke {
-      return as_cleanup(() => stop(edit sources, edit session))
-    }
-  }
+  tasks.cancel_when(() => take_rounds(edit sources, edit session), readers.run)
+  return_pipes(edit sources, Readers.take_all())
+  if tasks.is_canceled() { as_cleanup(() => stop(edit sources, edit session)) }
 }
 
 fn stop(edit sources: [Source], edit session: Session) {

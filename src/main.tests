@@ -1,7 +1,7 @@
 // These tests run the real main on a simulated machine.
 import io
 import sim
-import system { FakeDisk, FakeLog, FakeStdout }
+import system { FakeDisk, FakeLog, FakeStdin, FakeStdout, FsError }
 import unix { SignalKind }
 import server/scenarios { CommandResult, HostProcess, main_host, wait, run_command, start_command }
 import ./faults { DiskWithPipes }
@@ -339,6 +339,15 @@ test "files are followed while a pipe is still open" with scenarios {
   })
 }
 
+test "a pipe that ends at once keeps its place among the openings" with scenarios {
+  with_files([("a", "1\n")], () => {
+    sim.set_max_delay(0ms)
+    process = start_command("--tag a - a", piped_input: "x\n")
+    wait(1ms)
+    expect process.stdout() == "a: 1\nstandard input: x\na: 1\n"
+  })
+}
+
 test "a quiet pipe doesn't delay a file's lines" with scenarios {
   with_files([("a", "")], () => {
     sim.set_max_delay(0ms)
@@ -447,6 +456,20 @@ test "no input with nothing to read delays a log's line, however far behind that
     _ = tasks.sleep(100ms)
     expect Stdout.out == "{before.size}: new\n".bytes
   })
+}
+
+test "a pipe that fails shows only its error"
+    with Fs, Disk, FileInfo, FileControl = FakeDisk.new(),
+      Stdin = FakeStdin.new("1\n"),
+      Stdout, Console = FakeStdout.new(),
+      Log = FakeLog.new() {
+  failure = each(FsError.other, FsError.busy)
+  Stdin.read_into.answer_next(:failed(failure))
+  var session = Session(1, follows: true, printer: Printer(has_headers: false))
+  var sources = sources_for([], are_tagged: false)
+  follow(edit sources, edit session)
+  expect session.has_failed and Stdout.out.is_empty()
+  expect Log.lines == ["logtail: standard input: {failure}"]
 }
 
 type Name = a | b

@@ -8,11 +8,13 @@ import ./padding { unpadded }
 import ./picker { Picking }
 import ./pipe_picker { PipePicker }
 
+// It gives way to the other tasks after this much, which is all that a pipe normally holds.
+const bytes_per_go = 64 * 1024
+
 pub type Pipe {
   pub readonly input: io.Reader,
   pub readonly count: LineCount,
   chunk_size: ChunkSize,
-  is_on_disk: Bool,  // Its reads may be slow, but never wait for a writer.
   chain: Chain,
   picker: PipePicker?,  // If lines are picked, it gets the input in place of the chain.
 }
@@ -44,7 +46,6 @@ pub fn Pipe.new(
   count: LineCount,
   chunk_size: ChunkSize,
   picking: Picking = Picking.all(),
-  is_on_disk: Bool = false,
 ) -> Pipe {
   proved require input.position() == 0 and input.end == system.no_limit
   claim result.count == count and result.input.name == old input.name
@@ -54,32 +55,29 @@ pub fn Pipe.new(
 
   must_judge = count > 0 and not picking.is_plain()
   picker = if must_judge { PipePicker(picking, count, chunk_size) } else { none }
-  Pipe { input, count, chunk_size, is_on_disk, chain: Chain(), picker }
+  Pipe { input, count, chunk_size, chain: Chain(), picker }
 }
 
-// Reads for about this long, and returns whether the input has ended.
-pub fn Pipe.read_for(edit self, time: Duration) -> Bool {
+// Reads until the input ends or its task is interrupted, and returns whether it has ended.
+pub fn Pipe.read_on(edit self) -> Bool {
   claim never uses files except [files.read]
   claim @count == old @count and @input.name == old @input.name
   claim io.Reader.fill called
 
-  // Nothing is lost when the time runs out, and it says that it has ended only after the last byte.
+  // An interruption loses nothing, and it says that it has ended only after the last byte.
   claim every contents: List<u8> {
     if succeeds and io.holds(@input.name, contents) and (old self).fits(contents) {
       @fits(contents) and (not result or @input.position() == contents.size)
     }
   }
 
-  // A read from a disk has to start over if it's cut off, so a slow one would never finish.
-  until = Clock.monotonic() + time
-  if @is_on_disk { return @read_on(until) }
-  tasks.limit_waits(time, () => @read_on(until)) catch io.Error { reason: :busy | :canceled, .. } {
+  @read_to_end() catch e {
+    if e.reason is not :busy | :canceled or not tasks.is_canceled() { fail e }
     false
   }
 }
 
-// Reads until the input ends or the time is up.
-fn Pipe.read_on(edit self, until: MonotonicTime) -> Bool {
+fn Pipe.read_to_end(edit self) -> Bool {
   claim @count == old @count and @input.name == old @input.name
   claim every contents: List<u8> {
     if io.holds(@input.name, contents) and (old self).fits(contents) {
@@ -87,6 +85,7 @@ fn Pipe.read_on(edit self, until: MonotonicTime) -> Bool {
     }
   }
 
+  var gave_way_at = @input.position()
   while @input.fill(1) > 0 {
     invariant every contents: List<u8> {
       if io.holds(@input.name, contents) and (old self).fits(contents) { @fits(contents) }
@@ -102,7 +101,12 @@ fn Pipe.read_on(edit self, until: MonotonicTime) -> Bool {
     @take_in(@input.buffered().size)
 
     // Input that's always ready gives way too.
-    if not tasks.yield_now() or Clock.monotonic() >= until { return false }
+    if @input.position() - gave_way_at >= bytes_per_go {
+      gave_way_at = @input.position()
+      _ = tasks.sleep(0s)
+    }
+
+    if not tasks.yield_now() { return false }
   }
 
   true

@@ -1,5 +1,6 @@
 import sim
 import system { FakeStdin }
+import tasks
 import ./model { Request, SmallChunk, SmallCount, Symbol }
 import ./requests { picking_for }
 
@@ -53,8 +54,15 @@ Flood is Stdin {
 test "input that's always ready gives way when its time is up" with Stdin = Flood {} {
   sim.set_max_delay(0ms)
   var pipe = Pipe(io.stdin(), 1, 8)
-  expect not pipe.read_for(25ms) and Stdin.reads == 25
+  expect not tasks.limit_waits(25ms, () => pipe.read_on()) and Stdin.reads == 25
 
   // It stops by itself, and doesn't count on one more read being refused.
   expect Stdin.read_into.calls.size == 25
+}
+
+test "and meanwhile lets other tasks run" with Stdin = Flood {} {
+  sim.set_max_delay(0ms)
+  var pipe = Pipe(io.stdin(), 1, 8)
+  expect not tasks.cancel_when(() => pipe.read_on(), () => { _ = tasks.sleep(5ms) })
+  expect Stdin.reads <= 7
 }

@@ -15,12 +15,8 @@ import ./tail { Activity, OpenLog }
 const chunk_size = 64 * 1024
 const buffer_size = 128 * 1024
 
-// A pipe gives way to the other sources after this long. It counts as busy even if it's quiet,
-// since sleeping instead of reading would hold up its writer.
-const pipe_turn = 25ms
-
-// This is about as long as a search's turn, so that a quiet pipe doesn't slow it to a crawl.
-const pipe_turn_beside_search = 1ms
+// At a signal, a pipe gets this long to send the rest of its line.
+const time_for_rest = 25ms
 
 const pipe_in_use = "it's the same pipe as another input"
 const stopped_early = "stopped before its last lines were found"
@@ -33,7 +29,6 @@ pub type Session {
   pub printer: Printer,
   buffer: List<u8>,
   pipes: Map<Int, io.Stat> = Map(),  // those that are being read, by their input's position
-  searches: Set<Int> = Set(),        // the positions of the inputs that are being searched
   pub readonly has_failed: Bool = false,
 }
 
@@ -54,10 +49,6 @@ fn Session.reserve(edit self, label: Label, file: io.Stat) -> Bool {
   true
 }
 
-fn Session.time_for_pipe(self) -> Duration {
-  if @searches.is_empty() { pipe_turn } else { pipe_turn_beside_search }
-}
-
 pub type Source {
   path: Path?,  // none for standard input
   feed: Feed,
@@ -74,6 +65,8 @@ type State =
   | opened(OpenLog)  // Its last lines haven't been looked for yet.
   | searched(SearchedLog)
   | piped(Pipe)
+  | lent  // Another task is reading its pipe.
+  | broken(Pipe, FsError)
   | followed(Follower)
   | done
 
@@ -94,8 +87,10 @@ pub fn Source.take_turn(edit self, edit session: Session) -> Activity {
     :unopened(was_missing) => @open(was_missing, edit session)
     :opened(log) => @begin_reading(log, edit session)
     :searched(searched) => @search_on(searched, edit session.printer)
-    :piped(pipe) => @read_pipe(pipe, session.time_for_pipe(), edit session.printer)
+    :piped(pipe) => @read_pipe(pipe, edit session.printer)
     :followed(follower) => return @follow(follower, edit session)
+    :lent => State.lent
+    :broken(_, reason) => @give_up("{reason}", edit session)
     :done => return :idle
   } catch io.Error(e) {
     @give_up("{e.reason}", edit session)
@@ -108,22 +103,29 @@ pub fn Source.take_turn(edit self, edit session: Session) -> Activity {
     @successor = none
   }
 
-  if @is_being_searched() {
-    session.searches.add(position)
-  } else {
-    _ = session.searches.swap_remove(position)
-  }
+  if @state is :unopened(_) | :lent { :idle } else { :busy }
+}
 
-  if @state is :unopened(_) { :idle } else { :busy }
+// Hands over its pipe, if it has one, or else its next turn would wait for that to end.
+pub fn Source.lend_pipe(edit self) -> Pipe? {
+  if @state is not :piped(_) { return none }
+  :piped(pipe) = replace(edit @state, :lent) else panic("it has a pipe")
+  pipe
+}
+
+pub fn Source.take_back(edit self, take pipe: Pipe, failure: FsError?) {
+  require @state is :lent
+
+  @state = if failure is some(reason) { :broken(pipe, reason) } else { :piped(pipe) }
 }
 
 // Shows what's being held back, with the rest of a line that has only been read in part.
 pub fn Source.stop(edit self, edit session: Session) {
   match replace(edit @state, :done) {
-    :piped(pipe) => @stop_reading(pipe, edit session.printer)
+    :piped(pipe) | :broken(pipe, _) => @stop_reading(pipe, edit session.printer)
     :followed(follower) => follower.stop(edit @feed, edit session.printer, edit session.buffer)
-    :opened(log) => if log.stat.kind is :file { session.printer.notify(@feed.label, stopped_early) }
-    :searched(_) => session.printer.notify(@feed.label, stopped_early)
+    :opened(_) | :searched(_) => session.printer.notify(@feed.label, stopped_early)
+    :lent => panic("a pipe has to be taken back before it's stopped")
     :unopened(_) | :done => {}
   }
 }
@@ -152,6 +154,7 @@ fn Source.open(edit self, was_missing: Bool, edit session: Session) -> State {
   log = OpenLog.of(file)
   if output.is_written_to(log.stat) { return @give_up("it's also the output", edit session) }
   if not session.reserve(@feed.label, log.stat) { return @give_up(pipe_in_use, edit session) }
+  if log.stat.kind is not :file { return @begin_reading(log, edit session) }
   if not was_missing or not opening.can_read_backward(log.file) { return :opened(log) }
 
   // All of its lines were written since the command began, so none is skipped.
@@ -220,9 +223,8 @@ fn Source.begin_reading(edit self, take log: OpenLog, edit session: Session) -> 
   }
 
   if not opening.can_read_backward(log.file) {
-    is_on_disk = log.stat.kind is :file | :block_device
     input = (take log.file).into_reader()
-    return :piped(Pipe(input, session.count, chunk_size, session.picking, is_on_disk))
+    return :piped(Pipe(input, session.count, chunk_size, session.picking))
   }
 
   search = Search(
@@ -298,7 +300,7 @@ fn Source.show_opening(edit self, take searched: SearchedLog, edit printer: Prin
   :done
 }
 
-fn Source.read_pipe(edit self, take pipe: Pipe, time: Duration, edit printer: Printer) -> State {
+fn Source.read_pipe(edit self, take pipe: Pipe, edit printer: Printer) -> State {
   claim never uses files except [files.read]
 
   // A pipe prints nothing until it ends, and then exactly its last lines.
@@ -315,7 +317,7 @@ fn Source.read_pipe(edit self, take pipe: Pipe, time: Duration, edit printer: Pr
     }
   }
 
-  if not pipe.read_for(time) { return :piped(pipe) }
+  if not pipe.read_on() { return :piped(pipe) }
   @show_piped(pipe, edit printer)
   :done
 }
@@ -372,7 +374,7 @@ fn Source.stop_reading(edit self, take pipe: Pipe, edit printer: Printer) {
   // It says that the last line may be cut short just when the rest couldn't be read.
   claim if succeeds { Feed.report_cut called == Pipe.finish_line failed _ }
 
-  pipe.finish_line(pipe_turn) catch e { @feed.report_cut("{e.reason}", edit printer) }
+  pipe.finish_line(time_for_rest) catch e { @feed.report_cut("{e.reason}", edit printer) }
   @show_piped(pipe, edit printer)
 }
 

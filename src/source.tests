@@ -14,6 +14,11 @@ fn take_turns(edit source: Source, edit session: Session) {
   for _ in 0..5 { _ = source.take_turn(edit session) }
 }
 
+// Reads a pipe that may stay open, for a while.
+fn read_for_a_while(edit source: Source, edit session: Session) {
+  tasks.limit_waits(125ms, () => take_turns(edit source, edit session))
+}
+
 fn new_source() -> Source { Source(Label { position: 0, name: "log" }, "log") }
 
 fn new_session() -> Session {
@@ -314,7 +319,7 @@ test "a device that was missing is read as a pipe" {
   expect source.is_done() and Stdout.out == "2\n".bytes
 }
 
-test "a file in /proc is read even if each read takes longer than a turn" {
+test "a file in /proc is read even if each read is slow" {
   Fs.files["log"] = copy "1\n2\n".bytes
   var source = new_source(), session = new_session()
   with Disk = TroubledDisk { read_time: 50ms, sizeless_kind: :file } {
@@ -327,7 +332,7 @@ test "a file in /proc is read even if each read takes longer than a turn" {
 type ReadMs = Int where 0 <= it <= 2000
 type LogLines = Int where 1 <= it <= 3000
 
-test "input from a disk is read to its end, and gives way, however slow its reads are" (
+test "input from a disk is lent out, and read to its end, however slow its reads are" (
   is_device: Bool,
   read_ms: ReadMs,
   log_lines: LogLines,
@@ -340,13 +345,11 @@ test "input from a disk is read to its end, and gives way, however slow its read
     read_time,
     sizeless_kind: if is_device { :block_device } else { :file },
   } {
-    for _ in 0..2 { _ = source.take_turn(edit session) }
-    expect source.state is :piped(_)
-    for _ in 0..5 {
-      began = Clock.monotonic()
-      _ = source.take_turn(edit session)
-      expect Clock.monotonic() - began <= 25ms + read_time
-    }
+    while source.state is :unopened(_) | :opened(_) { _ = source.take_turn(edit session) }
+    var pipe = source.lend_pipe() else panic("its turns would wait for its reads")
+    expect source.take_turn(edit session) is :idle and pipe.read_on()
+    source.take_back(pipe, none)
+    _ = source.take_turn(edit session)
   }
 
   expect source.is_done() and Stdout.out == "last\n".bytes
@@ -410,7 +413,7 @@ test "a pipe that's stopped in the middle of a line shows the rest, if that has 
   Stdin.after(1s, model.bytes_of(rest))
   var source = Source(Label { position: 0, name: "-" }, none), session = new_session()
   session.count = Int.max_value()
-  take_turns(edit source, edit session)
+  read_for_a_while(edit source, edit session)
   _ = tasks.sleep(1s)
 
   source.stop(edit session)
@@ -436,7 +439,7 @@ test "a stop says so if the rest of the held line can't be had" {
 test "so does a pipe's, if its read fails after the signal"
     with Stdin = FakeStdin { input: copy "paid 10".bytes, stays_open: true } {
   var source = Source(Label { position: 0, name: "-" }, none), session = new_session()
-  take_turns(edit source, edit session)
+  read_for_a_while(edit source, edit session)
   expect Stdout.out.is_empty() and Log.lines.is_empty()
 
   Stdin.read_into.answer_next(:failed(:other))
@@ -600,21 +603,6 @@ test "a file that has the name for a turn is shown, whatever happens to the sear
     == ["second".bytes, "third".bytes]
 }
 
-test "a quiet pipe takes short turns just while a search goes on"
-    with Stdin = FakeStdin { input: [], stays_open: true } {
-  sim.set_max_delay(0ms)
-  var source = new_source(), session = new_session()
-  var piped = Source(Label { position: 1, name: "-" }, none)
-  _ = piped.take_turn(edit session)
-  _ = begin_long_search(edit source, edit session)
-  for expected in [1ms, 25ms] {
-    began = Clock.monotonic()
-    _ = piped.take_turn(edit session)
-    expect Clock.monotonic() - began == expected
-    take_turns(edit source, edit session)
-  }
-}
-
 test "a file that appears is picked from, and has no context left when it starts again" {
   var source = new_source(), session = new_session()
   session.picking = picking_for(Request { wanted: :two_letters, before: 1, after: 1 })
@@ -638,7 +626,7 @@ test "a pipe's line is read to its end at a stop, and only then judged"
   Stdin.after(1s, rest)
   var source = Source(Label { position: 0, name: "-" }, none), session = new_session()
   session.picking = picking_for(Request { wanted: :two_letters, before: 1 })
-  take_turns(edit source, edit session)
+  read_for_a_while(edit source, edit session)
   _ = tasks.sleep(1s)
 
   source.stop(edit session)

@@ -178,6 +178,22 @@ def test_quiet_pipes_delay_no_new_line_and_take_no_processor_time():
             assert processor_seconds(process) - before < 0.05
 
 
+def test_a_busy_log_does_not_slow_a_pipe_to_a_crawl():
+    def send_beside(size_at_start, size_later):
+        Path("busy").write_text("old\n")
+        os.truncate("busy", size_at_start)
+        with following_with_pipes(1, "busy") as (_, writers):
+            time.sleep(0.3)
+            os.truncate("busy", size_later)
+            send = lambda: subprocess.run(["seq", "40000000"], stdout=writers["pipe0"], check=True)
+            return seconds_for(send)
+
+    alone = send_beside(4, 4)
+    for size_at_start in [4, 2**40]:  # It's far behind, or being searched.
+        beside = send_beside(size_at_start, 2**40)
+        assert beside < 4 * alone + 1, (size_at_start, beside, alone)
+
+
 def test_input_that_is_always_ready_does_not_hold_up_a_file():
     for number, device in enumerate(["-", "/dev/zero"]):
         name = f"drowned{number}"
