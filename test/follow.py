@@ -234,6 +234,39 @@ def test_a_signal_cuts_no_line_of_a_log_that_is_far_ahead():
         process.kill()
 
 
+def stop_by(kind, process):
+    """Returns the lines of the output and of the errors, in sorted order."""
+    process.send_signal(kind)
+    assert process.wait(30) == -kind
+    return sorted(Path("out").read_text().splitlines()), sorted(errors())
+
+
+def test_a_signal_loses_no_line_of_a_thousand_inputs_that_are_pipes():
+    append("among pipes", "whole\nhalf")
+    for kind, sent in [(signal.SIGINT, "up\n"), (signal.SIGTERM, "up\nhal")]:
+        with following_with_pipes(999, "among pipes", sent=sent.encode()) as (process, writers):
+            wait_for("whole\n")
+            shown, said = stop_by(kind, process)
+        piped = [f"{name}: {line}" for name in writers for line in sent.splitlines()]
+        assert shown == sorted(["among pipes: whole", "among pipes: half", *piped]), shown[:5]
+        assert said == [], said[:5]
+
+
+def test_a_signal_loses_no_line_or_notice_of_a_thousand_inputs_that_are_searched():
+    append("among searches", "whole\nhalf")
+    append("health", "GET /health\n" * 2_000_000)
+    names = [f"health{number}" for number in range(998)]
+    for name in names:
+        os.link("health", name)
+    arguments = ["--exclude", "health", "among searches", *names]
+    with following_with_pipes(1, *arguments, sent=b"up\n") as (process, _):
+        wait_for("whole\n")
+        shown, said = stop_by(signal.SIGINT, process)
+    assert shown == ["among searches: half", "among searches: whole", "pipe0: up"], shown
+    notices = [f"logtail: {name}: stopped before its last lines were found" for name in names]
+    assert said == sorted(notices), said[:5]
+
+
 def test_a_stalled_or_closed_reader():
     append("wide", "line\n" * 1_000_000)
     command = [os.environ["PROGRAM"], "-n", "1000000", "wide"]
