@@ -70,7 +70,9 @@ pub TroubledDisk is Disk {
 
 // A disk where some files are named pipes that never end, and reads of the others take time. It
 // has no state, so several tasks can use it.
-pub data DiskWithPipes { pipes: List<Stat>, read_time: Duration = 0s }
+pub data DiskWithPipes { pipes: List<Stat>, time_per_mb: Duration = 0s }
+
+fn DiskWithPipes.spend_time_on(self, size: Int) { Timer.block_core(@time_per_mb * size / 1_000_000) }
 
 fn DiskWithPipes.is_pipe(self, file: OpenFile) -> Bool {
   Disk.stat_file(file) is :ok(stat) and @pipes.any(pipe => pipe.is_same_file(stat))
@@ -79,8 +81,9 @@ fn DiskWithPipes.is_pipe(self, file: OpenFile) -> Bool {
 pub DiskWithPipes is Disk {
   fn read_at_yielding(self, file: OpenFile, at: Int, edit into: [u8]) -> Disk.read_at_yielding {
     if not @is_pipe(file) {
-      Timer.block_core(@read_time)
-      return Disk.read_at_yielding(file, at, edit into)
+      answer = Disk.read_at_yielding(file, at, edit into)
+      if answer is :ok(size) { @spend_time_on(size) }
+      return answer
     }
 
     while Disk.size(file) is :ok(size) and size <= at {
@@ -91,7 +94,7 @@ pub DiskWithPipes is Disk {
   }
 
   fn read_at(self, file: OpenFile, at: Int, edit into: [u8]) -> Disk.read_at {
-    Timer.block_core(@read_time)
+    @spend_time_on(into.size)
     Disk.read_at(file, at, edit into)
   }
 
