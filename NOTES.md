@@ -22,6 +22,9 @@ None.
 8. Apart from the tags and headers, I see the same lines from each input, in the same order, with
    `--tag` as without it.
 9. With `--tag`, each line gets exactly one tag, at its start, wherever chunks or writes cut it.
+10. If my reader keeps up, a signal loses no line that was held back, whenever it comes. With up to
+    1,000 inputs, I see every pipe's last lines, every held line, and each "stopped before its last
+    lines were found".
 
 ## Other rules
 - When a file is followed, its opening is its last N *finished* lines, and the unfinished one is
@@ -42,8 +45,13 @@ None.
 - An unfinished line is shown when its input ends or its file is closed, before its file starts
   again, and at SIGINT or SIGTERM, where an old file's comes before the new one's. It gets a newline
   if anything is printed after it, or at a signal.
-- At a signal, a line that has only been read in part is read to its end first. A pipe gets 25 ms to
-  send the rest. If the rest can't be read or is gone, the command says so.
+- At a signal, a line that has only been read in part is read to its end first. If the rest can't be
+  read or is gone, the command says so. A file's line whose rest is 128 KB or more comes after the
+  other inputs' lines. If it hasn't ended 250 ms after the signal, it's shown as it stands, with
+  "there's no time to read on; its last line may be cut short".
+- At a signal, all the pipes are read together for 25 ms more, and then get 25 ms to send the rest
+  of an unfinished line. If so much is waiting in them that it takes half a second to read, those
+  that haven't been reached only get the second 25 ms.
 - After a signal, the command has 1 s to finish printing, and then ends by that signal.
 - Files are checked every 100 ms. One that's far behind gives way to the others after 4 MB.
 - A file has shrunk when it's shorter than at the command's last read, even if it hadn't all been

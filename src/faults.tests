@@ -72,7 +72,9 @@ pub TroubledDisk is Disk {
 // has no state, so several tasks can use it.
 pub data DiskWithPipes { pipes: List<Stat>, time_per_mb: Duration = 0s }
 
-fn DiskWithPipes.spend_time_on(self, size: Int) { Timer.block_core(@time_per_mb * size / 1_000_000) }
+fn DiskWithPipes.spend_time_on(self, size: Int) {
+  Timer.block_core(@time_per_mb * size / 1_000_000)
+}
 
 fn DiskWithPipes.is_pipe(self, file: OpenFile) -> Bool {
   Disk.stat_file(file) is :ok(stat) and @pipes.any(pipe => pipe.is_same_file(stat))

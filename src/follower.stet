@@ -163,10 +163,20 @@ pub fn Follower.follow_old_file(
   if progress is :behind { :busy } else { :idle }
 }
 
-// Shows the held lines at a signal.
-pub fn Follower.stop(take self, edit feed: Feed, edit printer: Printer, edit buffer: [u8]) {
-  if @old_file.take() is some(old_file) { old_file.stop(edit printer, edit buffer) }
-  @current.stop(edit feed, edit printer, edit buffer)
+// Shows the held lines at a signal, the old file's first. Returns false if it needs another turn.
+pub fn Follower.stop(
+  edit self,
+  edit feed: Feed,
+  edit printer: Printer,
+  edit buffer: [u8],
+  is_last_turn: Bool,
+) -> Bool {
+  if edit @old_file is some(old_file) {
+    if not old_file.stop(edit printer, edit buffer, is_last_turn) { return false }
+  }
+
+  @old_file = none
+  @current.stop(edit feed, edit printer, edit buffer, is_last_turn)
 }
 
 // `failure` is why the current file couldn't be read to its end, if it couldn't.

@@ -18,6 +18,10 @@ const poll_interval = 100ms
 const pipes_head_start = 25ms
 const stop_grace = 1s  // After this long, a signal ends the program wherever it is.
 
+// How much of the grace may go on more reading. The rest is left for printing.
+const time_for_pipes = 500ms
+const time_for_long_lines = 250ms
+
 // Prints the last lines of each file, or of standard input, and then the lines that are added.
 data Options {
   files: List<cli.FileOrDash>,
@@ -102,20 +106,32 @@ fn show_in_order(edit sources: [Source], edit session: Session) {
   }
 }
 
-// Gives each source a turn, and lends out any pipe that one has opened.
+// A signal is only noticed at a wait, which a turn may not have.
+fn must_stop() -> Bool { not tasks.yield_now() }
+
+// Gives each source a turn. A cancel ends the round early, but waits for the turn, or it could drop
+// lines that have been read.
 fn take_round(edit sources: [Source], edit session: Session) -> Activity {
   // One source that's behind makes the round busy, wherever it is on the command line.
-  claim if succeeds { Source.take_turn.calls.size == sources.size }
+  claim if succeeds {
+    Source.take_turn.calls.size == sources.size or must_stop returned true
+  }
+
   claim if succeeds { (result is :busy) == Source.take_turn returned :busy }
 
   var activity = Activity.idle
-  for position in 0..sources.size {
-    edit source = sources[position]
-    if source.take_turn(edit session) is :busy { activity = :busy }
-    if source.lend_pipe() is some(pipe) { Readers.lend(Loan { position, pipe }) }
+  for edit source in sources {
+    if must_stop() { break }
+    if tasks.uncanceled(forever, () => source.take_turn(edit session)) is :busy { activity = :busy }
   }
 
   activity
+}
+
+fn lend_pipes(edit sources: [Source]) {
+  for position in 0..sources.size {
+    if sources[position].lend_pipe() is some(pipe) { Readers.lend(Loan { position, pipe }) }
+  }
 }
 
 fn return_pipes(edit sources: [Source], take loans: List<Loan>) {
@@ -124,16 +140,16 @@ fn return_pipes(edit sources: [Source], take loans: List<Loan>) {
   }
 }
 
-// A cancel waits for a round to end, or it could drop lines that have been read.
 fn take_rounds(edit sources: [Source], edit session: Session) {
-  // The first round opens the inputs. Pipes that end at once then keep their places among them.
+  // The first round only opens the inputs. A cancel waits for it, so that none is passed over.
   var activity = tasks.uncanceled(forever, () => take_round(edit sources, edit session))
-  readers.wait_for_all(pipes_head_start)
-  while not sources.all(source => source.is_done()) {
+  lend_pipes(edit sources)
+  readers.wait_for_all(pipes_head_start)  // Those that end at once keep their places in the order.
+  while not must_stop() and not sources.all(source => source.is_done()) {
     if activity is :idle { readers.wait_for_one(poll_interval) } else { _ = tasks.sleep(0s) }
-    if tasks.is_canceled() { return }
     return_pipes(edit sources, Readers.take_back())
-    activity = tasks.uncanceled(forever, () => take_round(edit sources, edit session))
+    activity = take_round(edit sources, edit session)
+    lend_pipes(edit sources)
   }
 }
 
@@ -145,7 +161,15 @@ fn follow(edit sources: [Source], edit session: Session) {
 }
 
 fn stop(edit sources: [Source], edit session: Session) {
-  for edit source in sources { source.stop(edit session) }
+  began = Clock.monotonic()
+  tasks.each(edit sources, (_, source) => source.finish_pipe(until: began + time_for_pipes))
+
+  // They stop in turns, so that a line with a long way to go costs no other input its own.
+  while not sources.all(source => source.is_done()) {
+    is_last_turn = Clock.monotonic() - began >= time_for_long_lines
+    for edit source in sources { source.stop(edit session, is_last_turn) }
+  }
+
   session.printer.end_line()
 }
 

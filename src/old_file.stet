@@ -77,6 +77,11 @@ pub fn OldFile.close(take self, edit printer: Printer) {
   @feed.flush(edit printer)
 }
 
-pub fn OldFile.stop(take self, edit printer: Printer, edit buffer: [u8]) {
-  @tail.stop(edit @feed, edit printer, edit buffer)
+pub fn OldFile.stop(
+  edit self,
+  edit printer: Printer,
+  edit buffer: [u8],
+  is_last_turn: Bool,
+) -> Bool {
+  @tail.stop(edit @feed, edit printer, edit buffer, is_last_turn)
 }

@@ -11,6 +11,8 @@ import ./pipe_picker { PipePicker }
 // It gives way to the other tasks after this much, which is all that a pipe normally holds.
 const bytes_per_go = 64 * 1024
 
+const last_wait = 25ms
+
 pub type Pipe {
   pub readonly input: io.Reader,
   pub readonly count: LineCount,
@@ -112,9 +114,11 @@ fn Pipe.read_to_end(edit self) -> Bool {
   true
 }
 
-// Reads the rest of an unfinished line, or as much of it as comes in this time.
-pub fn Pipe.finish_line(edit self, time: Duration) {
-  tasks.limit_waits(time, () => @read_to_line_end()) catch e {
+// At a signal, reads what has been sent, unless it's too late for that, and then the rest of an
+// unfinished line.
+pub fn Pipe.finish(edit self, until: MonotonicTime) {
+  if Clock.monotonic() < until and tasks.limit_waits(last_wait, () => @read_on()) { return }
+  tasks.limit_waits(last_wait, () => @read_to_line_end()) catch e {
     if e.reason is not :busy | :canceled { fail e }
   }
 }

@@ -15,9 +15,6 @@ import ./tail { Activity, OpenLog }
 const chunk_size = 64 * 1024
 const buffer_size = 128 * 1024
 
-// At a signal, a pipe gets this long to send the rest of its line.
-const time_for_rest = 25ms
-
 const pipe_in_use = "it's the same pipe as another input"
 const stopped_early = "stopped before its last lines were found"
 
@@ -119,11 +116,32 @@ pub fn Source.take_back(edit self, take pipe: Pipe, failure: FsError?) {
   @state = if failure is some(reason) { :broken(pipe, reason) } else { :piped(pipe) }
 }
 
-// Shows what's being held back, with the rest of a line that has only been read in part.
-pub fn Source.stop(edit self, edit session: Session) {
-  match replace(edit @state, :done) {
-    :piped(pipe) | :broken(pipe, _) => @stop_reading(pipe, edit session.printer)
-    :followed(follower) => follower.stop(edit @feed, edit session.printer, edit session.buffer)
+// At a signal, reads the last of its pipe, if it has one. This waits, so call it on all at once.
+pub fn Source.finish_pipe(edit self, until: MonotonicTime) {
+  // It's left broken just when the rest couldn't be read.
+  claim if old @state is :piped(_) { (@state is :broken(_, _)) == Pipe.finish failed _ }
+
+  var pipe = @lend_pipe() else return
+  var failure: FsError? = none
+  pipe.finish(until) catch e { failure = e.reason }
+  @take_back(pipe, failure)
+}
+
+// Shows what's being held back, with the rest of a line that has only been read in part. If that's
+// long, it isn't done until a later turn.
+pub fn Source.stop(edit self, edit session: Session, is_last_turn: Bool) {
+  // It says that a pipe's last line may be cut short just when that's broken.
+  claim if succeeds and old @state is :piped(_) | :broken(_, _) {
+    Source.show_piped called and Feed.report_cut called == (old @state is :broken(_, _))
+  }
+
+  match take replace(edit @state, :done) {
+    :piped(pipe) => @show_piped(pipe, edit session.printer)
+    :broken(pipe, reason) => {
+      @feed.report_cut("{reason}", edit session.printer)
+      @show_piped(pipe, edit session.printer)
+    }
+    :followed(follower) => @stop_following(follower, edit session, is_last_turn)
     :opened(_) | :searched(_) => session.printer.notify(@feed.label, stopped_early)
     :lent => panic("a pipe has to be taken back before it's stopped")
     :unopened(_) | :done => {}
@@ -370,12 +388,15 @@ fn Source.follow(edit self, take follower: Follower, edit session: Session) -> A
   if old_activity is :busy { :busy } else { activity }
 }
 
-fn Source.stop_reading(edit self, take pipe: Pipe, edit printer: Printer) {
-  // It says that the last line may be cut short just when the rest couldn't be read.
-  claim if succeeds { Feed.report_cut called == Pipe.finish_line failed _ }
-
-  pipe.finish_line(time_for_rest) catch e { @feed.report_cut("{e.reason}", edit printer) }
-  @show_piped(pipe, edit printer)
+fn Source.stop_following(
+  edit self,
+  take follower: Follower,
+  edit session: Session,
+  is_last_turn: Bool,
+) {
+  if not follower.stop(edit @feed, edit session.printer, edit session.buffer, is_last_turn) {
+    @state = :followed(follower)
+  }
 }
 
 fn Source.report_delay(edit self, reason: FsError, edit printer: Printer) {

@@ -19,6 +19,11 @@ fn read_for_a_while(edit source: Source, edit session: Session) {
   tasks.limit_waits(125ms, () => take_turns(edit source, edit session))
 }
 
+fn stop(edit source: Source, edit session: Session) {
+  source.finish_pipe(until: Clock.monotonic() + 1s)
+  while not source.is_done() { source.stop(edit session, is_last_turn: false) }
+}
+
 fn new_source() -> Source { Source(Label { position: 0, name: "log" }, "log") }
 
 fn new_session() -> Session {
@@ -147,7 +152,7 @@ test "a stop finishes the old file's line, and then the new one's" {
   take_turns(edit source, edit session)
   io.open_to_write("log").add("lf\n")
   old_file.add("00\n")
-  source.stop(edit session)
+  stop(edit source, edit session)
   expect Stdout.out == "new\npaid 1000\nhalf\n".bytes and Log.lines.size == 1
 }
 
@@ -401,7 +406,7 @@ test "a file that's stopped at any point shows only whole lines, and each that i
   for _ in 0..turns { _ = source.take_turn(edit session) }
 
   begun = Stdout.out + source.feed.held.bytes
-  source.stop(edit session)
+  stop(edit source, edit session)
   expect is_whole_lines_of(Stdout.out, log) and Stdout.out.starts_with(begun)
 }
 
@@ -416,9 +421,19 @@ test "a pipe that's stopped in the middle of a line shows the rest, if that has 
   read_for_a_while(edit source, edit session)
   _ = tasks.sleep(1s)
 
-  source.stop(edit session)
+  stop(edit source, edit session)
   expect is_whole_lines_of(Stdout.out, model.bytes_of(first + rest))
   expect Stdout.out.starts_with(model.all_lines(model.bytes_of(first)))
+}
+
+test "a pipe that's stopped too late to read on still gets the rest of its line"
+    with Stdin = FakeStdin { input: copy "paid 10".bytes, stays_open: true } {
+  var source = Source(Label { position: 0, name: "-" }, none), session = new_session()
+  read_for_a_while(edit source, edit session)
+  Stdin.input = copy "00\nlater\n".bytes
+  source.finish_pipe(until: Clock.monotonic())
+  source.stop(edit session, is_last_turn: true)
+  expect Stdout.out == "paid 1000\n".bytes and Log.lines.is_empty()
 }
 
 test "a stop says so if the rest of the held line can't be had" {
@@ -431,7 +446,7 @@ test "a stop says so if the rest of the held line can't be had" {
     Disk.read_at_yielding.answer_next(:failed(:other))
   }
 
-  source.stop(edit session)
+  stop(edit source, edit session)
   expect Stdout.out == "paid 10".bytes
   expect Log.lines.size == 1 and Log.lines[0].ends_with("; its last line may be cut short")
 }
@@ -443,7 +458,7 @@ test "so does a pipe's, if its read fails after the signal"
   expect Stdout.out.is_empty() and Log.lines.is_empty()
 
   Stdin.read_into.answer_next(:failed(:other))
-  source.stop(edit session)
+  stop(edit source, edit session)
   expect Stdout.out == "paid 10".bytes
   expect Log.lines == ["logtail: -: {FsError.other}; its last line may be cut short"]
 }
@@ -526,7 +541,7 @@ test "a file that's stopped before or during its search shows no lines, and says
     _ = source.take_turn(edit session)
   }
 
-  source.stop(edit session)
+  stop(edit source, edit session)
   expect Stdout.out.is_empty()
   expect Log.lines == ["logtail: log: stopped before its last lines were found"]
 }
@@ -623,12 +638,12 @@ test "a file that appears is picked from, and has no context left when it starts
 test "a pipe's line is read to its end at a stop, and only then judged"
     with Stdin = FakeStdin { input: copy "aa 1\n2\n3\na".bytes, stays_open: true } {
   (rest, shown) = each(("a 4\naa 5\n", "3\naa 4\n"), ("a", "3\naa"), ("b", "aa 1\n"))
-  Stdin.after(1s, rest)
+  sim.set_max_delay(0ms)
   var source = Source(Label { position: 0, name: "-" }, none), session = new_session()
   session.picking = picking_for(Request { wanted: :two_letters, before: 1 })
   read_for_a_while(edit source, edit session)
-  _ = tasks.sleep(1s)
+  Stdin.after(30ms, rest)  // By then, it's only waiting for the end of the line.
 
-  source.stop(edit session)
+  stop(edit source, edit session)
   expect Stdout.out == shown.bytes and Log.lines.is_empty()
 }

@@ -23,31 +23,51 @@ pub fn OpenLog.of(take file: io.File) -> OpenLog { OpenLog { stat: file.stat(), 
 // An open file, and how far it has been read.
 pub data Tail { log: OpenLog, bookmark: Bookmark }
 
-// Shows the held line at a signal, with its rest if that has only been read in part.
-pub fn Tail.stop(edit self, edit feed: Feed, edit printer: Printer, edit buffer: [u8]) {
-  @finish_line(edit feed, edit printer, edit buffer) catch e {
+// Shows the held line at a signal, with its rest if that has only been read in part. Returns false
+// if that needs another turn.
+pub fn Tail.stop(
+  edit self,
+  edit feed: Feed,
+  edit printer: Printer,
+  edit buffer: [u8],
+  is_last_turn: Bool,
+) -> Bool {
+  // The line is either shown or still held, and a last turn leaves none held.
+  claim if succeeds and result { feed.held.bytes.is_empty() and Feed.flush called }
+  claim if succeeds and is_last_turn { result }
+
+  has_more = @read_more_of_line(edit feed, edit printer, edit buffer) catch e {
     match e {
       io.Error(problem) => feed.report_cut("{problem.reason}", edit printer)
       Change(change) => feed.report_cut(change.message, edit printer)
       output.OutputLost(lost) => fail lost
     }
+
+    false
   }
 
+  if has_more and not is_last_turn { return false }
+  if has_more { feed.report_cut("there's no time to read on", edit printer) }
   feed.flush(edit printer)
+  true
 }
 
-// Shows the rest of the held line, as far as the file has it, since a read can end anywhere.
-// Fails with a Change if the rest is gone.
-fn Tail.finish_line(edit self, edit feed: Feed, edit printer: Printer, edit buffer: [u8]) {
-  while not feed.held.bytes.is_empty() {
-    size = match @bookmark.read_on(@log.file, edit buffer) {
-      :fresh(size) => size
-      :changed(change) => fail change
-    }
-
-    feed.add(lines.first_line(buffer[..size]), edit printer)
-    if size < buffer.size { return }
+// Reads on in the held line, since a read can end anywhere, and returns whether the file may have
+// more of it. Fails with a Change if the rest is gone.
+fn Tail.read_more_of_line(
+  edit self,
+  edit feed: Feed,
+  edit printer: Printer,
+  edit buffer: [u8],
+) -> Bool {
+  if feed.held.bytes.is_empty() { return false }
+  size = match @bookmark.read_on(@log.file, edit buffer) {
+    :fresh(size) => size
+    :changed(change) => fail change
   }
+
+  feed.add(lines.first_line(buffer[..size]), edit printer)
+  size == buffer.size and not feed.held.bytes.is_empty()
 }
 
 // What following has to do with a file, for proofs.

@@ -267,6 +267,23 @@ def test_a_signal_loses_no_line_or_notice_of_a_thousand_inputs_that_are_searched
     assert said == sorted(notices), said[:5]
 
 
+def test_a_signal_shows_whole_lines_of_pipes_that_are_all_being_written():
+    append("among floods", "whole\nhalf")
+    with following_with_pipes(200, "-n", "1", "among floods") as (process, writers):
+        floods = [subprocess.Popen(["yes", name], stdout=pipe) for name, pipe in writers.items()]
+        try:
+            wait_for("whole\n")
+            time.sleep(1)
+            shown, said = stop_by(signal.SIGINT, process)
+        finally:
+            for flood in floods:
+                flood.kill()
+                flood.wait()
+    piped = [f"{name}: {name}" for name in writers]
+    assert shown == sorted(["among floods: whole", "among floods: half", *piped]), shown[:5]
+    assert said == [], said[:5]
+
+
 def test_a_stalled_or_closed_reader():
     append("wide", "line\n" * 1_000_000)
     command = [os.environ["PROGRAM"], "-n", "1000000", "wide"]
