@@ -105,6 +105,8 @@ pub fn Source.take_turn(edit self, edit session: Session) -> Activity {
 
 // Hands over its pipe, if it has one, or else its next turn would wait for that to end.
 pub fn Source.lend_pipe(edit self) -> Pipe? {
+  claim (result is not none) == (old @state is :piped(_))
+
   if @state is not :piped(_) { return none }
   :piped(pipe) = replace(edit @state, :lent) else panic("it has a pipe")
   pipe
@@ -112,6 +114,7 @@ pub fn Source.lend_pipe(edit self) -> Pipe? {
 
 pub fn Source.take_back(edit self, take pipe: Pipe, failure: FsError?) {
   require @state is :lent
+  claim (@state is :broken(_, _)) == (failure is not none)
 
   @state = if failure is some(reason) { :broken(pipe, reason) } else { :piped(pipe) }
 }
