@@ -1,7 +1,11 @@
 # Notes
 
 ## Open questions
-None.
+- Should quiet *logs* stop slowing a search too? Rule 6 says that an input with nothing to read
+  makes no other wait, but the ticket also leaves that finding of REVIEWS.md as a limit. So each log
+  is still looked at in every round, which takes a few microseconds and is never a wait.
+- Should a successor be shown if the searched file never stops shrinking or changing? Its lines come
+  after that file's opening, which rule 1 puts first, so they wait until a search gets to its end.
 
 ## Rules that must always hold
 1. I first see exactly the last lines that I asked for, from a file or a pipe, wherever the chunks'
@@ -126,8 +130,8 @@ None.
 - When following, the search for a file's opening gives way to the other inputs after each 2 MB,
   with or without picking. So files whose openings need under 1 MB read keep their order.
 - An opening is shown all at once, when its search ends. Lines added meanwhile come after it, and so
-  do those of a file that took the name meanwhile, which is kept open as the successor, however often
-  the search has to start again.
+  do those of a file that took the name meanwhile, which is kept open as the successor, however
+  often the search has to start again.
 - At a signal, a file that's open but hasn't shown its opening shows no lines and no header, and
   says "stopped before its last lines were found". With `--no-follow`, it says so once its search
   has gone past 2 MB.

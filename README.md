@@ -27,7 +27,10 @@ match text, or none was given, and no exclude text. A text is plain bytes, and `
 excluded ones, and then a line `--` marks where some of a file's lines were left out.
 
 When following, a long search for one file's last lines gives way to the other inputs, so its
-opening may come after theirs.
+opening may come after theirs. Pipes are read side by side, and nothing waits for a quiet one.
+
+At SIGINT or SIGTERM, it takes up to a second to show each pipe's last lines and each held line, and
+to name the logs whose last lines it hadn't found yet.
 
 A followed file's unfinished line is held until its newline comes. If the file shrinks, its
 remembered bytes change or another file takes its name, logtail says so on standard error, and shows
@@ -45,21 +48,39 @@ if a write finds that the output's reader has gone. NOTES.md has the finer rules
 ## Limits
 - When following, the opening is the last N finished lines. An unfinished one waits for its newline.
 - A file starts again at its first byte, so one that was only partly cut or changed repeats lines.
-- A line has no greatest length, so one line can take as much memory as its file. A pipe holds a
-  long line until enough lines have come after it, even if it's never shown.
+  A huge file that takes the name, as after `sed -i`, is printed whole.
+- A line has no greatest length, so one line can take as much memory as its file, even if it's
+  mostly zeros. A pipe holds a long line until enough lines have come after it, even if it's never
+  shown.
 - Zeros at the start of a line have to be read to be passed over, which took about half a second
-  for each GB.
+  for each GB. That's paid again each time the log is emptied.
+- A UTF-16 log loses the zero after each newline, which corrupts it, and texts don't match in it.
+- A log that's given its size in advance, and filled in place, can't be followed.
 - A line is judged whole and in one turn, even if it's then left out. One of 500 MB took about a
   second, and up to three times its size in memory. The other inputs also wait while an opening is
   printed.
+- What can't be printed within a second of a signal is cut short or lost, with the held lines that
+  would have come after it. That takes a slow reader, or hundreds of MB in an opening, a line or the
+  pipes' last lines. SIGHUP drops held lines too.
 - Lines that may yet be context are kept, so a huge `-A` or `-B` can hold a whole file in memory.
 - When a pipe's lines are picked, each of the last N takes up to 16 bytes besides its own.
 - Each name keeps one old file. What's written to it after 30 quiet seconds, or after the next move,
-  is missed. Lines keep their order within a file, but not between the old file and the new.
-- A file that comes and goes while the command is more than one file behind is missed.
+  is missed with no message. Lines keep their order within a file, but not between the old file and
+  the new.
+- A log that's empty when it's rotated away isn't followed as the old file.
+- A file that comes and goes while the command is more than one file behind is missed, with no
+  message. Two rotations while the reader pauses can do that, or three during a long search.
+- A removed log stays open until another file takes its name, so its disk space isn't freed.
+- `logtail log*` repeats a log at each rotation, since `log.1` then names what `log` did.
+- `logtail < log` has no name to watch, so it goes silent at a rotation.
+- With more logs than it may open, it can't follow their rotations. It does say why.
+- Every log is looked at between a search's turns, so 1,000 quiet ones made a search ten times
+  slower.
 - A disk that doesn't answer holds up the other inputs, since they take turns.
 - A reader that has gone is noticed at the next write, so `logtail log | grep -m 1 ready` waits for
   another line.
+- `logtail *.log | tee out.log` feeds on itself if out.log is already there.
+- A FIFO is dropped without a word once its writer closes it, and its next writer hangs.
 - A stream that fails, as when a connection is reset, shows only its error.
 
 ## How it works
@@ -113,7 +134,7 @@ An input's lines are its bytes without the zeros that begin a line.
   that reached its end or was reported to have failed, and its held line is then shown if it's due.
   An earlier old file is closed before a move. If it has the name back, the two files trade places
   instead, and each goes on where it was. Finding a successor, and keeping one through a search, are
-  only tested, and some are missed (see Limits and REVIEWS.md).
+  only tested, and some are missed (see Limits).
 - **No splices.** An unfinished line is held, with no byte lost, repeated or moved. If it has to be
   shown, it's ended before any more lines are printed, and before its file starts again. With
   several inputs and no tags, a header comes whenever the input changes. Nothing comes between two
@@ -130,27 +151,29 @@ An input's lines are its bytes without the zeros that begin a line.
   list as possible context. All other memory is only tested, including spare chunks and the picked
   lines that an opening keeps.
 - **Taking turns.** A followed file is read at most 32 times in one go, and its old file has goes of
-  its own. A search gives way after 32 chunks, and prints nothing until it's over. A round has as
-  many turns as there are inputs. That each input gets one is only tested, and nothing is proved of
-  how long a round takes.
+  its own. A search gives way after 32 chunks, and prints nothing until it's over. Unless a signal
+  ends it, a round has as many turns as there are inputs. That each input gets one is only tested,
+  and nothing is proved of how long a round takes.
 
 The limits in package.stet let it write no file, which is checked when it's built and as it runs.
 The compiler also checks that lines reach standard output only through a feed and the printer.
 
 ## What's checked as it runs
-No line is being held when an opening is shown, an opening isn't picked from twice, and no empty
-chunk is linked. A bug there would stop the command.
+No line is being held when an opening is shown, an opening isn't picked from twice, no empty chunk
+is linked, and each pipe is back from its task before it's stopped. A bug there would stop the
+command.
 
 ## What's only tested
-- What joins those steps: the command line, each input's moves from one state to the next, the exit
-  codes, and the text of headers and messages.
+- What joins those steps: the command line, each input's moves from one state to the next, handing a
+  pipe to its task and back, the exit codes, and the text of headers and messages.
 - How a name is printed, which tag each input gets, that names with different headers get different
   ones, and that an input keeps its tag for the whole run. Generated names are compared with a plain
   model.
 - That an opening has just the last N picked lines and their context, from a file or a pipe, that it
   reads no further back than it needs, and that its context carries on into following. Generated
   logs are compared with a plain model, wherever chunks and writes cut them.
-- That a long search lets the others be followed, keeps a successor, and is reported at a signal.
+- That a long search lets the others be followed, keeps a successor however often it starts again,
+  and is reported at a signal.
 - Telling a file from a pipe, finding a rotated log's successor, and waiting for a file that's
   missing, unreadable or stale.
 - When an old file's 30 seconds begin and end.
@@ -159,7 +182,11 @@ chunk is linked. A bug there would stop the command.
   empties it between any two reads, and real ones race the built command.
 - That it sleeps while the logs are quiet and not while it's behind, and that a pipe gives way and
   is read to its end, however slow its reads are.
+- That no input waits for a quiet one. Generated inputs are timed in a simulation, and the built
+  command is timed beside up to 900 quiet pipes.
 - Signals, that they cut no line short without a word, and that an old file's line comes first.
+- That all that's held back is shown within a second of a signal. Generated inputs are stopped at
+  any moment on a slow simulated disk, and the built command is stopped with 1,000 inputs.
 - The reuse of spare chunks, and real time and memory. The scripts in test/ try a sparse terabyte
   file, a 2 GB pipe and a log that was emptied at 1 GB, and compare the output with `tail`'s,
   `grep`'s and `sed`'s.

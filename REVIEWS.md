@@ -1,4 +1,5 @@
 # Reviews
+The six bugs below have been fixed. The other findings stand, and are among README.md's limits.
 
 ## 2027-01-07, of 67806b8
 Three bugs, none of them in ordinary use on a few logs.
