@@ -84,6 +84,7 @@
   was missing is shown from its start when it appears. Any other failure gives up on that input.
 - Pipes are read side by side, as their bytes come, so nothing waits for a quiet one. They get 25 ms
   in all at the start, so that those that end at once are shown in the command line's order.
+  Busy files pause for 1 ms after a round in which a pipe has sent another 64 KB.
 - A pipe, a device, or a file that misreports its size (as in /proc) is read to its end and isn't
   followed. Files are followed meanwhile, unless `--no-follow` is given, which keeps the inputs in
   order. A signal shows a pipe's last lines so far, unless `--no-follow` is given.

@@ -146,7 +146,7 @@ fn take_rounds(edit sources: [Source], edit session: Session) {
   lend_pipes(edit sources)
   readers.wait_for_all(pipes_head_start)  // Those that end at once keep their places in the order.
   while not must_stop() and not sources.all(source => source.is_done()) {
-    if activity is :idle { readers.wait_for_one(poll_interval) } else { _ = tasks.sleep(0s) }
+    if activity is :idle { readers.wait_for_one(poll_interval) } else { readers.give_way() }
     return_pipes(edit sources, Readers.take_back())
     activity = take_round(edit sources, edit session)
     lend_pipes(edit sources)

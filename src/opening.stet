@@ -1,6 +1,5 @@
 // Finds the last lines of a file by reading it backward.
 import io
-import tasks
 import ./backward_picker { BackwardPicker }
 import ./bookmark { Bookmark, Change }
 import ./chain { Chain, ChunkSize, Drain }
@@ -127,7 +126,6 @@ pub fn Search.read_on(edit self, file: io.File) {
 
     if @is_over() { break }
     @read_chunk(file)
-    _ = tasks.sleep(0s)  // A pipe that's left full for a whole turn holds up its writer.
   }
 
   if not @is_over() { @end.note_size(file) }

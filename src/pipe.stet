@@ -8,7 +8,7 @@ import ./padding { unpadded }
 import ./picker { Picking }
 import ./pipe_picker { PipePicker }
 
-// It gives way to the other tasks after this much, which is all that a pipe normally holds.
+// This is all that a pipe normally holds.
 const bytes_per_go = 64 * 1024
 
 const last_wait = 25ms
@@ -60,7 +60,7 @@ pub fn Pipe.new(
   Pipe { input, count, chunk_size, chain: Chain(), picker }
 }
 
-// Reads until the input ends or its task is interrupted, and returns whether it has ended.
+// Reads for one go, or until its task is interrupted, and returns whether the input has ended.
 pub fn Pipe.read_on(edit self) -> Bool {
   claim never uses files except [files.read]
   claim @count == old @count and @input.name == old @input.name
@@ -73,13 +73,13 @@ pub fn Pipe.read_on(edit self) -> Bool {
     }
   }
 
-  @read_to_end() catch e {
+  @read_one_go() catch e {
     if e.reason is not :busy | :canceled or not tasks.is_canceled() { fail e }
     false
   }
 }
 
-fn Pipe.read_to_end(edit self) -> Bool {
+fn Pipe.read_one_go(edit self) -> Bool {
   claim @count == old @count and @input.name == old @input.name
   claim every contents: List<u8> {
     if io.holds(@input.name, contents) and (old self).fits(contents) {
@@ -87,7 +87,7 @@ fn Pipe.read_to_end(edit self) -> Bool {
     }
   }
 
-  var gave_way_at = @input.position()
+  start = @input.position()
   while @input.fill(1) > 0 {
     invariant every contents: List<u8> {
       if io.holds(@input.name, contents) and (old self).fits(contents) { @fits(contents) }
@@ -103,12 +103,18 @@ fn Pipe.read_to_end(edit self) -> Bool {
     @take_in(@input.buffered().size)
 
     // Input that's always ready gives way too.
-    if @input.position() - gave_way_at >= bytes_per_go {
-      gave_way_at = @input.position()
-      _ = tasks.sleep(0s)
-    }
+    if @input.position() - start >= bytes_per_go or not tasks.yield_now() { return false }
+  }
 
-    if not tasks.yield_now() { return false }
+  true
+}
+
+// Reads until the input ends or its task is interrupted, and returns whether it has ended. After
+// each full go, it calls `on_go` and lets other tasks run.
+pub fn Pipe.read_to_end(edit self, on_go: fn()) -> Bool {
+  while not @read_on() {
+    if tasks.sleep(0s) is not :woke { return false }
+    on_go()
   }
 
   true
@@ -117,7 +123,10 @@ fn Pipe.read_to_end(edit self) -> Bool {
 // At a signal, reads what has been sent, unless it's too late for that, and then the rest of an
 // unfinished line.
 pub fn Pipe.finish(edit self, until: MonotonicTime) {
-  if Clock.monotonic() < until and tasks.limit_waits(last_wait, () => @read_on()) { return }
+  if Clock.monotonic() < until and tasks.limit_waits(last_wait, () => @read_to_end(() => {})) {
+    return
+  }
+
   tasks.limit_waits(last_wait, () => @read_to_line_end()) catch e {
     if e.reason is not :busy | :canceled { fail e }
   }

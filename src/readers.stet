@@ -4,6 +4,8 @@ import system { FsError }
 import tasks
 import ./pipe { Pipe }
 
+const pipes_share = 1ms  // This is about as long as a busy file's turn.
+
 const was_lent = tasks.Notify.new()
 const was_returned = tasks.Notify.new()
 
@@ -17,6 +19,8 @@ pub shared port Readers = Loans {
   lend,
   has_waiting,
   next,
+  note_flow,
+  were_flowing,
   give_back,
   has_returned,
   are_all_back,
@@ -30,6 +34,7 @@ type Loans {
   waiting: Deque<Loan> = Deque(),  // for a task
   being_read: Size = 0,
   returned: List<Loan> = [],
+  has_flowed: Bool = false,
 }
 
 fn Loans.lend(edit self, take loan: Loan) {
@@ -44,6 +49,11 @@ fn Loans.next(edit self) -> Loan? {
   @being_read += 1
   loan
 }
+
+fn Loans.note_flow(edit self) { @has_flowed = true }
+
+// Whether a pipe has sent as much as it can hold since this was last asked.
+fn Loans.were_flowing(edit self) -> Bool { replace(edit @has_flowed, false) }
 
 fn Loans.give_back(edit self, take loan: Loan) {
   @being_read -= 1
@@ -74,7 +84,7 @@ pub fn run() {
 }
 
 fn read(take loan: Loan) {
-  _ = loan.pipe.read_on() catch e {
+  _ = loan.pipe.read_to_end(() => Readers.note_flow()) catch e {
     loan.failure = e.reason
     false
   }
@@ -88,4 +98,10 @@ pub fn wait_for_one(time: Duration) {
 
 pub fn wait_for_all(time: Duration) {
   _ = was_returned.wait_until(time, () => Readers.are_all_back())
+}
+
+// Lets the pipes be read between two busy rounds. A mere yield would give each just what it holds,
+// and slow its writer to a crawl, so it sleeps a little if any is flowing.
+pub fn give_way() {
+  _ = tasks.sleep(if Readers.were_flowing() { pipes_share } else { 0s })
 }

@@ -1,6 +1,5 @@
 // Shows the lines that are added to one open file.
 import io
-import tasks
 import ./bookmark { Bookmark, Change }
 import ./feed { Feed }
 import ./lines { finished_part, unfinished_part }
@@ -195,7 +194,6 @@ pub fn Tail.catch_up(
         }
 
         if size < buffer.size { return :idle }
-        _ = tasks.sleep(0s)  // A pipe that's left full for a whole turn holds up its writer.
       }
       :changed(change) => {
         spec duty = Duty {
