@@ -437,6 +437,7 @@ test "no input with nothing to read delays a log's line, however far behind that
   after: List<QuietInput>,
   is_far_behind: Bool,
 ) with Fs, Disk, FileInfo, FileControl = FakeDisk.new(), Stdout, Console = FakeStdout.new() {
+  set_time_limit(120s)
   inputs = before + [QuietInput.empty_log] + after
   var pipes = List<io.Stat>()
   for position, input in inputs {

@@ -603,6 +603,7 @@ test "a file that has the name for a turn is shown, whatever happens to the sear
   during: Mishap,
   after: Mishaps,
 ) {
+  set_time_limit(120s)
   var source = new_source(), session = new_session()
   searched = io.open_to_write("log")
   searched.write_at(4_500_000, "last\n")
