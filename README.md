@@ -70,6 +70,8 @@ if a write finds that the output's reader has gone. NOTES.md has the finer rules
 - A log that's empty when it's rotated away isn't followed as the old file.
 - A file that comes and goes while the command is more than one file behind is missed, with no
   message. Two rotations while the reader pauses can do that, or three during a long search.
+- A file that takes a log's name during the search for its last lines waits for as long as the
+  searched file keeps shrinking or changing.
 - A removed log stays open until another file takes its name, so its disk space isn't freed.
 - `logtail log*` repeats a log at each rotation, since `log.1` then names what `log` did.
 - `logtail < log` has no name to watch, so it goes silent at a rotation.
