@@ -32,6 +32,19 @@ test "it shows ten lines, or as many as are asked for" with scenarios {
   })
 }
 
+test "twelve lines give the last ten" with scenarios {
+  with_files([("log", numbered(1, 12))], () => {
+    expect run_once("log") == CommandResult { stdout: numbered(3, 12) }
+  })
+}
+
+test "the last -n counts, and only LF ends a line" with scenarios {
+  with_files([], () => {
+    expect run_command("-n 5 --lines=2", input: "a\r\nb\rc\r\n\r\n")
+      == CommandResult { stdout: "b\rc\r\n\r\n" }
+  })
+}
+
 test "a file and a pipe both match the model" (symbols: List<Symbol>, count: SmallCount)
     with scenarios {
   log = model.bytes_of(symbols)
@@ -77,6 +90,15 @@ test "each input's lines are under its name, and never joined to another's" with
   })
 }
 
+test "a file that's named twice gets two headers" with scenarios {
+  with_files([("a.log", "1\nhalf"), ("empty.log", "")], () => {
+    expect run_once("-n 1 a.log a.log empty.log -", input: "p1\np2\n") == CommandResult {
+      stdout: "==> a.log <==\nhalf\n\n==> a.log <==\nhalf\n\n==> empty.log <==\n"
+        + "\n==> standard input <==\np2\n",
+    }
+  })
+}
+
 test "an input that can't be read is reported, and the rest are shown" with scenarios {
   with_files([("a", "1\n"), ("folder/b", "")], () => {
     expect run_once("missing folder a") == CommandResult {
@@ -103,9 +125,18 @@ test "a wrong command line exits with 2" with scenarios {
   })
 }
 
+test "standard input can't be named twice" with scenarios {
+  with_files([], () => {
+    refusal = run_command("- -", input: "a\n")
+    expect refusal is CommandResult { exit_code: 2, stdout: "", .. }
+    expect refusal.stderr.contains("once")
+  })
+}
+
 test "a count for -n that begins with + is a wrong command line" with scenarios {
   (arguments, count) = each(
     ("--no-follow -n +2 log", "+2"),
+    ("--no-follow -n +2 -n 3 log", "+2"),
     ("--lines=+1", "+1"),
     ("--tag a.log b.log -n+300", "+300"),
     ("--lines +0 -", "+0"),
@@ -322,6 +353,16 @@ test "a file that becomes readable shows only its last lines" with scenarios {
 
 test "it exits once there's nothing left to follow" with scenarios {
   with_files([("folder/a", "")], () => { expect run_command("folder").exit_code == 1 })
+}
+
+test "a pipe beside a folder is shown under its header, and the command fails" with scenarios {
+  with_files([("logs/a.log", "a\n")], () => {
+    expect run_command("-n 2 -B 1 logs -", input: "1\n2\n3\n4") == CommandResult {
+      exit_code: 1,
+      stdout: "==> standard input <==\n2\n3\n4",
+      stderr: "logtail: logs: it's a folder\n",
+    }
+  })
 }
 
 test "files are followed while a pipe is still open" with scenarios {
@@ -657,6 +698,13 @@ test "each file has its own context, and a header even if nothing is picked" wit
   })
 }
 
+test "-n 0 shows only the headers, even if lines are picked" with scenarios {
+  with_files([("a.log", "x\nERR 1\ny")], () => {
+    expect run_once("-n 0 --match ERR -B 1 -A 1 a.log -", input: "ERR 2\n")
+      == CommandResult { stdout: "==> a.log <==\n\n==> standard input <==\n" }
+  })
+}
+
 test "a text that's empty or has a newline is a wrong command line, as is a bad K" with scenarios {
   options = each("--match ''", "--exclude ''", "--match 'a\n'", "--exclude 'a\nb'", "-A -1", "-B x")
   with_files([("log", "a\nb\n")], () => {
@@ -759,6 +807,20 @@ test "inputs whose names end alike get different tags" with scenarios {
         stdout: "web/a.log: 1\napi/a.log: 2\nl/standard input: 3\nstandard input: 4\n",
       }
   })
+}
+
+test "a missing file counts when tags are chosen" with scenarios {
+  with_files(
+    [("app.log", "1\n"), ("logs/app.log", "2\n"), ("eu/web/a.log", "3\n"), ("us/db/a.log", "4\n")],
+    () => {
+      expect run_once("--tag app.log logs/app.log eu/web/a.log us/web/a.log us/db/a.log")
+        == CommandResult {
+          exit_code: 1,
+          stdout: "app.log: 1\nlogs/app.log: 2\neu/web/a.log: 3\ndb/a.log: 4\n",
+          stderr: "logtail: us/web/a.log: no such file or folder\n",
+        }
+    },
+  )
 }
 
 test "a name's bytes that aren't UTF-8 are written as in messages" with scenarios {
