@@ -9,7 +9,7 @@ import ./filter { Filter }
 import ./lines { LineCount }
 import ./output { Label, Printer }
 import ./picker { Picking }
-import ./readers { Loan, Readers }
+import ./readers
 import ./source { Session, Source }
 import ./tags
 import ./tail { Activity }
@@ -128,35 +128,23 @@ fn take_round(edit sources: [Source], edit session: Session) -> Activity {
   activity
 }
 
-fn lend_pipes(edit sources: [Source]) {
-  for position in 0..sources.size {
-    if sources[position].lend_pipe() is some(pipe) { Readers.lend(Loan { position, pipe }) }
-  }
-}
-
-fn return_pipes(edit sources: [Source], take loans: List<Loan>) {
-  for loan in take loans {
-    sources[loan.position].take_back(take loan.pipe, loan.failure)
-  }
-}
-
 fn take_rounds(edit sources: [Source], edit session: Session) {
   // The first round only opens the inputs. A cancel waits for it, so that none is passed over.
   var activity = tasks.uncanceled(forever, () => take_round(edit sources, edit session))
-  lend_pipes(edit sources)
+  readers.lend_pipes(edit sources)
   readers.wait_for_all(pipes_head_start)  // Those that end at once keep their places in the order.
   while not must_stop() and not sources.all(source => source.is_done()) {
     if activity is :idle { readers.wait_for_one(poll_interval) } else { readers.give_way() }
-    return_pipes(edit sources, Readers.take_back())
+    readers.return_finished(edit sources)
     activity = take_round(edit sources, edit session)
-    lend_pipes(edit sources)
+    readers.lend_pipes(edit sources)
   }
 }
 
 // Runs until it's canceled or all the sources are done, which a followed file never is.
 fn follow(edit sources: [Source], edit session: Session) {
   tasks.cancel_when(() => take_rounds(edit sources, edit session), readers.run)
-  return_pipes(edit sources, Readers.take_all())
+  readers.return_all(edit sources)
   if tasks.is_canceled() { as_cleanup(() => stop(edit sources, edit session)) }
 }
 

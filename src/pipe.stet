@@ -1,6 +1,6 @@
 // Finds the last lines of input that can only be read forward.
 import io
-import system
+import system { FsError }
 import tasks
 import ./chain { Chain, ChunkSize, Drain }
 import ./lines { LineCount, is_unfinished, last_lines, lines_in }
@@ -9,7 +9,7 @@ import ./picker { Picking }
 import ./pipe_picker { PipePicker }
 
 // This is all that a pipe normally holds.
-const bytes_per_go = 64 * 1024
+const bytes_per_batch = 64 * 1024
 
 const last_wait = 25ms
 
@@ -19,6 +19,10 @@ pub type Pipe {
   chunk_size: ChunkSize,
   chain: Chain,
   picker: PipePicker?,  // If lines are picked, it gets the input in place of the chain.
+
+  // Why it can't be read any further. The task that finds this out leaves it here, for the pipe's
+  // source to report.
+  pub failure: FsError? = none,
 }
   claim is_lean(@chain, @count, @chunk_size)
 
@@ -60,27 +64,14 @@ pub fn Pipe.new(
   Pipe { input, count, chunk_size, chain: Chain(), picker }
 }
 
-// Reads for one go, or until its task is interrupted, and returns whether the input has ended.
-pub fn Pipe.read_on(edit self) -> Bool {
+// Reads about 64 KB, or less if its task is interrupted, and returns whether the input has ended.
+pub fn Pipe.read_one_batch(edit self) -> Bool {
   claim never uses files except [files.read]
   claim @count == old @count and @input.name == old @input.name
   claim io.Reader.fill called
 
-  // An interruption loses nothing, and it says that it has ended only after the last byte.
-  claim every contents: List<u8> {
-    if succeeds and io.holds(@input.name, contents) and (old self).fits(contents) {
-      @fits(contents) and (not result or @input.position() == contents.size)
-    }
-  }
-
-  @read_one_go() catch e {
-    if e.reason is not :busy | :canceled or not tasks.is_canceled() { fail e }
-    false
-  }
-}
-
-fn Pipe.read_one_go(edit self) -> Bool {
-  claim @count == old @count and @input.name == old @input.name
+  // An interruption or a failure loses nothing, and it says that it has ended only after the last
+  // byte.
   claim every contents: List<u8> {
     if io.holds(@input.name, contents) and (old self).fits(contents) {
       @fits(contents) and (fails or not result or @input.position() == contents.size)
@@ -88,11 +79,17 @@ fn Pipe.read_one_go(edit self) -> Bool {
   }
 
   start = @input.position()
-  while @input.fill(1) > 0 {
+  loop {
     invariant every contents: List<u8> {
       if io.holds(@input.name, contents) and (old self).fits(contents) { @fits(contents) }
     }
 
+    size = @input.fill(1) catch e {
+      if e.reason is :busy | :canceled and tasks.is_canceled() { return false }
+      fail e
+    }
+
+    if size == 0 { return true }
     prove every contents: List<u8> {
       if io.holds(@input.name, contents) and (old self).fits(contents) {
         contents[..@input.position() + @input.buffered().size]
@@ -103,18 +100,16 @@ fn Pipe.read_one_go(edit self) -> Bool {
     @take_in(@input.buffered().size)
 
     // Input that's always ready gives way too.
-    if @input.position() - start >= bytes_per_go or not tasks.yield_now() { return false }
+    if @input.position() - start >= bytes_per_batch or not tasks.yield_now() { return false }
   }
-
-  true
 }
 
 // Reads until the input ends or its task is interrupted, and returns whether it has ended. After
-// each full go, it calls `on_go` and lets other tasks run.
-pub fn Pipe.read_to_end(edit self, on_go: fn()) -> Bool {
-  while not @read_on() {
+// each full batch, it lets other tasks run and calls `on_batch`.
+pub fn Pipe.read_all_batches(edit self, on_batch: fn()) -> Bool {
+  while not @read_one_batch() {
     if tasks.sleep(0s) is not :woke { return false }
-    on_go()
+    on_batch()
   }
 
   true
@@ -123,7 +118,7 @@ pub fn Pipe.read_to_end(edit self, on_go: fn()) -> Bool {
 // At a signal, reads what has been sent, unless it's too late for that, and then the rest of an
 // unfinished line.
 pub fn Pipe.finish(edit self, until: MonotonicTime) {
-  if Clock.monotonic() < until and tasks.limit_waits(last_wait, () => @read_to_end(() => {})) {
+  if Clock.monotonic() < until and tasks.limit_waits(last_wait, () => @read_all_batches(() => {})) {
     return
   }
 

@@ -54,7 +54,7 @@ Flood is Stdin {
 test "input that's always ready gives way when its time is up" with Stdin = Flood {} {
   sim.set_max_delay(0ms)
   var pipe = Pipe(io.stdin(), 1, 8)
-  expect not tasks.limit_waits(25ms, () => pipe.read_on()) and Stdin.reads == 25
+  expect not tasks.limit_waits(25ms, () => pipe.read_one_batch()) and Stdin.reads == 25
 
   // It stops by itself, and doesn't count on one more read being refused.
   expect Stdin.read_into.calls.size == 25
@@ -63,6 +63,6 @@ test "input that's always ready gives way when its time is up" with Stdin = Floo
 test "and meanwhile lets other tasks run" with Stdin = Flood {} {
   sim.set_max_delay(0ms)
   var pipe = Pipe(io.stdin(), 1, 8)
-  expect not tasks.cancel_when(() => pipe.read_on(), () => { _ = tasks.sleep(5ms) })
+  expect not tasks.cancel_when(() => pipe.read_one_batch(), () => { _ = tasks.sleep(5ms) })
   expect Stdin.reads <= 7
 }

@@ -62,8 +62,7 @@ type State =
   | opened(OpenLog)  // Its last lines haven't been looked for yet.
   | searched(SearchedLog)
   | piped(Pipe)
-  | lent  // Another task is reading its pipe.
-  | broken(Pipe, FsError)
+  | lent  // Another task is reading its pipe, as readers.stet explains.
   | followed(Follower)
   | done
 
@@ -84,10 +83,10 @@ pub fn Source.take_turn(edit self, edit session: Session) -> Activity {
     :unopened(was_missing) => @open(was_missing, edit session)
     :opened(log) => @begin_reading(log, edit session)
     :searched(searched) => @search_on(searched, edit session.printer)
+    :piped(pipe) if pipe.failure is some(reason) => @give_up("{reason}", edit session)
     :piped(pipe) => @read_pipe(pipe, edit session.printer)
     :followed(follower) => return @follow(follower, edit session)
     :lent => State.lent
-    :broken(_, reason) => @give_up("{reason}", edit session)
     :done => return :idle
   } catch io.Error(e) {
     @give_up("{e.reason}", edit session)
@@ -103,50 +102,51 @@ pub fn Source.take_turn(edit self, edit session: Session) -> Activity {
   if @state is :unopened(_) | :lent { :idle } else { :busy }
 }
 
-// Hands over its pipe, if it has one, or else its next turn would wait for that to end.
+// Hands over its pipe, if it has one that can be read. Otherwise its turns would wait for that.
 pub fn Source.lend_pipe(edit self) -> Pipe? {
-  claim (result is not none) == (old @state is :piped(_))
+  claim (result is not none) == (old @state is :piped(kept) and kept.failure is none)
 
-  if @state is not :piped(_) { return none }
+  if not (@state is :piped(kept) and kept.failure is none) { return none }
   :piped(pipe) = replace(edit @state, :lent) else panic("it has a pipe")
   pipe
 }
 
-pub fn Source.take_back(edit self, take pipe: Pipe, failure: FsError?) {
+// Takes back the pipe that it lent. Its next turn shows the last lines, or reports the failure.
+pub fn Source.receive_pipe(edit self, take pipe: Pipe) {
   require @state is :lent
-  claim (@state is :broken(_, _)) == (failure is not none)
+  claim @state is :piped(kept) and kept.failure == old pipe.failure
 
-  @state = if failure is some(reason) { :broken(pipe, reason) } else { :piped(pipe) }
+  @state = :piped(pipe)
 }
 
 // At a signal, reads the last of its pipe, if it has one. This waits, so call it on all at once.
 pub fn Source.finish_pipe(edit self, until: MonotonicTime) {
-  // It's left broken just when the rest couldn't be read.
-  claim if old @state is :piped(_) { (@state is :broken(_, _)) == Pipe.finish failed _ }
+  // It's left with a failure just when the rest couldn't be read.
+  claim if old @state is :piped(before) and before.failure is none {
+    @state is :piped(after) and (after.failure is not none) == Pipe.finish failed _
+  }
 
-  var pipe = @lend_pipe() else return
-  var failure: FsError? = none
-  pipe.finish(until) catch e { failure = e.reason }
-  @take_back(pipe, failure)
+  if edit @state is :piped(pipe) and pipe.failure is none {
+    pipe.finish(until) catch e { pipe.failure = e.reason }
+  }
 }
 
 // Shows what's being held back, with the rest of a line that has only been read in part. If that's
 // long, it isn't done until a later turn.
 pub fn Source.stop(edit self, edit session: Session, is_last_turn: Bool) {
-  // It says that a pipe's last line may be cut short just when that's broken.
-  claim if succeeds and old @state is :piped(_) | :broken(_, _) {
-    Source.show_piped called and Feed.report_cut called == (old @state is :broken(_, _))
+  // It says that a pipe's last line may be cut short just when that has failed.
+  claim if succeeds and old @state is :piped(pipe) {
+    Source.show_piped called and Feed.report_cut called == (pipe.failure is not none)
   }
 
   match take replace(edit @state, :done) {
-    :piped(pipe) => @show_piped(pipe, edit session.printer)
-    :broken(pipe, reason) => {
-      @feed.report_cut("{reason}", edit session.printer)
+    :piped(pipe) => {
+      if pipe.failure is some(reason) { @feed.report_cut("{reason}", edit session.printer) }
       @show_piped(pipe, edit session.printer)
     }
     :followed(follower) => @stop_following(follower, edit session, is_last_turn)
     :opened(_) | :searched(_) => session.printer.notify(@feed.label, stopped_early)
-    :lent => panic("a pipe has to be taken back before it's stopped")
+    :lent => panic("a pipe has to be returned before it's stopped")
     :unopened(_) | :done => {}
   }
 }
@@ -338,7 +338,7 @@ fn Source.read_pipe(edit self, take pipe: Pipe, edit printer: Printer) -> State 
     }
   }
 
-  if not pipe.read_on() { return :piped(pipe) }
+  if not pipe.read_one_batch() { return :piped(pipe) }
   @show_piped(pipe, edit printer)
   :done
 }

@@ -352,8 +352,8 @@ test "input from a disk is lent out, and read to its end, however slow its reads
   } {
     while source.state is :unopened(_) | :opened(_) { _ = source.take_turn(edit session) }
     var pipe = source.lend_pipe() else panic("its turns would wait for its reads")
-    expect source.take_turn(edit session) is :idle and pipe.read_to_end(() => {})
-    source.take_back(pipe, none)
+    expect source.take_turn(edit session) is :idle and pipe.read_all_batches(() => {})
+    source.receive_pipe(pipe)
     _ = source.take_turn(edit session)
   }
 
