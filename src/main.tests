@@ -5,6 +5,8 @@ import system { FakeDisk, FakeLog, FakeStdin, FakeStdout, FsError }
 import unix { SignalKind }
 import server/scenarios { CommandResult, HostProcess, main_host, wait, run_command, start_command }
 import ./faults { DiskWithPipes }
+import ./inputs { Input }
+import ./output { Label }
 import ./model { SmallCount, Symbol }
 
 fn with_files(files: [(Str, [u8])], scene: fn()) {
@@ -572,7 +574,7 @@ test "a pipe that fails shows only its error"
   failure = each(FsError.other, FsError.busy)
   Stdin.read_into.answer_next(:failed(failure))
   var session = Session(1, follows: true, printer: Printer(has_headers: false))
-  var sources = sources_for([], are_tagged: false)
+  var sources = inputs.sources_for([Input.stdin()], is_tagged: false)
   follow(edit sources, edit session)
   expect session.has_failed and Stdout.out.is_empty()
   expect Log.lines == ["logtail: standard input: {failure}"]
