@@ -1,12 +1,11 @@
 // These tests run the real main on a simulated machine.
 import io
 import sim
-import system { FakeDisk, FakeLog, FakeStdin, FakeStdout, FsError }
+import system
+import tasks
 import unix { SignalKind }
 import server/scenarios { CommandResult, HostProcess, main_host, wait, run_command, start_command }
-import ./faults { DiskWithPipes }
-import ./inputs { Input }
-import ./output { Label }
+import ./logs { append, rewrite }
 import ./model { SmallCount, Symbol }
 
 fn with_files(files: [(Str, [u8])], scene: fn()) {
@@ -197,15 +196,6 @@ test "any other argument may begin with +" with scenarios {
 fn meanwhile(f: fn()) {
   main_host().run_function(f)
   wait(1s)
-}
-
-fn append(path: Path, bytes: [u8]) { io.open_to_write(path).add(bytes) }
-
-// Truncates the file in place, and writes it again.
-fn rewrite(path: Path, bytes: [u8]) {
-  file = io.open_to_write(path)
-  file.resize(0)
-  file.add(bytes)
 }
 
 fn start_following(arguments: Str) -> HostProcess {
@@ -426,158 +416,6 @@ test "a signal doesn't cut short a line that the log has finished" with scenario
     process.signal(:int)
     expect process.wait_for_exit(1m) == 130 and process.stdout() == "paid 1000\n"
   })
-}
-
-// Follows the files "0", "1" and "2" for this long, outside a scenario, so that calls can be
-// counted.
-fn follow_for(time: Duration, after_opening: fn()) {
-  sim.set_max_delay(0ms)  // Reads take no time, so all that passes is sleep.
-  var session = Session(0, follows: true, printer: Printer(has_headers: false))
-  var sources = List.filled_by(3, position => {
-    Source(Label { position, name: "{position}" }, "./{position}")
-  })
-
-  for position in 0..3 { append("./{position}", "") }
-  while take_round(edit sources, edit session) is :busy {}
-  after_opening()
-  tasks.limit_waits(time, () => follow(edit sources, edit session))
-}
-
-test "quiet logs are checked every 100 ms" with Fs, Disk, FileInfo, FileControl = FakeDisk.new() {
-  var reads_before = 0
-  follow_for(950ms, () => { reads_before = Disk.read_at_yielding.calls.size })
-  expect Disk.read_at_yielding.calls.size - reads_before == 3 * 10
-}
-
-test "there's no sleep while any one log is behind"
-    with Fs, Disk, FileInfo, FileControl = FakeDisk.new(), Stdout, Console = FakeStdout.new() {
-  backlog = "{"x".repeat(999)}\n".repeat(5000)  // It's more than one turn reads.
-  follow_for(50ms, () => append("./{each(0..3)}", backlog))
-  expect Stdout.out.size == backlog.size
-}
-
-// Follows the inputs "0", "1" and so on, with tags, while `scene` runs. Its end stands for a
-// signal.
-fn follow_during(count: Size, disk: DiskWithPipes, scene: concurrent fn()) {
-  sim.set_max_delay(0ms)
-  var session = Session(1, follows: true, printer: Printer(has_headers: false))
-  var sources = List.filled_by(count, position => {
-    Source(Label { position, name: "{position}", tag: "{position}" }, "./{position}")
-  })
-
-  tasks.cancel_when(() => with Disk = disk { follow(edit sources, edit session) }, scene)
-}
-
-fn make_pipe(position: Int, sent: Str) -> io.Stat {
-  append("./{position}", sent)
-  io.stat("./{position}") else panic("it has just been made")
-}
-
-type QuietInput = silent_pipe | pipe_with_a_line | pipe_mid_line | empty_log | missing_log
-
-test "no input with nothing to read delays a log's line, however far behind that is" (
-  before: List<QuietInput>,
-  after: List<QuietInput>,
-  is_far_behind: Bool,
-) with Fs, Disk, FileInfo, FileControl = FakeDisk.new(), Stdout, Console = FakeStdout.new() {
-  set_time_limit(120s)
-  inputs = before + [QuietInput.empty_log] + after
-  var pipes = List<io.Stat>()
-  for position, input in inputs {
-    match input {
-      :silent_pipe => pipes.push(make_pipe(position, ""))
-      :pipe_with_a_line => pipes.push(make_pipe(position, "up\n"))
-      :pipe_mid_line => pipes.push(make_pipe(position, "up\nhal"))
-      :empty_log => append("./{position}", "")
-      :missing_log => {}
-    }
-  }
-
-  follow_during(inputs.size, DiskWithPipes { pipes }, () => {
-    _ = tasks.sleep(150ms)
-    log = io.open_to_write("./{before.size}") catch e { panic("{e}") }
-    log.write_at(if is_far_behind { 5_000_000 } else { 0 }, "new\n") catch e { panic("{e}") }
-    _ = tasks.sleep(100ms)
-    expect Stdout.out == "{before.size}: new\n".bytes
-  })
-}
-
-// What an input is doing at the signal. The last two get their bytes just before it, and
-// `in_endless_line` gets more than can be read in a second.
-type Doing = open_pipe | holding | being_searched | late_pipe | in_endless_line
-type Doings = List<Doing> where it.size <= 8
-type SignalMs = Int where 0 <= it <= 600
-
-fn write_late(position: Int, doing: Doing) {
-  match doing {
-    :late_pipe => append("./{position}", "{"line\n".repeat(10_000)}held")
-    :in_endless_line => io.open_to_write("./{position}").resize(11_000_000)
-    :open_pipe | :holding | :being_searched => {}
-  } catch e {
-    panic("the fake disk failed: {e}")
-  }
-}
-
-test "whenever a signal comes, all that's held back is shown within its second" (
-  doings: Doings,
-  crowd: Doing?,
-  signal_ms: SignalMs,
-)
-    with Fs, Disk, FileInfo, FileControl = FakeDisk.new(),
-      Stdout, Console = FakeStdout.new(),
-      Log = FakeLog.new() {
-  set_time_limit(120s)
-  var inputs = copy doings, pipes = List<io.Stat>()
-  if crowd is some(doing) {
-    inputs.grow_by(if doing is :open_pipe | :holding { 50 } else { 6 }, doing)
-  }
-
-  for position, doing in inputs {
-    match doing {
-      :open_pipe => pipes.push(make_pipe(position, "held"))
-      :late_pipe => pipes.push(make_pipe(position, ""))
-      :being_searched => io.open_to_write("./{position}").resize(7_000_000)
-      :holding | :in_endless_line => append("./{position}", "whole\nheld")
-    }
-  }
-
-  signal_at = Clock.monotonic() + Duration.from_ms(signal_ms)
-  follow_during(inputs.size, DiskWithPipes { pipes, time_per_mb: 100ms }, () => {
-    _ = tasks.sleep(signal_at - Clock.monotonic())
-    for position, doing in inputs { write_late(position, doing) }
-  })
-
-  expect Clock.monotonic() - signal_at < 1s
-  shown = Set.of(Stdout.out.split('\n').map(line => copy line.first_items(10).trim_chars("\0")))
-  for position, doing in inputs {
-    was_stopped = Log.lines.has("logtail: {position}: stopped before its last lines were found")
-    has_held_line = shown.has("{position}: held")
-    match doing {
-      :open_pipe | :late_pipe => expect has_held_line and not was_stopped
-      :being_searched => expect was_stopped
-      :holding | :in_endless_line => expect has_held_line != was_stopped
-    }
-
-    if doing is :in_endless_line and has_held_line {
-      expect Log.lines.any(
-        line => line.starts_with("logtail: {position}: ") and line.ends_with("cut short")
-      )
-    }
-  }
-}
-
-test "a pipe that fails shows only its error"
-    with Fs, Disk, FileInfo, FileControl = FakeDisk.new(),
-      Stdin = FakeStdin.new("1\n"),
-      Stdout, Console = FakeStdout.new(),
-      Log = FakeLog.new() {
-  failure = each(FsError.other, FsError.busy)
-  Stdin.read_into.answer_next(:failed(failure))
-  var session = Session(1, follows: true, printer: Printer(has_headers: false))
-  var sources = inputs.sources_for([Input.stdin()], is_tagged: false)
-  follow(edit sources, edit session)
-  expect session.has_failed and Stdout.out.is_empty()
-  expect Log.lines == ["logtail: standard input: {failure}"]
 }
 
 type Name = a | b
