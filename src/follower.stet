@@ -5,7 +5,7 @@ import ./bookmark { Bookmark }
 import ./feed { Feed }
 import ./old_file { OldFile }
 import ./output { Label, Printer }
-import ./tail { Activity, OpenLog, Tail }
+import ./tail { Activity, OpenLog, Stopping, Tail }
 
 pub type Follower {
   path: Path?,  // none for standard input
@@ -102,7 +102,7 @@ pub fn Follower.take_turn(
   if @old_file is some(old_file) and old_file.is_same_file(successor) {
     @move_back(edit feed, edit printer)
   } else if activity is :idle
-      and @follow_old_file(edit printer, edit buffer, is_last_turn: true) is :idle {
+      and @follow_old_file(edit printer, edit buffer, closes_at_end: true) is :idle {
     @move_to(successor, failure, edit feed, edit printer)
   } else {
     @successor = successor
@@ -133,28 +133,29 @@ fn Follower.catch_up(
   @current.catch_up(edit feed, edit printer, edit buffer)
 }
 
-// Shows what has been added to the old file. If it's at its end, its last turn closes it.
+// Shows what has been added to the old file. With `closes_at_end`, it's closed as soon as it has
+// been read to its end, and not only once it has been quiet for long enough.
 pub fn Follower.follow_old_file(
   edit self,
   edit printer: Printer,
   edit buffer: [u8],
-  is_last_turn: Bool = false,
+  closes_at_end: Bool = false,
 ) -> Activity {
   claim never uses Stdout except [OldFile.read_on, OldFile.close]
   claim if succeeds { OldFile.read_on.calls.size == Int(old @old_file is not none) }
   claim if succeeds { (result is :busy) == OldFile.read_on returned :behind }
 
-  // It's closed, with its held line shown, just when it's over or has ended its last turn.
+  // It's closed, with its held line shown, just when it's over or was to be closed at its end.
   claim if succeeds and old @old_file is not none {
     OldFile.close called == (@old_file is none)
       and OldFile.close called
         == (OldFile.read_on returned :over
-          or (is_last_turn and OldFile.read_on returned :caught_up))
+          or (closes_at_end and OldFile.read_on returned :caught_up))
   }
 
   var old_file = @old_file.take() else return :idle
   progress = old_file.read_on(edit printer, edit buffer)
-  if progress is :over or (progress is :caught_up and is_last_turn) {
+  if progress is :over or (progress is :caught_up and closes_at_end) {
     old_file.close(edit printer)
   } else {
     @old_file = old_file
@@ -163,20 +164,22 @@ pub fn Follower.follow_old_file(
   if progress is :behind { :busy } else { :idle }
 }
 
-// Shows the held lines at a signal, the old file's first. Returns false if it needs another turn.
+// Shows the held lines at a signal, the old file's first.
 pub fn Follower.stop(
   edit self,
   edit feed: Feed,
   edit printer: Printer,
   edit buffer: [u8],
-  is_last_turn: Bool,
-) -> Bool {
+  is_out_of_time: Bool,
+) -> Stopping {
   if edit @old_file is some(old_file) {
-    if not old_file.stop(edit printer, edit buffer, is_last_turn) { return false }
+    if old_file.stop(edit printer, edit buffer, is_out_of_time) is :needs_turn {
+      return :needs_turn
+    }
   }
 
   @old_file = none
-  @current.stop(edit feed, edit printer, edit buffer, is_last_turn)
+  @current.stop(edit feed, edit printer, edit buffer, is_out_of_time)
 }
 
 // `failure` is why the current file couldn't be read to its end, if it couldn't.

@@ -153,7 +153,7 @@ fn check_steps(steps: [Step], request: Request = Request {}, tag: Text? = none) 
     expect Disk.open_count() == expected.files.count(file => file.is_followed)
   }
 
-  source.stop(edit session, is_last_turn: false)
+  expect source.stop(edit session, is_out_of_time: false) is :stopped
   expected.show_held(:older)
   expected.show_held(:newest)
   expect Stdout.out == expected.stdout_with(tag) and Log.lines == expected.stderr

@@ -3,7 +3,7 @@ import io
 import system { FsError }
 import ./feed { Feed }
 import ./output { Printer }
-import ./tail { OpenLog, Tail }
+import ./tail { OpenLog, Stopping, Tail }
 
 const quiet_time = 30s
 
@@ -81,7 +81,7 @@ pub fn OldFile.stop(
   edit self,
   edit printer: Printer,
   edit buffer: [u8],
-  is_last_turn: Bool,
-) -> Bool {
-  @tail.stop(edit @feed, edit printer, edit buffer, is_last_turn)
+  is_out_of_time: Bool,
+) -> Stopping {
+  @tail.stop(edit @feed, edit printer, edit buffer, is_out_of_time)
 }

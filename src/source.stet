@@ -10,7 +10,7 @@ import ./output { Label, Printer }
 import ./padding { unpadded }
 import ./picker { Picker, Picking }
 import ./pipe { Pipe }
-import ./tail { Activity, OpenLog }
+import ./tail { Activity, OpenLog, Stopping }
 
 const chunk_size = 64 * 1024
 const buffer_size = 128 * 1024
@@ -131,12 +131,18 @@ pub fn Source.finish_pipe(edit self, until: MonotonicTime) {
   }
 }
 
-// Shows what's being held back, with the rest of a line that has only been read in part. If that's
-// long, it isn't done until a later turn.
-pub fn Source.stop(edit self, edit session: Session, is_last_turn: Bool) {
+// Shows what's being held back, with the rest of a line that has only been read in part.
+pub fn Source.stop(edit self, edit session: Session, is_out_of_time: Bool) -> Stopping {
+  claim if succeeds { (result is :stopped) == @is_done() }
+
   // It says that a pipe's last line may be cut short just when that has failed.
   claim if succeeds and old @state is :piped(pipe) {
     Source.show_piped called and Feed.report_cut called == (pipe.failure is not none)
+  }
+
+  if edit @state is :followed(follower) {
+    progress = follower.stop(edit @feed, edit session.printer, edit session.buffer, is_out_of_time)
+    if progress is :needs_turn { return :needs_turn }
   }
 
   match take replace(edit @state, :done) {
@@ -144,11 +150,12 @@ pub fn Source.stop(edit self, edit session: Session, is_last_turn: Bool) {
       if pipe.failure is some(reason) { @feed.report_cut("{reason}", edit session.printer) }
       @show_piped(pipe, edit session.printer)
     }
-    :followed(follower) => @stop_following(follower, edit session, is_last_turn)
     :opened(_) | :searched(_) => session.printer.notify(@feed.label, stopped_early)
     :lent => panic("a pipe has to be returned before it's stopped")
-    :unopened(_) | :done => {}
+    :unopened(_) | :followed(_) | :done => {}
   }
+
+  :stopped
 }
 
 // Once the file is followed, its Follower does this.
@@ -372,7 +379,7 @@ fn Source.follow(edit self, take follower: Follower, edit session: Session) -> A
     Follower.take_turn.calls.size == 1 and @state is :followed(_)
   }
 
-  claim before Follower.take_turn { Follower.follow_old_file(is_last_turn: false) returned _ }
+  claim before Follower.take_turn { Follower.follow_old_file(closes_at_end: false) returned _ }
 
   // The old file goes first, since its lines are likely to be the older ones.
   old_activity = follower.follow_old_file(edit session.printer, edit session.buffer)
@@ -389,17 +396,6 @@ fn Source.follow(edit self, take follower: Follower, edit session: Session) -> A
   @delay = none
   @state = :followed(follower)
   if old_activity is :busy { :busy } else { activity }
-}
-
-fn Source.stop_following(
-  edit self,
-  take follower: Follower,
-  edit session: Session,
-  is_last_turn: Bool,
-) {
-  if not follower.stop(edit @feed, edit session.printer, edit session.buffer, is_last_turn) {
-    @state = :followed(follower)
-  }
 }
 
 fn Source.report_delay(edit self, reason: FsError, edit printer: Printer) {

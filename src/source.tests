@@ -21,7 +21,7 @@ fn read_for_a_while(edit source: Source, edit session: Session) {
 
 fn stop(edit source: Source, edit session: Session) {
   source.finish_pipe(until: Clock.monotonic() + 1s)
-  while not source.is_done() { source.stop(edit session, is_last_turn: false) }
+  while source.stop(edit session, is_out_of_time: false) is :needs_turn {}
 }
 
 fn new_source() -> Source { Source(Label { position: 0, name: "log" }, "log") }
@@ -432,7 +432,7 @@ test "a pipe that's stopped too late to read on still gets the rest of its line"
   read_for_a_while(edit source, edit session)
   Stdin.input = copy "00\nlater\n".bytes
   source.finish_pipe(until: Clock.monotonic())
-  source.stop(edit session, is_last_turn: true)
+  expect source.stop(edit session, is_out_of_time: true) is :stopped
   expect Stdout.out == "paid 1000\n".bytes and Log.lines.is_empty()
 }
 

@@ -2,6 +2,7 @@
 import sockets
 import tasks
 import ./source { Session, Source }
+import ./tail { Stopping }
 
 const grace = 1s  // After this long, a signal ends the program wherever it is.
 
@@ -22,9 +23,13 @@ pub fn stop_all(edit sources: [Source], edit session: Session) {
   tasks.each(edit sources, (_, source) => source.finish_pipe(until: began + time_for_pipes))
 
   // They stop in turns, so that a line with a long way to go costs no other input its own.
-  while not sources.all(source => source.is_done()) {
-    is_last_turn = Clock.monotonic() - began >= time_for_long_lines
-    for edit source in sources { source.stop(edit session, is_last_turn) }
+  var progress = Stopping.needs_turn
+  while progress is :needs_turn {
+    is_out_of_time = Clock.monotonic() - began >= time_for_long_lines
+    progress = :stopped
+    for edit source in sources {
+      if source.stop(edit session, is_out_of_time) is :needs_turn { progress = :needs_turn }
+    }
   }
 
   session.printer.end_line()

@@ -13,6 +13,9 @@ const reads_per_turn = 32
 // Whether a source wants its next turn at once.
 pub type Activity = busy | idle
 
+// How far a turn at stopping has got, after a signal. A long line can take several turns to read.
+pub type Stopping = stopped | needs_turn
+
 // On a network disk, an open file can go stale, and then can't say which file it is. So this keeps
 // the Stat that it was opened with.
 pub data OpenLog { file: io.File, stat: io.Stat }
@@ -22,18 +25,18 @@ pub fn OpenLog.of(take file: io.File) -> OpenLog { OpenLog { stat: file.stat(), 
 // An open file, and how far it has been read.
 pub data Tail { log: OpenLog, bookmark: Bookmark }
 
-// Shows the held line at a signal, with its rest if that has only been read in part. Returns false
-// if that needs another turn.
+// Shows the held line at a signal, with its rest if that has only been read in part. Once it's out
+// of time, it shows the line as it stands.
 pub fn Tail.stop(
   edit self,
   edit feed: Feed,
   edit printer: Printer,
   edit buffer: [u8],
-  is_last_turn: Bool,
-) -> Bool {
-  // The line is either shown or still held, and a last turn leaves none held.
-  claim if succeeds and result { feed.held.bytes.is_empty() and Feed.flush called }
-  claim if succeeds and is_last_turn { result }
+  is_out_of_time: Bool,
+) -> Stopping {
+  // The line is either shown or still held, and none is left held once it's out of time.
+  claim if succeeds and result is :stopped { feed.held.bytes.is_empty() and Feed.flush called }
+  claim if succeeds and is_out_of_time { result is :stopped }
 
   has_more = @read_more_of_line(edit feed, edit printer, edit buffer) catch e {
     match e {
@@ -45,10 +48,10 @@ pub fn Tail.stop(
     false
   }
 
-  if has_more and not is_last_turn { return false }
+  if has_more and not is_out_of_time { return :needs_turn }
   if has_more { feed.report_cut("there's no time to read on", edit printer) }
   feed.flush(edit printer)
-  true
+  :stopped
 }
 
 // Reads on in the held line, since a read can end anywhere, and returns whether the file may have
