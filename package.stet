@@ -5,3 +5,4 @@ limits src/main.stet
   may read args, /dev/stdin, /dev/stdout
   only src/output may use io.write_stdout
   only src/feed may use src/output.Printer.show
+  only src/feed may use src/output.Printer.begin_opening

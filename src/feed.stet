@@ -39,7 +39,7 @@ pub fn Feed.for_successor(self) -> Feed {
   Feed { label: @label, held: HeldLine(), picker: Picker(@picker.picking) }
 }
 
-// Shows an input's opening lines. Unless they're tagged, its name comes first, even if it has none.
+// Shows an input's opening lines, after any header.
 pub fn Feed.open(edit self, take last_lines: Drain, edit printer: Printer) {
   require @held.bytes.is_empty() and @picker.picking.is_plain()
   spec opening = (old last_lines).bytes()
@@ -59,7 +59,7 @@ pub fn Feed.open(edit self, take last_lines: Drain, edit printer: Printer) {
     output.output_of_join(old printer, @label, finished_part(unpadded(opening)), @held.bytes)
   }
 
-  if @label.tag is none { printer.show(@label, []) }
+  printer.begin_opening(@label)
   spec var given: [u8] = []
   while last_lines.next() is some(piece) {
     invariant given + last_lines.bytes() == opening and @label == old @label

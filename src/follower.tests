@@ -3,6 +3,7 @@ import sim
 import system { FakeDisk, FakeLog, FakeStdout }
 import tasks
 import ./model { Request, Symbol }
+import ./output { Mark }
 import ./requests { picking_for }
 import ./source { Session, Source }
 
@@ -41,8 +42,8 @@ data Expected {
   stderr: List<Text> = [],
 }
 
-fn Expected.stdout_with(self, tag: Text?) -> List<u8> {
-  if tag is some(text) { model.tagged(text, @stdout) } else { @stdout }
+fn Expected.stdout_with(self, mark: Mark) -> List<u8> {
+  if mark is :tag(tag) { model.tagged(tag, @stdout) } else { @stdout }
 }
 
 fn Expected.end_line(edit self) {
@@ -138,25 +139,24 @@ fn settle(edit source: Source, edit session: Session) {
   while source.take_turn(edit session) is :busy {}
 }
 
-fn check_steps(steps: [Step], request: Request = Request {}, tag: Text? = none) {
+fn check_steps(steps: [Step], request: Request = Request {}, mark: Mark = :bare) {
   sim.set_max_delay(0ms)  // Time passes only in the pauses.
   for age in Age.all { _ = open(age) }
-  var source = Source(Label { position: 0, name: "log", tag }, path_of(:newest))
-  printer = Printer(has_headers: false)
-  var session = Session(0, follows: true, printer: printer, picking: picking_for(request))
+  var source = Source(Label { position: 0, name: "log", mark }, path_of(:newest))
+  var session = Session(0, follows: true, picking: picking_for(request))
   var expected = Expected { request }
   settle(edit source, edit session)
   for step in steps {
     expected.take_step(step)
     settle(edit source, edit session)
-    expect Stdout.out == expected.stdout_with(tag) and Log.lines == expected.stderr
+    expect Stdout.out == expected.stdout_with(mark) and Log.lines == expected.stderr
     expect Disk.open_count() == expected.files.count(file => file.is_followed)
   }
 
   expect source.stop(edit session, is_out_of_time: false) is :stopped
   expected.show_held(:older)
   expected.show_held(:newest)
-  expect Stdout.out == expected.stdout_with(tag) and Log.lines == expected.stderr
+  expect Stdout.out == expected.stdout_with(mark) and Log.lines == expected.stderr
 }
 
 test "every line that's added to a followed file is shown, old or new" (steps: List<Step>) {
@@ -174,7 +174,7 @@ test "with a tag, the same lines each get it once, old or new" (
   steps: List<Step>,
   request: Request?,
 ) {
-  check_steps(steps, request else Request {}, "tag")
+  check_steps(steps, request else Request {}, :tag("tag"))
 }
 
 test "an old file is closed 30 s after the move or its last byte, and no sooner" {

@@ -1,5 +1,5 @@
 // Gives each input on the command line its label, and a source to read it.
-import ./output { Label }
+import ./output { Label, Mark }
 import ./source { Source }
 import ./tags
 
@@ -11,17 +11,21 @@ pub data Input {
 pub fn Input.stdin() -> Input { Input { name: "standard input", path: none } }
 
 pub fn sources_for(inputs: [Input], is_tagged: Bool) -> List<Source> {
-  input_tags = tags_for(inputs, is_tagged)
+  marks = marks_for(inputs, is_tagged)
   var sources = List<Source>()
   for position, input in inputs {
-    label = Label { position, name: input.name, tag: input_tags[position] }
+    label = Label { position, name: input.name, mark: marks[position] }
     sources.push(Source(label, input.path))
   }
 
   sources
 }
 
-fn tags_for(inputs: [Input], is_tagged: Bool) -> List<Text?> {
-  if not is_tagged { return List.filled(inputs.size, none) }
-  tags.for_names(inputs.map(input => input.name)).map(tag => some(tag))
+// Decides whether the run has tags, headers or neither.
+fn marks_for(inputs: [Input], is_tagged: Bool) -> List<Mark> {
+  if is_tagged {
+    return tags.for_names(inputs.map(input => input.name)).map(tag => Mark.tag(tag))
+  }
+
+  List.filled(inputs.size, if inputs.size > 1 { Mark.header } else { Mark.bare })
 }

@@ -10,10 +10,9 @@ import ./source { Session }
 // Returns the exit code.
 fn run(command: Command) -> u8 {
   claim never uses files except [files.read]
-  claim never uses Stdout except [Printer.show, Printer.end_line]
+  claim never uses Stdout except [Printer.begin_opening, Printer.show, Printer.end_line]
 
-  printer = Printer(has_headers: command.inputs.size > 1)
-  var session = Session(command.count, command.follows, printer, command.picking)
+  var session = Session(command.count, command.follows, command.picking)
   var sources = inputs.sources_for(command.inputs, command.is_tagged)
   if command.follows {
     _ = rounds.follow_until_signal(edit sources, edit session)

@@ -7,22 +7,24 @@ import ./lines { is_unfinished, lines_of, prefixed }
 // Tags can make short lines many times their size, so they're written about this much at a time.
 const batch_size = 128 * 1024
 
+// How the output says which input a line came from. All the inputs of a run have the same kind.
+pub type Mark =
+  | bare       // It doesn't, since there's only one.
+  | header     // Its name comes before each run of its lines.
+  | tag(Text)  // This begins each of its lines.
+
 // Which input some lines came from. A file that's named twice is two inputs.
-pub data Label {
-  position: Int,
-  name: Text,
-  tag: Text? = none,  // what each of its lines is marked with
-}
+pub data Label { position: Int, name: Text, mark: Mark = :bare }
 
 // These lines of the input, with its tag if it has one.
 pub spec fn Label.marked(self, bytes: [u8]) -> [u8] {
   opaque
-  if @tag is some(tag) { prefixed(tag.bytes + ": ".bytes, bytes) } else { bytes }
+  if @mark is :tag(tag) { prefixed(tag.bytes + ": ".bytes, bytes) } else { bytes }
 }
 
 // No line is lost, split or moved by a tag, and each gets it once, at its start.
 pub proof fn each_line_has_one_tag(label: Label, tag: Text, bytes: [u8]) {
-  require label.tag == tag and not tag.bytes.has('\n')
+  require label.mark == :tag(tag) and not tag.bytes.has('\n')
   claim lines_of(label.marked(bytes)) == lines_of(bytes).map(line => tag.bytes + ": ".bytes + line)
 }
 
@@ -30,7 +32,6 @@ pub proof fn each_line_has_one_tag(label: Label, tag: Text, bytes: [u8]) {
 pub data OutputLost { cause: io.Error }
 
 pub type Printer {
-  has_headers: Bool,
   current: Int? = none,                    // the position of the input that was shown last
   pub readonly is_mid_line: Bool = false,  // the output so far ends with an unfinished line
 }
@@ -38,7 +39,7 @@ pub type Printer {
 // All that may go between the output so far and the lines of this input.
 pub spec fn Printer.gap_before(self, label: Label) -> [u8] {
   line_end = if @is_mid_line { "\n".bytes } else { [] }
-  if label.tag is not none or not @has_headers or @current == label.position { return line_end }
+  if label.mark is not :header or @current == label.position { return line_end }
   line_end + (if @current is none { [] } else { "\n".bytes }) + header(label.name).bytes
 }
 
@@ -51,15 +52,15 @@ pub spec fn Printer.after(self, label: Label, bytes: [u8]) -> Printer {
   if bytes.size == 0 { self } else { @showing(label, is_unfinished(bytes)) }
 }
 
-// The same for an opening. Without a tag, that gets any header even if it has no lines.
+// The same for an opening. That gets any header even if it has no lines.
 pub spec fn Printer.opening_for(self, label: Label, bytes: [u8]) -> [u8] {
   opaque
-  if label.tag is none { @gap_before(label) + bytes } else { @output_for(label, bytes) }
+  if label.mark is :header { @gap_before(label) + bytes } else { @output_for(label, bytes) }
 }
 
 pub spec fn Printer.after_opening(self, label: Label, bytes: [u8]) -> Printer {
   opaque
-  if label.tag is none { @showing(label, is_unfinished(bytes)) } else { @after(label, bytes) }
+  if label.mark is :header { @showing(label, is_unfinished(bytes)) } else { @after(label, bytes) }
 }
 
 // It makes no difference how many of an input's lines are printed at a time.
@@ -71,18 +72,31 @@ pub proof fn output_of_join(printer: Printer, label: Label, front: [u8], back: [
     == printer.opening_for(label, front)
       + printer.after_opening(label, front).output_for(label, back)
 
-  if label.tag is some(tag) { lines.prefixed_of_join(tag.bytes + ": ".bytes, front, back) }
+  if label.mark is :tag(tag) { lines.prefixed_of_join(tag.bytes + ": ".bytes, front, back) }
 }
 
 pub spec fn Printer.showing(self, label: Label, is_mid_line: Bool) -> Printer {
-  Printer { has_headers: @has_headers, current: label.position, is_mid_line }
+  Printer { current: label.position, is_mid_line }
 }
 
 pub spec fn Printer.with_line_ended(self) -> Printer { Printer { ..self, is_mid_line: false } }
 
-pub fn Printer.new(has_headers: Bool) -> Printer { Printer { has_headers } }
+pub fn Printer.new() -> Printer { Printer {} }
 
-// Prints an input's lines, under its name. `bytes` has to begin at the start of a line.
+// Prints an input's header, if it has one, since an opening gets that even if it has no lines.
+pub fn Printer.begin_opening(edit self, label: Label) {
+  claim if succeeds {
+    io.printed() == (old self).opening_for(label, [])
+      and self == (old self).after_opening(label, [])
+  }
+
+  if label.mark is not :header { return }
+  write(@lead_in(label))
+  @current = label.position
+  @is_mid_line = false
+}
+
+// Prints an input's lines, with its mark. `bytes` has to begin at the start of a line.
 pub fn Printer.show(edit self, label: Label, bytes: [u8]) {
   claim if succeeds {
     io.printed() == (old self).gap_before(label) + label.marked(bytes)
@@ -91,7 +105,7 @@ pub fn Printer.show(edit self, label: Label, bytes: [u8]) {
   claim if succeeds { self == (old self).showing(label, is_unfinished(bytes)) }
 
   write(@lead_in(label))
-  if label.tag is some(tag) { write_prefixed("{tag}: ", bytes, batch_size) } else { write(bytes) }
+  if label.mark is :tag(tag) { write_prefixed("{tag}: ", bytes, batch_size) } else { write(bytes) }
   @current = label.position
   @is_mid_line = lines.ends_mid_line(bytes)
 }
@@ -141,16 +155,16 @@ fn Printer.lead_in(self, label: Label) -> Text {
   claim if @is_mid_line { result.size > 0 and result[0] == '\n' }
   claim result.is_empty() or result[result.size - 1] == '\n'
 
-  // It's never left under another input's name. A tag takes the header's place.
-  claim if label.tag is not none {
+  // With headers, it's never left under another input's name. Without them, it adds no line.
+  claim if label.mark is not :header {
     result == if @is_mid_line { "\n" } else { "" }
-  } else if @has_headers and @current != label.position {
+  } else if @current != label.position {
     result.ends_with(header(label.name))
   }
 
   var text = ""
   if @is_mid_line { text.add("\n") }
-  if @has_headers and label.tag is none and @current != label.position {
+  if label.mark is :header and @current != label.position {
     if @current is not none { text.add("\n") }
     text.add(header(label.name))
   }

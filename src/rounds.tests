@@ -5,7 +5,7 @@ import system { FakeDisk, FakeLog, FakeStdin, FakeStdout, FsError }
 import ./faults { DiskWithPipes }
 import ./inputs { Input }
 import ./logs { append, make_pipe }
-import ./output { Label, Printer }
+import ./output { Label }
 
 with Fs, Disk, FileInfo, FileControl = FakeDisk.new()
 with Stdout, Console = FakeStdout.new(), Log = FakeLog.new()
@@ -14,9 +14,9 @@ with Stdout, Console = FakeStdout.new(), Log = FakeLog.new()
 // signal.
 pub fn follow_during(count: Size, disk: DiskWithPipes, scene: concurrent fn()) {
   sim.set_max_delay(0ms)  // Only sleeps and the disk take time.
-  var session = Session(1, follows: true, printer: Printer(has_headers: false))
+  var session = Session(1, follows: true)
   var sources = List.filled_by(count, position => {
-    Source(Label { position, name: "{position}", tag: "{position}" }, "./{position}")
+    Source(Label { position, name: "{position}", mark: :tag("{position}") }, "./{position}")
   })
 
   tasks.cancel_when(() => with Disk = disk { follow(edit sources, edit session) }, scene)
@@ -82,7 +82,7 @@ test "no input with nothing to read delays a log's line, however far behind that
 test "a pipe that fails shows only its error" with Stdin = FakeStdin.new("1\n") {
   failure = each(FsError.other, FsError.busy)
   Stdin.read_into.answer_next(:failed(failure))
-  var session = Session(1, follows: true, printer: Printer(has_headers: false))
+  var session = Session(1, follows: true)
   var sources = inputs.sources_for([Input.stdin()], is_tagged: false)
   follow(edit sources, edit session)
   expect session.has_failed and Stdout.out.is_empty()

@@ -32,10 +32,9 @@ pub type Session {
 pub fn Session.new(
   count: LineCount,
   follows: Bool,
-  take printer: Printer,
   take picking: Picking = Picking.all(),
 ) -> Session {
-  Session { count, follows, picking, printer, buffer: List.filled(buffer_size, u8(0)) }
+  Session { count, follows, picking, printer: Printer(), buffer: List.filled(buffer_size, u8(0)) }
 }
 
 // Returns false if this is a pipe that another input is reading. Each would get some of its bytes.

@@ -26,9 +26,7 @@ fn stop(edit source: Source, edit session: Session) {
 
 fn new_source() -> Source { Source(Label { position: 0, name: "log" }, "log") }
 
-fn new_session() -> Session {
-  Session(1, follows: true, printer: Printer(has_headers: false))
-}
+fn new_session() -> Session { Session(1, follows: true) }
 
 test "a failing read is reported once, and loses nothing" {
   Fs.files["log"] = copy "1\n2".bytes
