@@ -6,7 +6,7 @@ import ./picker { Picker, Picking }
 
 pub type BackwardPicker {
   picking: Picking,
-  is_followed: Bool,
+  follows: Bool,
   wanted: LineCount,            // how many picked lines are still to be found
   context: Context,             // Its reach is reversed, as its lines are.
   shown: Chain,                 // in the file's order
@@ -18,10 +18,10 @@ pub type BackwardPicker {
 pub fn BackwardPicker.new(
   take picking: Picking,
   count: LineCount,
-  is_followed: Bool,
+  follows: Bool,
 ) -> BackwardPicker {
   context = Context(Reach { before: picking.reach.after, after: picking.reach.before })
-  BackwardPicker { picking, is_followed, wanted: count, context, shown: Chain() }
+  BackwardPicker { picking, follows, wanted: count, context, shown: Chain() }
 }
 
 // Whether no earlier line can ever be shown.
@@ -37,7 +37,7 @@ pub fn BackwardPicker.prepend(edit self, bytes: [u8]) {
   while not rest.is_empty() {
     line = lines.last_line(rest)
     rest = rest[..rest.size - line.size]
-    if @is_followed and lines.ends_mid_line(line) {
+    if @follows and lines.ends_mid_line(line) {
       found.push(line)  // It's to be held, and judged later.
     } else {
       // A line that's too early for the opening is only ever context.
@@ -80,5 +80,5 @@ fn BackwardPicker.add(edit self, line: [u8], is_picked: Bool, edit found: List<L
 }
 
 fn BackwardPicker.needs_newest(self) -> Bool {
-  @is_followed and not @context.has_shown and @newest.size < @picking.reach.before
+  @follows and not @context.has_shown and @newest.size < @picking.reach.before
 }

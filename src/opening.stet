@@ -36,15 +36,15 @@ pub fn can_read_backward(file: io.File) -> Bool {
 pub data Opening { last_lines: Drain, end: Bookmark, picker: Picker = Picker(Picking.all()) }
 
 // What a file with these lines has to open with.
-pub spec fn opening_of(contents: [u8], count: Int, holds_unfinished: Bool) -> [u8] {
-  if holds_unfinished { last_finished(contents, count) } else { lines.last_lines(contents, count) }
+pub spec fn opening_of(contents: [u8], count: Int, follows: Bool) -> [u8] {
+  if follows { last_finished(contents, count) } else { lines.last_lines(contents, count) }
 }
 
 // Links chunks from a file's end toward its start, until they hold the last `count` lines. An
-// unfinished line counts as one of them unless it's to be held.
+// unfinished line counts as one of them unless the file is to be followed, which holds it.
 pub type Search {
   pub readonly count: LineCount,
-  pub readonly holds_unfinished: Bool,
+  pub readonly follows: Bool,
   chunk_size: ChunkSize,
   end: Bookmark,
   at: Size,  // how far back it has read
@@ -55,8 +55,7 @@ pub type Search {
 }
   // However long the file is, the chain has at most one chunk's bytes besides those lines.
   claim if @picker is none {
-    @chain.contents().size
-      <= opening_of(@chain.contents(), @count, @holds_unfinished).size + @chunk_size
+    @chain.contents().size <= opening_of(@chain.contents(), @count, @follows).size + @chunk_size
   }
   // Or else it has only the line that's to be judged next.
   claim if @picker is not none { lines.lines_in(@chain.contents()) <= 1 }
@@ -74,14 +73,12 @@ pub spec fn Search.fits(self, contents: [u8]) -> Bool {
 pub fn Search.new(
   file: io.File,
   count: LineCount,
-  holds_unfinished: Bool,
+  follows: Bool,
   chunk_size: ChunkSize,
   picking: Picking = Picking.all(),
 ) -> Search {
   claim never uses files except [files.read]
-  claim if succeeds {
-    result.count == count and result.holds_unfinished == holds_unfinished
-  }
+  claim if succeeds { result.count == count and result.follows == follows }
 
   claim every contents: List<u8> {
     if io.holds(file.name, contents) and picking.is_plain() {
@@ -90,23 +87,24 @@ pub fn Search.new(
   }
 
   end = Bookmark.at(file, file.size()) else fail Change.shrank
-  picker = if picking.is_plain() { none } else { BackwardPicker(picking, count, holds_unfinished) }
-  Search { count, holds_unfinished, chunk_size, at: end.offset, end, chain: Chain(), picker }
+  picker = if picking.is_plain() { none } else { BackwardPicker(picking, count, follows) }
+  Search { count, follows, chunk_size, at: end.offset, end, chain: Chain(), picker }
 }
 
 pub fn Search.is_over(self) -> Bool {
-  if @at == 0 or @wants_nothing() { return true }
+  finished = @finished_wanted() else return true
+  if @at == 0 { return true }
 
   // It takes one more newline than the lines have to know where the first of them begins.
   if @picker is some(picker) { return picker.has_enough() and @chain.newlines > 0 }
-  @chain.newlines > @finished_wanted()
+  @chain.newlines > finished
 }
 
 // Takes one turn. Fails with a Change if the file has changed, since the chunks may not belong
 // together.
 pub fn Search.read_on(edit self, file: io.File) {
   claim never uses files except [files.read]
-  claim @count == old @count and @holds_unfinished == old @holds_unfinished
+  claim @count == old @count and @follows == old @follows
 
   // It gives way after 32 chunks, whatever is in them, and no sooner.
   claim Search.read_chunk.calls.size <= 32
@@ -138,7 +136,7 @@ pub fn Search.finish(take self) -> Opening {
   // A file that stays as it is gives exactly its last lines, and is followed from just after them.
   claim every contents: List<u8> {
     if (old self).fits(contents) {
-      result.last_lines.bytes() == opening_of(unpadded(contents), old @count, old @holds_unfinished)
+      result.last_lines.bytes() == opening_of(unpadded(contents), old @count, old @follows)
         and result.end.offset == contents.size
         and result.end.fits(contents)
         and result.picker.picking.is_plain()
@@ -150,12 +148,11 @@ pub fn Search.finish(take self) -> Opening {
     return Opening { last_lines, end: @end, picker }
   }
 
-  if @wants_nothing() { return Opening { last_lines: Drain.empty(), end: @end } }
-
+  finished = @finished_wanted() else return Opening { last_lines: Drain.empty(), end: @end }
   prove every contents: List<u8> {
     if @fits(contents) {
-      opening_of(@chain.contents(), @count, @holds_unfinished)
-        == opening_of(unpadded(contents), @count, @holds_unfinished)
+      opening_of(@chain.contents(), @count, @follows)
+        == opening_of(unpadded(contents), @count, @follows)
     }
   } by {
     if @at > 0 {
@@ -166,26 +163,23 @@ pub fn Search.finish(take self) -> Opening {
       lines.last_finished_of_join(
         front,
         @chain.contents(),
-        finished_of(@chain.contents(), @count, @holds_unfinished),
+        finished_of(@chain.contents(), @count, @follows),
       )
     }
   }
 
-  finished = @finished_wanted()
   Opening { last_lines: (take @chain).drain(finished), end: @end }
 }
 
-fn Search.wants_nothing(self) -> Bool { @count == 0 and not @holds_unfinished }
-
-// How many of the last `count` lines are finished.
-fn Search.finished_wanted(self) -> Int {
-  @count - Int(not @holds_unfinished and @chain.ends_mid_line())
+// How many of the last `count` lines are finished. It's none if nothing at all is wanted.
+fn Search.finished_wanted(self) -> LineCount? {
+  if @follows { @count } else { lines.finished_among(@count, @chain.ends_mid_line()) }
 }
 
 fn Search.read_chunk(edit self, file: io.File) {
   proved require not @is_over()
   claim never uses files except [files.read]
-  claim @count == old @count and @holds_unfinished == old @holds_unfinished
+  claim @count == old @count and @follows == old @follows
   claim every contents: List<u8> {
     if io.holds(file.name, contents) and (old self).fits(contents) {
       fails io.Error or (succeeds and @fits(contents))
@@ -198,10 +192,9 @@ fn Search.read_chunk(edit self, file: io.File) {
   newlines_before = @chain.newlines
   @zeros = prepend_unpadded(edit @chain, bytes, @zeros, @chunk_size)
   prove if @picker is none {
-    @chain.contents().size
-      <= opening_of(@chain.contents(), @count, @holds_unfinished).size + @chunk_size
+    @chain.contents().size <= opening_of(@chain.contents(), @count, @follows).size + @chunk_size
   } by {
-    opening_grows(unpadded(read), old @zeros, (old @chain).contents(), @count, @holds_unfinished)
+    opening_grows(unpadded(read), old @zeros, (old @chain).contents(), @count, @follows)
   }
 
   prove every contents: List<u8> {
@@ -257,18 +250,18 @@ spec fn with_zeros(front: [u8], zeros: Int) -> [u8] {
   if lines.is_unfinished(front) { front + repeated_byte(0, zeros) } else { front }
 }
 
-spec fn finished_of(bytes: [u8], count: Int, holds_unfinished: Bool) -> Int {
-  count - Int(not holds_unfinished and lines.is_unfinished(bytes))
+spec fn finished_of(bytes: [u8], count: Int, follows: Bool) -> Int {
+  count - Int(not follows and lines.is_unfinished(bytes))
 }
 
 // While more lines are wanted, so are all the bytes so far, and the zeros before them.
-proof fn opening_grows(front: [u8], zeros: Int, back: [u8], count: Int, holds_unfinished: Bool) {
-  require count > 0 or (holds_unfinished and count == 0)
-  require lines.newlines_in(back) <= finished_of(back, count, holds_unfinished)
+proof fn opening_grows(front: [u8], zeros: Int, back: [u8], count: Int, follows: Bool) {
+  require count > 0 or (follows and count == 0)
+  require lines.newlines_in(back) <= finished_of(back, count, follows)
 
   spec all = with_zeros(front, zeros) + back
-  claim all.size <= opening_of(all, count, holds_unfinished).size + front.size
+  claim all.size <= opening_of(all, count, follows).size + front.size
 
   rest = all[front.size..]
-  lines.last_finished_of_join(front, rest, finished_of(all, count, holds_unfinished))
+  lines.last_finished_of_join(front, rest, finished_of(all, count, follows))
 }

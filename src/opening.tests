@@ -13,11 +13,11 @@ fn open_log(log: [u8]) -> io.File {
 fn read(
   file: io.File,
   count: LineCount,
-  holds_unfinished: Bool,
+  follows: Bool,
   chunk_size: ChunkSize,
   request: Request = Request {},
 ) -> Opening {
-  var search = Search(file, count, holds_unfinished, chunk_size, picking_for(request))
+  var search = Search(file, count, follows, chunk_size, picking_for(request))
   while not search.is_over() { search.read_on(file) }
   search.finish()
 }
@@ -25,14 +25,14 @@ fn read(
 test "the last lines are exact, wherever chunk edges fall" (
   symbols: List<Symbol>,
   count: SmallCount,
-  holds_unfinished: Bool,
+  follows: Bool,
   chunk_size: SmallChunk,
 ) {
   log = model.bytes_of(symbols)
-  Opening { last_lines, end, .. } = read(open_log(log), count, holds_unfinished, chunk_size)
+  Opening { last_lines, end, .. } = read(open_log(log), count, follows, chunk_size)
   shown = last_lines.list().flatten()
   expect end.offset == log.size
-  if holds_unfinished {
+  if follows {
     expect shown == model.last_finished_lines(log, count) + model.unfinished_line(log)
   } else {
     expect shown == model.last_lines(log, count)

@@ -214,7 +214,7 @@ spec fn Source.has_searched(
     io.printed() == []
       and searched.search.fits(contents)
       and searched.search.count == count
-      and searched.search.holds_unfinished == follows
+      and searched.search.follows == follows
   } else if follows {
     io.printed()
         == printer.opening_for(label, finished_part(last_finished(unpadded(contents), count)))
@@ -269,7 +269,7 @@ fn Source.search_on(edit self, take searched: SearchedLog, edit printer: Printer
   spec begun = old searched.search
   claim every contents: List<u8> {
     if succeeds and io.holds(old searched.log.file.name, contents) and begun.fits(contents) {
-      @has_searched(result, contents, begun.count, begun.holds_unfinished, label, old printer)
+      @has_searched(result, contents, begun.count, begun.follows, label, old printer)
     }
   }
 
@@ -301,21 +301,21 @@ fn Source.show_opening(edit self, take searched: SearchedLog, edit printer: Prin
   spec ended = old searched.search
   claim every contents: List<u8> {
     if succeeds and ended.fits(contents) {
-      @has_searched(result, contents, ended.count, ended.holds_unfinished, label, old printer)
+      @has_searched(result, contents, ended.count, ended.follows, label, old printer)
     }
   }
 
   claim if succeeds { result is not :searched(_) }
 
   prove every contents: List<u8> {
-    spec shown = opening.opening_of(unpadded(contents), ended.count, ended.holds_unfinished)
+    spec shown = opening.opening_of(unpadded(contents), ended.count, ended.follows)
     unpadded(shown) == shown
   } by {
     padding.last_lines_are_unpadded(contents, ended.count)
   }
 
   SearchedLog { log, search } = take searched
-  follows = search.holds_unfinished
+  follows = search.follows
   Opening { last_lines, end, picker } = search.finish()
   @feed.open(last_lines, edit printer)
   if follows {
