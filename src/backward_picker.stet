@@ -13,7 +13,7 @@ pub type BackwardPicker {
   trailing: Size = 0,           // how many lines come after the last one that was picked
   newest: List<List<u8>> = [],  // those of them that a new picked line would bring, last first
 }
-  claim @newest.size <= @picking.reach.before
+  claim @newest.size == if @follows { min(@trailing, @picking.reach.before) } else { 0 }
 
 pub fn BackwardPicker.new(
   take picking: Picking,
@@ -49,11 +49,15 @@ pub fn BackwardPicker.prepend(edit self, bytes: [u8]) {
   if not found.is_empty() { @shown.prepend(found.flatten()) }
 }
 
-// Returns the opening, and a picker for the lines that follow it.
-pub fn BackwardPicker.finish(take self) -> (Drain, Picker) {
+// Returns the opening, and a picker for the lines after it if the file is to be followed.
+pub fn BackwardPicker.finish(take self) -> (Drain, Picker?) {
+  claim (result.1 is not none) == old @follows
+
+  last_lines = (take @shown).drain_all()
+  if not @follows { return (last_lines, none) }
   @newest.reverse()
-  picker = Picker.after_opening(@picking, @context.has_shown, @trailing - @newest.size, @newest)
-  ((take @shown).drain_all(), picker)
+  context = Context.after_opening(@picking.reach, @context.has_shown, @trailing, take @newest)
+  (last_lines, Picker.with_context(take @picking, context))
 }
 
 // Counts off the last of these unpicked lines, if they can't be context. Returns the size of the
@@ -75,8 +79,8 @@ fn BackwardPicker.pass_over(edit self, bytes: [u8]) -> Size {
 fn BackwardPicker.add(edit self, line: [u8], is_picked: Bool, edit found: List<List<u8>>) {
   if is_picked { @wanted -= 1 }
   @context.add(line, is_picked, edit found)
-  if not @context.has_shown { @trailing += 1 }
   if @needs_newest() { @newest.push(line) }
+  if not @context.has_shown { @trailing += 1 }
 }
 
 fn BackwardPicker.needs_newest(self) -> Bool {

@@ -62,6 +62,31 @@ pub fn Context.new(reach: Reach) -> Context {
   Context { reach }
 }
 
+// Goes on from an opening, which has `trailing` lines after its last picked one, or in all if it
+// has none. `newest` are the last of those, as many as a picked line would bring.
+pub fn Context.after_opening(
+  reach: Reach,
+  has_picked: Bool,
+  trailing: Size,
+  take newest: List<List<u8>>,
+) -> Context {
+  proved require newest.size == min(trailing, reach.before)
+  claim result.reach == reach
+
+  brought = if has_picked { reach.after } else { 0 }
+  left_out = max(trailing - brought, 0)
+  spec seen = outline(has_picked, trailing, newest)
+  newest.remove_range(0, max(newest.size - left_out, 0))  // The opening has shown those.
+  Context {
+    reach,
+    has_shown: has_picked,
+    owed: max(brought - trailing, 0),
+    waiting: Deque.of(newest),
+    has_gap: left_out > reach.before,
+    seen: proof_only(seen),
+  }
+}
+
 // Takes in the next line, and adds the lines that are now due to `shown`.
 pub fn Context.add(edit self, line: [u8], is_picked: Bool, edit shown: List<List<u8>>) {
   claim @reach == old @reach and @seen == old @seen + [Line { bytes: line, is_picked }]
@@ -89,6 +114,22 @@ pub fn Context.add(edit self, line: [u8], is_picked: Bool, edit shown: List<List
 }
 
 spec fn bytes_of(lines: [Line]) -> List<List<u8>> { lines.map(line => line.bytes) }
+
+// For proofs, the lines of an opening from its last picked one on. Only the bytes of the newest
+// are known, since no other can be shown any more.
+spec fn outline(has_picked: Bool, trailing: Int, newest: [List<u8>]) -> List<Line> {
+  decreases max(trailing, 0)
+  claim result.size == Int(has_picked) + max(trailing, 0)
+  claim last_pick(result) == Int(has_picked) - 1
+  claim if newest.size <= trailing { bytes_of(result[result.size - newest.size..]) == newest }
+
+  if trailing <= 0 {
+    return if has_picked { [Line { bytes: [], is_picked: true }] } else { [] }
+  }
+
+  outline(has_picked, trailing - 1, newest[..max(newest.size - 1, 0)])
+    + [Line { bytes: newest.last() else [], is_picked: false }]
+}
 
 // It's -1 if no line is picked.
 spec fn last_pick(lines: [Line]) -> Int {

@@ -33,7 +33,11 @@ pub fn can_read_backward(file: io.File) -> Bool {
 }
 
 // The lines to show, and where and how to go on from them.
-pub data Opening { last_lines: Drain, end: Bookmark, picker: Picker = Picker(Picking.all()) }
+pub data Opening {
+  last_lines: Drain,
+  end: Bookmark,
+  picker: Picker?,  // none if the file isn't to be followed
+}
 
 // What a file with these lines has to open with.
 pub spec fn opening_of(contents: [u8], count: Int, follows: Bool) -> [u8] {
@@ -139,7 +143,8 @@ pub fn Search.finish(take self) -> Opening {
       result.last_lines.bytes() == opening_of(unpadded(contents), old @count, old @follows)
         and result.end.offset == contents.size
         and result.end.fits(contents)
-        and result.picker.picking.is_plain()
+        and (result.picker is not none) == old @follows
+        and (if result.picker is some(picker) { picker.picking.is_plain() })
     }
   }
 
@@ -148,7 +153,9 @@ pub fn Search.finish(take self) -> Opening {
     return Opening { last_lines, end: @end, picker }
   }
 
-  finished = @finished_wanted() else return Opening { last_lines: Drain.empty(), end: @end }
+  picker = if @follows { Picker(Picking.all()) } else { none }
+  finished = @finished_wanted() else return Opening { last_lines: Drain.empty(), end: @end, picker }
+
   prove every contents: List<u8> {
     if @fits(contents) {
       opening_of(@chain.contents(), @count, @follows)
@@ -168,7 +175,7 @@ pub fn Search.finish(take self) -> Opening {
     }
   }
 
-  Opening { last_lines: (take @chain).drain(finished), end: @end }
+  Opening { last_lines: (take @chain).drain(finished), end: @end, picker }
 }
 
 // How many of the last `count` lines are finished. It's none if nothing at all is wanted.

@@ -65,7 +65,7 @@ test "the last picked lines and their context are exact, wherever chunk edges fa
 
 fn check_following(first: [u8], added: [u8], request: Request, count: Size, chunk_size: ChunkSize) {
   opening = read(open_log(first), count, true, chunk_size, request)
-  var picker = opening.picker
+  var picker = opening.picker else panic("it's to be followed")
   (finished, held) = model.split_lines(first)
   shown = request.shown_of(finished, finished.size, count)
   expect (take opening.last_lines).list().flatten() == shown + held

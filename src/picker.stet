@@ -52,19 +52,10 @@ pub fn Picker.new(take picking: Picking) -> Picker {
   Picker { context: Context(picking.reach), picking }
 }
 
-// Goes on from an opening. After its last picked line, if it had one, came `passed` lines that
-// can't be shown any more, and then `newest`.
-pub fn Picker.after_opening(
-  take picking: Picking,
-  has_picked: Bool,
-  passed: Size,
-  newest: [List<u8>],
-) -> Picker {
-  // Empty lines stand in for those that weren't kept. One more than is owed is enough for a gap.
-  var context = Context(picking.reach), already_shown = List<List<u8>>()
-  if has_picked { context.add([], true, edit already_shown) }
-  for _ in 0..=min(passed - 1, picking.reach.after) { context.add([], false, edit already_shown) }
-  for line in newest { context.add(line, false, edit already_shown) }
+// Goes on from the lines that this context has seen.
+pub fn Picker.with_context(take picking: Picking, take context: Context) -> Picker {
+  proved require context.reach == picking.reach
+
   Picker { picking, context }
 }
 

@@ -315,11 +315,10 @@ fn Source.show_opening(edit self, take searched: SearchedLog, edit printer: Prin
   }
 
   SearchedLog { log, search } = take searched
-  follows = search.follows
   Opening { last_lines, end, picker } = search.finish()
   @feed.open(last_lines, edit printer)
-  if follows {
-    @feed.pick_with(picker)
+  if take picker is some(next) {
+    @feed.pick_with(next)
     return :followed(Follower(@path, log, end, @successor.take()))
   }
 
