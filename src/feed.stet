@@ -1,12 +1,14 @@
-// Carries one input's bytes to the printer, in whole lines, less those that its picker leaves out.
+// Carries one input's bytes to the printer: first its opening, whose lines have been picked
+// already, and then, if it's followed, the whole lines that its picker passes on.
 import io
 import ./chain { Drain }
 import ./held { HeldLine }
 import ./lines { finished_part, unfinished_part }
 import ./output { Label, Printer }
 import ./padding { unpadded }
-import ./picker { Picker, Picking }
+import ./picker { Picker }
 
+// One followed file's way to the printer.
 pub type Feed {
   pub readonly label: Label,
   pub readonly held: HeldLine,
@@ -27,57 +29,75 @@ pub spec fn Feed.closed(self, printer: Printer) -> Printer {
   printer.after(@label, @due_for_held()).with_line_ended()
 }
 
-// It leaves nothing out at first, since an opening's lines have been picked already.
-pub fn Feed.new(take label: Label) -> Feed {
-  Feed { label, held: HeldLine(), picker: Picker(Picking.all()) }
+pub fn Feed.new(take label: Label, take picker: Picker) -> Feed {
+  Feed { label, held: HeldLine(), picker }
 }
-
-pub fn Feed.pick_with(edit self, take picker: Picker) { @picker = picker }
 
 // Returns a feed for the next file with this one's name, which gets none of its context.
-pub fn Feed.for_successor(self) -> Feed {
-  Feed { label: @label, held: HeldLine(), picker: Picker(@picker.picking) }
+pub fn Feed.for_successor(self) -> Feed { Feed(@label, Picker(@picker.picking)) }
+
+// Shows the opening of a file that's to be followed, and returns a feed that holds its unfinished
+// line, for `picker` to judge.
+pub fn Feed.open(
+  take label: Label,
+  take last_lines: Drain,
+  take picker: Picker,
+  edit printer: Printer,
+) -> Feed {
+  spec opening = unpadded((old last_lines).bytes())
+  claim if succeeds {
+    io.printed() == (old printer).opening_for(old label, finished_part(opening))
+      and printer == (old printer).after_opening(old label, finished_part(opening))
+      and result.held.bytes == unfinished_part(opening)
+      and result.label == old label
+      and result.picker == old picker
+  }
+
+  held = show_finished_lines(label, last_lines, edit printer)
+  Feed { label, held, picker }
 }
 
-// Shows an input's opening lines, after any header.
-pub fn Feed.open(edit self, take last_lines: Drain, edit printer: Printer) {
-  require @held.bytes.is_empty() and @picker.picking.is_plain()
+// Shows the opening of an input that isn't followed, with its unfinished line.
+pub fn show_whole_opening(label: Label, take last_lines: Drain, edit printer: Printer) {
+  spec opening = unpadded((old last_lines).bytes())
+  claim if succeeds { io.printed() == (old printer).opening_for(label, opening) } by {
+    output.output_of_join(old printer, label, finished_part(opening), unfinished_part(opening))
+  }
+
+  held = show_finished_lines(label, last_lines, edit printer)
+  if not held.bytes.is_empty() { printer.show(label, held.bytes) }
+}
+
+// Shows any header and an opening's finished lines, and returns its unfinished one.
+fn show_finished_lines(label: Label, take last_lines: Drain, edit printer: Printer) -> HeldLine {
   spec opening = (old last_lines).bytes()
-  claim @label == old @label and @picker.picking.is_plain()
   claim if succeeds {
-    io.printed() == (old printer).opening_for(@label, finished_part(unpadded(opening)))
-      and @held.bytes == unfinished_part(unpadded(opening))
-      and printer == (old printer).after_opening(@label, finished_part(unpadded(opening)))
+    io.printed() == (old printer).opening_for(label, finished_part(unpadded(opening)))
+      and result.bytes == unfinished_part(unpadded(opening))
+      and printer == (old printer).after_opening(label, finished_part(unpadded(opening)))
   }
 
-  // Showing the held line would complete the opening.
-  claim if succeeds {
-    io.printed() is some(shown)
-      and shown + printer.output_for(@label, @due_for_held())
-        == (old printer).opening_for(@label, unpadded(opening))
-  } by {
-    output.output_of_join(old printer, @label, finished_part(unpadded(opening)), @held.bytes)
-  }
-
-  printer.begin_opening(@label)
+  printer.begin_opening(label)
+  var held = HeldLine()
   spec var given: [u8] = []
   while last_lines.next() is some(piece) {
-    invariant given + last_lines.bytes() == opening and @label == old @label
-    invariant io.printed() == (old printer).opening_for(@label, finished_part(unpadded(given)))
-    invariant @held.bytes == unfinished_part(unpadded(given))
-      and printer == (old printer).after_opening(@label, finished_part(unpadded(given)))
+    invariant given + last_lines.bytes() == opening
+    invariant io.printed() == (old printer).opening_for(label, finished_part(unpadded(given)))
+    invariant held.bytes == unfinished_part(unpadded(given))
+      and printer == (old printer).after_opening(label, finished_part(unpadded(given)))
 
     spec shown = finished_part(unpadded(given))
-    spec fresh = finished_part(unpadded(@held.bytes + piece))
     proof padding.parts_of_join(given, piece)
-    proof output.output_of_join(old printer, @label, shown, fresh)
-    prove @picker.history().due_for(fresh) == fresh
+    fresh = held.add(piece)
+    proof output.output_of_join(old printer, label, shown, fresh)
     prove finished_part(unpadded(given + piece)) == shown + fresh
-    spec added = printer.output_for(@label, fresh)
-    @add(piece, edit printer)
-    prove io.printed() == (old printer).opening_for(@label, shown) + added
+    spec added = printer.output_for(label, fresh)
+    if not fresh.is_empty() { printer.show(label, fresh) }
+    prove io.printed() == (old printer).opening_for(label, shown) + added
     spec given = given + piece
   }
+
+  held
 }
 
 // Shows the lines that these bytes finish, and holds the rest.
@@ -124,13 +144,5 @@ pub fn Feed.restart(edit self, reason: Str, edit printer: Printer) {
 
   @flush(edit printer)
   @picker = Picker(@picker.picking)
-  @report_restart(reason, edit printer)
-}
-
-pub fn Feed.report_restart(self, reason: Str, edit printer: Printer) {
-  printer.notify(@label, "{reason}; starting it again")
-}
-
-pub fn Feed.report_cut(self, reason: Str, edit printer: Printer) {
-  printer.notify(@label, "{reason}; its last line may be cut short")
+  printer.report_restart(@label, reason)
 }

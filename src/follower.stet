@@ -4,12 +4,13 @@ import system { FsError }
 import ./bookmark { Bookmark }
 import ./feed { Feed }
 import ./old_file { OldFile }
-import ./output { Label, Printer }
+import ./output { Printer }
 import ./tail { Activity, OpenLog, Stopping, Tail }
 
 pub type Follower {
   path: Path?,  // none for standard input
   pub readonly current: Tail,
+  pub readonly feed: Feed,  // the current file's
   pub readonly old_file: OldFile? = none,
   successor: OpenLog? = none,  // kept open, since it may lose the name before its turn comes
   name_problem: Text? = none,  // what was last said about `path`, so that it's said only once
@@ -22,9 +23,10 @@ pub fn Follower.new(
   take path: Path?,
   take log: OpenLog,
   take bookmark: Bookmark,
+  take feed: Feed,
   take successor: OpenLog? = none,
 ) -> Follower {
-  Follower { path, current: Tail { log, bookmark }, successor }
+  Follower { path, current: Tail { log, bookmark }, feed, successor }
 }
 
 // Opens the file that has taken the name of one that isn't followed yet. Any problem with the name
@@ -36,12 +38,7 @@ pub fn successor_of(current: OpenLog, path: Path?) -> OpenLog? {
 }
 
 // Shows what has been added to the current file, or moves on from it. `buffer` is scratch space.
-pub fn Follower.take_turn(
-  edit self,
-  edit feed: Feed,
-  edit printer: Printer,
-  edit buffer: [u8],
-) -> Activity {
+pub fn Follower.take_turn(edit self, edit printer: Printer, edit buffer: [u8]) -> Activity {
   // Each turn reads on, and what's proved of that isn't undone here.
   claim never uses Stdout except [
     Follower.catch_up,
@@ -51,14 +48,14 @@ pub fn Follower.take_turn(
   ]
   claim if succeeds { Follower.catch_up.calls.size == 1 }
   claim if succeeds and result is :idle { Follower.catch_up returned :idle }
-  claim before Follower.catch_up(reading, given) {
-    reading.current.bookmark == old @current.bookmark and given == old feed
+  claim before Follower.catch_up(reading) {
+    reading.current.bookmark == old @current.bookmark and reading.feed == old @feed
   }
 
   claim Follower.move_to called
     or Follower.move_back called
-    or (every Follower.catch_up(reading, left) returned _ {
-      @current.bookmark == reading.current.bookmark and feed == left
+    or (every Follower.catch_up(reading) returned _ {
+      @current.bookmark == reading.current.bookmark and @feed == reading.feed
     })
 
   // A file is read to its end, or until it fails, after it was found to have been replaced.
@@ -89,21 +86,21 @@ pub fn Follower.take_turn(
   }
 
   successor = @successor.take()
-    else @find_successor(feed.label, edit printer)
-    else return @catch_up(edit feed, edit printer, edit buffer)
+    else @find_successor(edit printer)
+    else return @catch_up(edit printer, edit buffer)
 
   // On a network disk, a file that has been replaced may never be readable again.
   var failure: FsError? = none
-  activity = @catch_up(edit feed, edit printer, edit buffer) catch io.Error(e) {
+  activity = @catch_up(edit printer, edit buffer) catch io.Error(e) {
     failure = e.reason
     Activity.idle
   }
 
   if @old_file is some(old_file) and old_file.is_same_file(successor) {
-    @move_back(edit feed, edit printer)
+    @move_back(edit printer)
   } else if activity is :idle
       and @follow_old_file(edit printer, edit buffer, closes_at_end: true) is :idle {
-    @move_to(successor, failure, edit feed, edit printer)
+    @move_to(successor, failure, edit printer)
   } else {
     @successor = successor
   }
@@ -112,25 +109,20 @@ pub fn Follower.take_turn(
 }
 
 // This has its own name so that claims can tell the current file's reads from the old one's.
-fn Follower.catch_up(
-  edit self,
-  edit feed: Feed,
-  edit printer: Printer,
-  edit buffer: [u8],
-) -> Activity {
+fn Follower.catch_up(edit self, edit printer: Printer, edit buffer: [u8]) -> Activity {
   claim never uses Stdout except [Tail.catch_up]
   claim Tail.catch_up.calls.size == 1
   claim before Tail.catch_up(reading, given) {
-    reading.bookmark == old @current.bookmark and given == old feed
+    reading.bookmark == old @current.bookmark and given == old @feed
   }
 
   claim every Tail.catch_up(reading, left) returned activity {
-    succeeds and result == activity and @current.bookmark == reading.bookmark and feed == left
+    succeeds and result == activity and @current.bookmark == reading.bookmark and @feed == left
   }
 
   claim fails == Tail.catch_up failed _
 
-  @current.catch_up(edit feed, edit printer, edit buffer)
+  @current.catch_up(edit @feed, edit printer, edit buffer)
 }
 
 // Shows what has been added to the old file. With `closes_at_end`, it's closed as soon as it has
@@ -167,7 +159,6 @@ pub fn Follower.follow_old_file(
 // Shows the held lines at a signal, the old file's first.
 pub fn Follower.stop(
   edit self,
-  edit feed: Feed,
   edit printer: Printer,
   edit buffer: [u8],
   is_out_of_time: Bool,
@@ -179,24 +170,18 @@ pub fn Follower.stop(
   }
 
   @old_file = none
-  @current.stop(edit feed, edit printer, edit buffer, is_out_of_time)
+  @current.stop(edit @feed, edit printer, edit buffer, is_out_of_time)
 }
 
 // `failure` is why the current file couldn't be read to its end, if it couldn't.
-fn Follower.move_to(
-  edit self,
-  take successor: OpenLog,
-  failure: FsError?,
-  edit feed: Feed,
-  edit printer: Printer,
-) {
+fn Follower.move_to(edit self, take successor: OpenLog, failure: FsError?, edit printer: Printer) {
   proved require @old_file is none
 
   // It starts at the new file's first byte, with nothing left of the old one's line or context.
   claim if succeeds {
-    feed.held.bytes.is_empty()
-      and feed.label == old feed.label
-      and feed.picker.history() == (old feed).picker.history().cleared()
+    @feed.held.bytes.is_empty()
+      and @feed.label == old @feed.label
+      and @feed.picker.history() == (old @feed).picker.history().cleared()
       and not printer.is_mid_line
       and @current.log.file.name == old successor.file.name
       and @current.bookmark.offset == 0
@@ -209,7 +194,7 @@ fn Follower.move_to(
       and @old_file is some(kept)
       and kept.tail.log.file.name == old @current.log.file.name
       and kept.tail.bookmark == old @current.bookmark
-      and kept.feed == old feed
+      and kept.feed == old @feed
   }
 
   // One that can't be read is reported too, and closed with its line shown and ended.
@@ -217,13 +202,13 @@ fn Follower.move_to(
     Log.line.calls.size == 2
       and io.printed()
         == (if old printer.is_mid_line { "\n".bytes } else { [] })
-          + (old feed).closing_output((old printer).with_line_ended())
+          + (old @feed).closing_output((old printer).with_line_ended())
       and @old_file is none
   }
 
   old_file = OldFile(
     replace(edit @current, Tail { log: successor, bookmark: Bookmark.at_start() }),
-    replace(edit feed, feed.for_successor()),
+    replace(edit @feed, @feed.for_successor()),
   )
 
   if failure is some(reason) {
@@ -233,29 +218,29 @@ fn Follower.move_to(
     @old_file = old_file
   }
 
-  feed.report_restart("it has been replaced", edit printer)
+  printer.report_restart(@feed.label, "it has been replaced")
 }
 
 // The old file has its name back. Starting it again would repeat its lines.
-fn Follower.move_back(edit self, edit feed: Feed, edit printer: Printer) {
+fn Follower.move_back(edit self, edit printer: Printer) {
   // Each file keeps its place and its held line.
   claim if succeeds {
     old @old_file is some(returned)
       and @current.bookmark == returned.tail.bookmark
       and @current.log.file.name == returned.tail.log.file.name
-      and feed == returned.feed
+      and @feed == returned.feed
       and @old_file is some(kept)
       and kept.tail.bookmark == old @current.bookmark
       and kept.tail.log.file.name == old @current.log.file.name
-      and kept.feed == old feed
+      and kept.feed == old @feed
   }
 
   edit old_file = @old_file else panic("only an old file can get its name back")
-  old_file.trade_places(edit @current, edit feed)
-  printer.notify(feed.label, "it has been replaced by its old file; going on with both")
+  old_file.trade_places(edit @current, edit @feed)
+  printer.notify(@feed.label, "it has been replaced by its old file; going on with both")
 }
 
-fn Follower.find_successor(edit self, label: Label, edit printer: Printer) -> OpenLog? {
+fn Follower.find_successor(edit self, edit printer: Printer) -> OpenLog? {
   lookup = look_up(@current.log, @path) catch e { Lookup.problem("{e.reason}") }
   reported = @name_problem.take()
   match take lookup {
@@ -267,7 +252,7 @@ fn Follower.find_successor(edit self, label: Label, edit printer: Printer) -> Op
     :successor(log) => log
     :problem(problem) => {
       if reported != problem {
-        printer.notify(label, "{problem}; still following the old file")
+        printer.notify(@feed.label, "{problem}; still following the old file")
       }
 
       @name_problem = problem

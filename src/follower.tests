@@ -3,7 +3,7 @@ import sim
 import system { FakeDisk, FakeLog, FakeStdout }
 import tasks
 import ./model { Request, Symbol }
-import ./output { Mark }
+import ./output { Label, Mark }
 import ./requests { picking_for }
 import ./source { Session, Source }
 

@@ -124,6 +124,14 @@ pub fn Printer.notify(edit self, label: Label, message: Str) {
   Log.line("logtail: {system.unquoted_line(label.name)}: {system.unquoted_line(message)}")
 }
 
+pub fn Printer.report_restart(edit self, label: Label, reason: Str) {
+  @notify(label, "{reason}; starting it again")
+}
+
+pub fn Printer.report_cut(edit self, label: Label, reason: Str) {
+  @notify(label, "{reason}; its last line may be cut short")
+}
+
 pub fn Printer.end_line(edit self) {
   claim if succeeds {
     io.printed() == if old @is_mid_line { "\n".bytes } else { [] }

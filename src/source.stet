@@ -2,7 +2,7 @@
 import io
 import system { FsError }
 import ./bookmark { Bookmark, Change }
-import ./feed { Feed }
+import ./feed { Feed, show_whole_opening }
 import ./follower { Follower, successor_of }
 import ./lines { LineCount, finished_part, last_finished, unfinished_part }
 import ./opening { Opening, Search }
@@ -47,7 +47,7 @@ fn Session.reserve(edit self, label: Label, file: io.Stat) -> Bool {
 
 pub type Source {
   path: Path?,  // none for standard input
-  feed: Feed,
+  label: Label,
   state: State = :unopened(was_missing: false),
   delay: FsError? = none,  // what it's waiting out, so that it's reported only once
 
@@ -67,9 +67,7 @@ type State =
 
 data SearchedLog { log: OpenLog, search: Search }
 
-pub fn Source.new(take label: Label, take path: Path?) -> Source {
-  Source { path, feed: Feed(label) }
-}
+pub fn Source.new(take label: Label, take path: Path?) -> Source { Source { path, label } }
 
 pub fn Source.is_done(self) -> Bool { @state is :done }
 
@@ -92,9 +90,8 @@ pub fn Source.take_turn(edit self, edit session: Session) -> Activity {
   }
 
   @state = next
-  position = @feed.label.position
   if @state is :done {
-    _ = session.pipes.swap_remove(position)
+    _ = session.pipes.swap_remove(@label.position)
     @successor = none
   }
 
@@ -136,20 +133,20 @@ pub fn Source.stop(edit self, edit session: Session, is_out_of_time: Bool) -> St
 
   // It says that a pipe's last line may be cut short just when that has failed.
   claim if succeeds and old @state is :piped(pipe) {
-    Source.show_piped called and Feed.report_cut called == (pipe.failure is not none)
+    Source.show_piped called and Printer.report_cut called == (pipe.failure is not none)
   }
 
   if edit @state is :followed(follower) {
-    progress = follower.stop(edit @feed, edit session.printer, edit session.buffer, is_out_of_time)
+    progress = follower.stop(edit session.printer, edit session.buffer, is_out_of_time)
     if progress is :needs_turn { return :needs_turn }
   }
 
   match take replace(edit @state, :done) {
     :piped(pipe) => {
-      if pipe.failure is some(reason) { @feed.report_cut("{reason}", edit session.printer) }
+      if pipe.failure is some(reason) { session.printer.report_cut(@label, "{reason}") }
       @show_piped(pipe, edit session.printer)
     }
-    :opened(_) | :searched(_) => session.printer.notify(@feed.label, stopped_early)
+    :opened(_) | :searched(_) => session.printer.notify(@label, stopped_early)
     :lent => panic("a pipe has to be returned before it's stopped")
     :unopened(_) | :followed(_) | :done => {}
   }
@@ -180,19 +177,18 @@ fn Source.open(edit self, was_missing: Bool, edit session: Session) -> State {
   @delay = none
   log = OpenLog.of(file)
   if output.is_written_to(log.stat) { return @give_up("it's also the output", edit session) }
-  if not session.reserve(@feed.label, log.stat) { return @give_up(pipe_in_use, edit session) }
+  if not session.reserve(@label, log.stat) { return @give_up(pipe_in_use, edit session) }
   if log.stat.kind is not :file { return @begin_reading(log, edit session) }
   if not was_missing or not opening.can_read_backward(log.file) { return :opened(log) }
 
   // All of its lines were written since the command began, so none is skipped.
-  session.printer.notify(@feed.label, "it has appeared")
-  @feed.pick_with(Picker(session.picking))
-  :followed(Follower(@path, log, Bookmark.at_start()))
+  session.printer.notify(@label, "it has appeared")
+  :followed(Follower(@path, log, Bookmark.at_start(), Feed(@label, Picker(session.picking))))
 }
 
 fn Source.open_piped_stdin(self, edit session: Session) -> State {
   stat = io.stat("/dev/stdin") catch _ { none }  // Not every system lets us ask.
-  if stat is some(known) and not session.reserve(@feed.label, known) {
+  if stat is some(known) and not session.reserve(@label, known) {
     return @give_up(pipe_in_use, edit session)
   }
 
@@ -201,8 +197,7 @@ fn Source.open_piped_stdin(self, edit session: Session) -> State {
 
 // Whether a turn of the search in a file with these contents has left it in this state. It prints
 // nothing until it's over. Then it prints exactly the last lines, and follows from just after them.
-spec fn Source.has_searched(
-  self,
+spec fn has_searched(
   next: State,
   contents: [u8],
   count: Int,
@@ -218,9 +213,10 @@ spec fn Source.has_searched(
   } else if follows {
     io.printed()
         == printer.opening_for(label, finished_part(last_finished(unpadded(contents), count)))
-      and @feed.held.bytes == unfinished_part(last_finished(unpadded(contents), count))
-      and @feed.picker.picking.is_plain()
       and next is :followed(follower)
+      and follower.feed.held.bytes == unfinished_part(last_finished(unpadded(contents), count))
+      and follower.feed.picker.picking.is_plain()
+      and follower.feed.label == label
       and follower.current.bookmark.offset == contents.size
       and follower.current.bookmark.fits(contents)
   } else {
@@ -232,18 +228,17 @@ spec fn Source.has_searched(
 // A search takes its first turn at once, so that the short ones keep their order.
 fn Source.begin_reading(edit self, take log: OpenLog, edit session: Session) -> State {
   claim never uses files except [files.read]
-  spec label = old @feed.label
   claim every contents: List<u8> {
     if succeeds
         and io.holds(old log.file.name, contents)
         and (old session).picking.is_plain()
         and opening.can_read_backward returned true {
-      @has_searched(
+      has_searched(
         result,
         contents,
         old session.count,
         old session.follows,
-        label,
+        old @label,
         old session.printer,
       )
     }
@@ -265,11 +260,10 @@ fn Source.begin_reading(edit self, take log: OpenLog, edit session: Session) -> 
 
 fn Source.search_on(edit self, take searched: SearchedLog, edit printer: Printer) -> State {
   claim never uses files except [files.read]
-  spec label = old @feed.label
   spec begun = old searched.search
   claim every contents: List<u8> {
     if succeeds and io.holds(old searched.log.file.name, contents) and begun.fits(contents) {
-      @has_searched(result, contents, begun.count, begun.follows, label, old printer)
+      has_searched(result, contents, begun.count, begun.follows, old @label, old printer)
     }
   }
 
@@ -285,23 +279,17 @@ fn Source.search_on(edit self, take searched: SearchedLog, edit printer: Printer
   :searched(searched)
 }
 
-fn Source.search_again(
-  edit self,
-  take log: OpenLog,
-  change: Change,
-  edit printer: Printer,
-) -> State {
-  @feed.restart(change.message, edit printer)
+fn Source.search_again(self, take log: OpenLog, change: Change, edit printer: Printer) -> State {
+  printer.report_restart(@label, change.message)
   :opened(log)
 }
 
 fn Source.show_opening(edit self, take searched: SearchedLog, edit printer: Printer) -> State {
   proved require searched.search.is_over()
-  spec label = old @feed.label
   spec ended = old searched.search
   claim every contents: List<u8> {
     if succeeds and ended.fits(contents) {
-      @has_searched(result, contents, ended.count, ended.follows, label, old printer)
+      has_searched(result, contents, ended.count, ended.follows, old @label, old printer)
     }
   }
 
@@ -316,17 +304,16 @@ fn Source.show_opening(edit self, take searched: SearchedLog, edit printer: Prin
 
   SearchedLog { log, search } = take searched
   Opening { last_lines, end, picker } = search.finish()
-  @feed.open(last_lines, edit printer)
   if take picker is some(next) {
-    @feed.pick_with(next)
-    return :followed(Follower(@path, log, end, @successor.take()))
+    feed = Feed.open(@label, last_lines, next, edit printer)
+    return :followed(Follower(@path, log, end, feed, @successor.take()))
   }
 
-  @feed.flush(edit printer)
+  show_whole_opening(@label, last_lines, edit printer)
   :done
 }
 
-fn Source.read_pipe(edit self, take pipe: Pipe, edit printer: Printer) -> State {
+fn Source.read_pipe(self, take pipe: Pipe, edit printer: Printer) -> State {
   claim never uses files except [files.read]
 
   // A pipe prints nothing until it ends, and then exactly its last lines.
@@ -335,10 +322,8 @@ fn Source.read_pipe(edit self, take pipe: Pipe, edit printer: Printer) -> State 
       if result is :piped(open) {
         io.printed() == [] and open.fits(contents) and open.count == old pipe.count
       } else {
-        io.printed() == (old printer).opening_for(
-          @feed.label,
-          lines.last_lines(unpadded(contents), old pipe.count),
-        )
+        io.printed()
+          == (old printer).opening_for(@label, lines.last_lines(unpadded(contents), old pipe.count))
       }
     }
   }
@@ -348,12 +333,11 @@ fn Source.read_pipe(edit self, take pipe: Pipe, edit printer: Printer) -> State 
   :done
 }
 
-fn Source.show_piped(edit self, take pipe: Pipe, edit printer: Printer) {
-  claim @feed.label == old @feed.label
+fn Source.show_piped(self, take pipe: Pipe, edit printer: Printer) {
   claim every contents: List<u8> {
     if succeeds and (old pipe).fits(contents) {
       io.printed() == (old printer).opening_for(
-        @feed.label,
+        @label,
         lines.last_lines(unpadded(contents[..(old pipe).input.position()]), old pipe.count),
       )
     }
@@ -366,8 +350,7 @@ fn Source.show_piped(edit self, take pipe: Pipe, edit printer: Printer) {
     }
   }
 
-  @feed.open(pipe.drain(), edit printer)
-  @feed.flush(edit printer)
+  show_whole_opening(@label, pipe.drain(), edit printer)
 }
 
 fn Source.follow(edit self, take follower: Follower, edit session: Session) -> Activity {
@@ -381,11 +364,7 @@ fn Source.follow(edit self, take follower: Follower, edit session: Session) -> A
 
   // The old file goes first, since its lines are likely to be the older ones.
   old_activity = follower.follow_old_file(edit session.printer, edit session.buffer)
-  activity = follower.take_turn(
-    edit @feed,
-    edit session.printer,
-    edit session.buffer,
-  ) catch io.Error(e) {
+  activity = follower.take_turn(edit session.printer, edit session.buffer) catch io.Error(e) {
     @report_delay(e.reason, edit session.printer)
     @state = :followed(follower)
     return old_activity
@@ -397,12 +376,12 @@ fn Source.follow(edit self, take follower: Follower, edit session: Session) -> A
 }
 
 fn Source.report_delay(edit self, reason: FsError, edit printer: Printer) {
-  if @delay != reason { printer.notify(@feed.label, "{reason}; waiting for it") }
+  if @delay != reason { printer.notify(@label, "{reason}; waiting for it") }
   @delay = reason
 }
 
 fn Source.give_up(self, reason: Str, edit session: Session) -> State {
-  session.printer.notify(@feed.label, reason)
+  session.printer.notify(@label, reason)
   session.has_failed = true
   :done
 }

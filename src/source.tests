@@ -403,7 +403,8 @@ test "a file that's stopped at any point shows only whole lines, and each that i
   Fs.files["log"] = copy log
   for _ in 0..turns { _ = source.take_turn(edit session) }
 
-  begun = Stdout.out + source.feed.held.bytes
+  :followed(follower) = source.state else panic("a log is followed until it's stopped")
+  begun = Stdout.out + follower.feed.held.bytes
   stop(edit source, edit session)
   expect is_whole_lines_of(Stdout.out, log) and Stdout.out.starts_with(begun)
 }

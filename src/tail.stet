@@ -40,8 +40,8 @@ pub fn Tail.stop(
 
   has_more = @read_more_of_line(edit feed, edit printer, edit buffer) catch e {
     match e {
-      io.Error(problem) => feed.report_cut("{problem.reason}", edit printer)
-      Change(change) => feed.report_cut(change.message, edit printer)
+      io.Error(problem) => printer.report_cut(feed.label, "{problem.reason}")
+      Change(change) => printer.report_cut(feed.label, change.message)
       output.OutputLost(lost) => fail lost
     }
 
@@ -49,7 +49,7 @@ pub fn Tail.stop(
   }
 
   if has_more and not is_out_of_time { return :needs_turn }
-  if has_more { feed.report_cut("there's no time to read on", edit printer) }
+  if has_more { printer.report_cut(feed.label, "there's no time to read on") }
   feed.flush(edit printer)
   :stopped
 }
@@ -158,6 +158,7 @@ pub fn Tail.catch_up(
   spec var duty = first_duty
   for turn in 0..reads_per_turn {
     invariant feed.label == old feed.label and duty.is_done(feed, printer)
+    invariant not lines.is_unfinished(duty.due())
     invariant if turn == 0 {
       @bookmark == old @bookmark
         and feed == old feed
