@@ -8,78 +8,18 @@ import server/scenarios { CommandResult, HostProcess, main_host, wait, run_comma
 import ./logs { append, rewrite }
 import ./model { SmallCount, Symbol }
 
-fn with_files(files: [(Str, [u8])], scene: fn()) {
+pub fn with_files(files: [(Str, [u8])], scene: fn()) {
   scenarios.run(main, autostart: false, files: files, scene)
 }
 
-fn run_once(arguments: Str, input: Str = "") -> CommandResult {
+pub fn run_once(arguments: Str, input: Str = "") -> CommandResult {
   run_command("--no-follow {arguments}", input: input)
 }
 
-fn numbered(from: Int, to: Int) -> Text {
+pub fn numbered(from: Int, to: Int) -> Text {
   var text = ""
   for number in from..=to { text.add("{number}\n") }
   text
-}
-
-test "it shows ten lines, or as many as are asked for" with scenarios {
-  with_files([("a", numbered(1, 30_000)), ("torn", "x\ny\nz"), ("empty", "")], () => {
-    expect run_once("a") == CommandResult { stdout: numbered(29_991, 30_000) }
-    expect run_once("-n 25000 a") == CommandResult { stdout: numbered(5001, 30_000) }
-    expect run_once("-n 2 torn") == CommandResult { stdout: "y\nz" }
-    expect run_once("-n 0 torn") == CommandResult {}
-    expect run_once("-n {Int.max_value()} torn") == CommandResult { stdout: "x\ny\nz" }
-    expect run_once("empty") == CommandResult {}
-  })
-}
-
-test "twelve lines give the last ten" with scenarios {
-  with_files([("log", numbered(1, 12))], () => {
-    expect run_once("log") == CommandResult { stdout: numbered(3, 12) }
-  })
-}
-
-test "the last -n counts, and only LF ends a line" with scenarios {
-  with_files([], () => {
-    expect run_command("-n 5 --lines=2", input: "a\r\nb\rc\r\n\r\n")
-      == CommandResult { stdout: "b\rc\r\n\r\n" }
-  })
-}
-
-test "a file and a pipe both match the model" (symbols: List<Symbol>, count: SmallCount)
-    with scenarios {
-  log = model.bytes_of(symbols)
-  with_files([("a", log)], () => {
-    for arguments in ["--no-follow -n {count} a", "-n {count}", "-n {count} -"] {
-      process = start_command(arguments, piped_input: log)
-      expect process.wait_for_exit(1m) == 0
-      expect process.stdout_bytes() == model.last_lines(log, count)
-    }
-  })
-}
-
-test "zeros at the start of a line are no part of it" with scenarios {
-  (log, count, shown) = each(
-    ("{"\0".repeat(12)}after 1\nafter 2\n", 300, "after 1\nafter 2\n"),
-    ("\n\0\0\0\0\0\0after 1\nafter 2\n", 3, "\nafter 1\nafter 2\n"),
-    ("one\n\0\0\0two\n\0three", 2, "two\nthree"),
-    ("\0a\0\0b\0\n", 10, "a\0\0b\0\n"),
-    ("one\n\0\0\ntwo\n", 2, "\ntwo\n"),
-    ("one\ntwo\n\0\0\0", 1, "two\n"),
-    ("one\ntwo\nthree\n\0\0", 2, "two\nthree\n"),
-  )
-
-  with_files([("log", log)], () => {
-    expect run_once("-n {count} log") == CommandResult { stdout: shown }
-    expect run_command("-n {count}", input: log) == CommandResult { stdout: shown }
-  })
-}
-
-test "an input with nothing but zeros has no line" with scenarios {
-  with_files([("a.log", "\0\0\0\0"), ("b.log", "\0\0b\n")], () => {
-    expect run_once("a.log b.log")
-      == CommandResult { stdout: "==> a.log <==\n\n==> b.log <==\nb\n" }
-  })
 }
 
 test "each input's lines are under its name, and never joined to another's" with scenarios {
@@ -100,105 +40,13 @@ test "a file that's named twice gets two headers" with scenarios {
   })
 }
 
-test "an input that can't be read is reported, and the rest are shown" with scenarios {
-  with_files([("a", "1\n"), ("folder/b", "")], () => {
-    expect run_once("missing folder a") == CommandResult {
-      exit_code: 1,
-      stdout: "==> a <==\n1\n",
-      stderr: "logtail: missing: no such file or folder\nlogtail: folder: it's a folder\n",
-    }
-  })
-}
-
-test "a reader that goes away ends the tool quietly with 141" with scenarios {
-  with_files([("a", "1\n")], () => {
-    process = start_command("a")
-    process.close_output()
-    expect process.wait_for_exit(1m) == 141 and process.stderr() == ""
-  })
-}
-
-test "a wrong command line exits with 2" with scenarios {
-  with_files([("a", "")], () => {
-    expect run_command(
-      each("-n -1 a", "-n x a", "-n 9223372036854775808 a", "-x a", "- -")
-    ).exit_code == 2
-  })
-}
-
-test "standard input can't be named twice" with scenarios {
-  with_files([], () => {
-    refusal = run_command("- -", input: "a\n")
-    expect refusal is CommandResult { exit_code: 2, stdout: "", .. }
-    expect refusal.stderr.contains("once")
-  })
-}
-
-test "a count for -n that begins with + is a wrong command line" with scenarios {
-  (arguments, count) = each(
-    ("--no-follow -n +2 log", "+2"),
-    ("--no-follow -n +2 -n 3 log", "+2"),
-    ("--lines=+1", "+1"),
-    ("--tag a.log b.log -n+300", "+300"),
-    ("--lines +0 -", "+0"),
-  )
-
-  with_files([("log", numbered(1, 5)), ("a.log", "a\n"), ("b.log", "b\n")], () => {
-    refusal = run_command(arguments, input: numbered(1, 5))
-    expect refusal is CommandResult { exit_code: 2, stdout: "", .. }
-    expect refusal.stderr.contains(count)
-  })
-}
-
-table CountOption | text: Str {
-  short           | "-n "
-  short_joined    | "-n"
-  after_a_flag    | "-in "
-  long            | "--lines "
-  long_joined     | "--lines="
-}
-
-table CountStart | text: Str {
-  bare           | ""
-  zero           | "0"
-  plus           | "+"
-  plus_zero      | "+0"
-  plus_letter    | "+x"
-}
-
-data GivenCount { option: CountOption, start: CountStart, number: SmallCount }
-
-test "counts give the lines that tail would, or else are refused by name" (given: List<GivenCount>)
-    with scenarios {
-  texts = given.map(count => "{count.start.text}{count.number}")
-  options = List.filled_by(given.size, at => "{given[at].option.text}{texts[at]}")
-  with_files([("log", numbered(1, 20))], () => {
-    answer = run_once("{options.join(" ")} log")
-
-    // For tail, only digits alone count from the end.
-    if texts.first_where(text => text.parse_digits(10) is none) is some(refused) {
-      expect answer is CommandResult { exit_code: 2, stdout: "", .. }
-      expect answer.stderr.contains(refused)
-    } else {
-      expect answer == CommandResult { stdout: numbered(21 - (given.last()?.number else 10), 20) }
-    }
-  })
-}
-
-test "any other argument may begin with +" with scenarios {
-  with_files([("log", numbered(1, 5)), ("+2", "sort -n\nsort -r\n")], () => {
-    expect run_once("-n 1 --match 3 -B +1 -A +1 log") == CommandResult { stdout: "2\n3\n4\n" }
-    expect run_once("--tag --match -n +2") == CommandResult { stdout: "+2: sort -n\n" }
-  })
-}
-
 // Runs `f` as another program on the same machine, and then gives the follower time to notice.
-fn meanwhile(f: fn()) {
+pub fn meanwhile(f: fn()) {
   main_host().run_function(f)
   wait(1s)
 }
 
-fn start_following(arguments: Str) -> HostProcess {
+pub fn start_following(arguments: Str) -> HostProcess {
   process = start_command(arguments)
   wait(1s)
   process
@@ -343,20 +191,6 @@ test "a file that becomes readable shows only its last lines" with scenarios {
   })
 }
 
-test "it exits once there's nothing left to follow" with scenarios {
-  with_files([("folder/a", "")], () => { expect run_command("folder").exit_code == 1 })
-}
-
-test "a pipe beside a folder is shown under its header, and the command fails" with scenarios {
-  with_files([("logs/a.log", "a\n")], () => {
-    expect run_command("-n 2 -B 1 logs -", input: "1\n2\n3\n4") == CommandResult {
-      exit_code: 1,
-      stdout: "==> standard input <==\n2\n3\n4",
-      stderr: "logtail: logs: it's a folder\n",
-    }
-  })
-}
-
 test "files are followed while a pipe is still open" with scenarios {
   with_files([("a", "1\n")], () => {
     process = start_following("-n 2 - a")
@@ -487,99 +321,6 @@ test "following two files matches the model" (
         expect process.stderr().count("logtail: {name}: ") == file.restarts
       }
     }
-  })
-}
-
-test "-n counts picked lines, from a file or a pipe" with scenarios {
-  (options, log, shown) = each(
-    (
-      "-n 2 --match ERROR",
-      "ERROR 1\nok\nan ERROR 2\nerror 3\nERR\nOR\n\0\0ERROR 4 ERROR\nok\nERRO",
-      "an ERROR 2\nERROR 4 ERROR\n",
-    ),
-    (
-      "-n 3 -i --match error --match FATAL --exclude Health --exclude retry",
-      "error 0\nError 1\nERROR in HEALTH check\nfatal 2\ninfo\nFatal, will RETRY\nlast eRRor",
-      "Error 1\nfatal 2\nlast eRRor",
-    ),
-    (
-      "--ignore-case --exclude a.c --exclude é --exclude [x]",
-      "abc\nA.C\ncafé\nCAFÉ\n\n[X]\n\{x}\nx\n",
-      "abc\nCAFÉ\n\n\{x}\nx\n",
-    ),
-    (
-      "-n 4 --match ERR --exclude noise -B 1 -A 1",
-      "a\nb\nERR 1\nc\nERR 2\nd\ne\nERR 3\nERR noise\nf\ng\nERR 4\nh",
-      "b\nERR 1\nc\nERR 2\nd\ne\nERR 3\nERR noise\n--\ng\nERR 4\nh",
-    ),
-    (
-      "-n 1 --match ERR --before 2 --after 2",
-      "a\nERR 1\nb\nERR 2\nc\nd\ne\n",
-      "ERR 1\nb\nERR 2\nc\nd\n",
-    ),
-    ("-n 2 -B 1", "1\n2\n3\n4\n", "2\n3\n4\n"),
-    ("-n 0 --match a -B 1 -A 1", "a\nb\na", ""),
-    ("--match -v --exclude --", "a -v\nb\nc --v\n", "a -v\n"),
-    ("-n 1 --match b -B {Int.max_value()} -A {Int.max_value()}", "a\nb\nb\nc", "a\nb\nb\nc"),
-  )
-
-  with_files([("log", log)], () => {
-    expect run_once("{options} log") == CommandResult { stdout: shown }
-    expect run_command(options, input: log) == CommandResult { stdout: shown }
-  })
-}
-
-test "each file has its own context, and a header even if nothing is picked" with scenarios {
-  first = "ERR 0\na\nERR 1\nb\nc\nERR 2"
-  with_files([("a.log", first), ("b.log", "quiet\n"), ("c.log", "x\nERR 3\ny\nz\n")], () => {
-    expect run_once("-n 2 --match ERR -A 1 a.log b.log c.log") == CommandResult {
-      stdout: "==> a.log <==\nERR 1\nb\n--\nERR 2\n\n==> b.log <==\n\n==> c.log <==\nERR 3\ny\n",
-    }
-  })
-}
-
-test "-n 0 shows only the headers, even if lines are picked" with scenarios {
-  with_files([("a.log", "x\nERR 1\ny")], () => {
-    expect run_once("-n 0 --match ERR -B 1 -A 1 a.log -", input: "ERR 2\n")
-      == CommandResult { stdout: "==> a.log <==\n\n==> standard input <==\n" }
-  })
-}
-
-test "a text that's empty or has a newline is a wrong command line, as is a bad K" with scenarios {
-  options = each("--match ''", "--exclude ''", "--match 'a\n'", "--exclude 'a\nb'", "-A -1", "-B x")
-  with_files([("log", "a\nb\n")], () => {
-    expect run_once("{options} log") is CommandResult { exit_code: 2, stdout: "", .. }
-  })
-}
-
-test "a new picked line gets lines from before the command began" with scenarios {
-  with_files([("log", "a\nb\n")], () => {
-    process = start_following("-n 0 --match ERR -B 1 -A 1 log")
-    meanwhile(() => append("log", "ER"))
-    expect process.stdout() == ""
-    meanwhile(() => append("log", "R 1\n"))
-    expect process.stdout() == "b\nERR 1\n"
-    meanwhile(() => append("log", "c\nd\ne\nERR 2\n"))
-    meanwhile(() => rewrite("log", "f\n"))
-    expect process.stdout() == "b\nERR 1\nc\n--\ne\nERR 2\n"
-    expect process.stderr() == "logtail: log: it has shrunk; starting it again\n"
-  })
-}
-
-test "lines that are left out bring no header, and -- comes after one" with scenarios {
-  with_files([("a", "ERR 1\n"), ("b", "x\n")], () => {
-    process = start_following("--match ERR -B 1 a b")
-    meanwhile(() => append("a", "2\n3\n"))
-    opening = "==> a <==\nERR 1\n\n==> b <==\n"
-    expect process.stdout() == opening
-    meanwhile(() => {
-      append("a", "ERR 4")
-      append("b", "ER")
-    })
-
-    process.signal(:int)
-    expect process.wait_for_exit(1m) == 130 and process.stderr() == ""
-    expect process.stdout() == "{opening}\n==> a <==\n--\n3\nERR 4\n"
   })
 }
 
