@@ -5,7 +5,7 @@ import tasks
 import ./model { Request, Symbol }
 import ./output { Label, Mark }
 import ./requests { picking_for }
-import ./source { Session, Source }
+import ./source { Session, Source, settle }
 
 with Fs, Disk, FileInfo, FileControl = FakeDisk.new()
 with Stdout, Console = FakeStdout.new(), Log = FakeLog.new()
@@ -135,10 +135,6 @@ fn path_of(age: Age) -> Path { "./log.{Int(age)}" }
 
 fn open(age: Age) -> io.File { io.open_to_write(path_of(age)) }
 
-fn settle(edit source: Source, edit session: Session) {
-  while source.take_turn(edit session) is :busy {}
-}
-
 fn check_steps(steps: [Step], request: Request = Request {}, mark: Mark = :bare) {
   sim.set_max_delay(0ms)  // Time passes only in the pauses.
   for age in Age.all { _ = open(age) }
@@ -163,14 +159,14 @@ test "every line that's added to a followed file is shown, old or new" (steps: L
   check_steps(steps)
 }
 
-test "or just the picked ones, and each file has its own context" (
+test "the picked lines of old and new files are shown, each with its own file's context" (
   steps: List<Step>,
   request: Request,
 ) {
   check_steps(steps, request)
 }
 
-test "with a tag, the same lines each get it once, old or new" (
+test "the lines of old and new files each get their tag once" (
   steps: List<Step>,
   request: Request?,
 ) {

@@ -22,7 +22,7 @@ fn read(
   search.finish()
 }
 
-test "the last lines are exact, wherever chunk edges fall" (
+test "a file's last lines are exact, wherever chunk edges fall" (
   symbols: List<Symbol>,
   count: SmallCount,
   follows: Bool,
@@ -39,7 +39,7 @@ test "the last lines are exact, wherever chunk edges fall" (
   }
 }
 
-test "so are they when runs of zeros span several chunks" (
+test "a file's last lines are exact when runs of zeros span several chunks" (
   symbols: List<Symbol>,
   run: SmallChunk,
   count: SmallCount,
@@ -51,7 +51,7 @@ test "so are they when runs of zeros span several chunks" (
   expect last_lines.list().flatten() == model.last_lines(log, count)
 }
 
-test "the last picked lines and their context are exact, wherever chunk edges fall" (
+test "a file's last picked lines and their context are exact, wherever chunk edges fall" (
   rows: List<List<Symbol>>,
   request: Request,
   count: SmallCount,
@@ -85,7 +85,7 @@ test "context carries on from the opening into following" (
   check_following(model.log_of(first), model.log_of(added), request, count, chunk_size)
 }
 
-test "it does so wherever the opening falls between two picked lines" {
+test "context carries on wherever the opening falls between two picked lines" {
   request = Request { wanted: :letter, before: each(0..3), after: each(0..3) }
   (count, chunk_size) = (each(0, 1), each(1, 4, 8))
   for distance in 0..8 {
@@ -96,7 +96,7 @@ test "it does so wherever the opening falls between two picked lines" {
   }
 }
 
-test "it does so when whole chunks of lines are passed over" (
+test "context carries on from an opening when whole chunks of lines are passed over" (
   gaps: List<SmallCount>,
   before: model.SmallReach,
   after: model.SmallReach,
@@ -145,7 +145,7 @@ test "a log that's being written as it's opened isn't taken for a pipe" {
   expect can_read_backward_during("a\n", [:pause, :empty])
 }
 
-test "nor is one that's emptied and filled again within a tick of the disk's clock" {
+test "a log that's emptied and refilled within a tick of the disk's clock isn't taken for a pipe" {
   expect can_read_backward_during("a\n", [:pause, :empty, :finish])
   expect can_read_backward_during("", [:pause, :append, :empty])
 }
@@ -157,7 +157,7 @@ test "a file that always misreports its size is read forward" {
   expect not can_read_backward(file)
 }
 
-test "so is one that refuses a read past its real end" {
+test "a file that refuses a read past its real end is read forward" {
   Disk.read_at_yielding.answer_next(:failed(:denied))
   expect not can_read_backward(open_log("a\n"))
 }

@@ -1,7 +1,7 @@
 import ./model { Request, Symbol }
 import ./requests { picking_for }
 
-test "the lines shown match the model, however many come at a time" (
+test "a picker's lines match the model, however many come at a time" (
   writes: List<List<Symbol>>,
   request: Request,
 ) {

@@ -4,7 +4,7 @@ import tasks
 import ./model { Request, SmallChunk, SmallCount, Symbol }
 import ./requests { picking_for }
 
-test "the last lines are exact, wherever the edges of reads and chunks fall" (
+test "a pipe's last lines are exact, wherever the edges of reads and chunks fall" (
   reads: List<List<Symbol>>,
   count: SmallCount,
   chunk_size: SmallChunk,
@@ -18,7 +18,7 @@ test "the last lines are exact, wherever the edges of reads and chunks fall" (
   expect shown == model.last_lines(model.bytes_of(reads.flatten()), count)
 }
 
-test "so are the last picked lines and their context" (
+test "a pipe's last picked lines and their context are exact, wherever reads and chunks end" (
   rows: List<List<Symbol>>,
   request: Request,
   count: SmallCount,
@@ -60,7 +60,7 @@ test "input that's always ready gives way when its time is up" with Stdin = Floo
   expect Stdin.read_into.calls.size == 25
 }
 
-test "and meanwhile lets other tasks run" with Stdin = Flood {} {
+test "input that's always ready lets other tasks run" with Stdin = Flood {} {
   sim.set_max_delay(0ms)
   var pipe = Pipe(io.stdin(), 1, 8)
   expect not tasks.cancel_when(() => pipe.read_one_batch(), () => { _ = tasks.sleep(5ms) })

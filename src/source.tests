@@ -14,6 +14,11 @@ fn take_turns(edit source: Source, edit session: Session) {
   for _ in 0..5 { _ = source.take_turn(edit session) }
 }
 
+// Gives it turns until it would let the command sleep.
+pub fn settle(edit source: Source, edit session: Session) {
+  while source.take_turn(edit session) is :busy {}
+}
+
 // Reads a pipe that may stay open, for a while.
 fn read_for_a_while(edit source: Source, edit session: Session) {
   tasks.limit_waits(125ms, () => take_turns(edit source, edit session))
@@ -25,6 +30,8 @@ fn stop(edit source: Source, edit session: Session) {
 }
 
 fn new_source() -> Source { Source(Label { position: 0, name: "log" }, "log") }
+
+fn stdin_source() -> Source { Source(Label { position: 0, name: "-" }, none) }
 
 fn new_session() -> Session { Session(1, follows: true) }
 
@@ -50,7 +57,7 @@ test "an old file that can't be read doesn't hold up the new one" {
   expect Log.lines.size == 2 and Log.lines[0].contains("the rest of the old file can't be read")
 }
 
-test "nor does one that can't even be looked at" {
+test "an old file that has gone stale doesn't hold up the new one" {
   Fs.files["log"] = copy "1\n".bytes
   var source = new_source(), session = new_session(), disk = TroubledDisk {}
   with Disk = edit disk { take_turns(edit source, edit session) }
@@ -124,7 +131,7 @@ test "an old file that's far behind gives way, and is read to its end at the nex
   io.open_to_write("log").add("more\n")
   expect source.take_turn(edit session) is :busy
   io.save("log", "third\n")
-  while source.take_turn(edit session) is :busy {}
+  settle(edit source, edit session)
 
   (before, some(after)) = Stdout.out.cut_bytes("more\n") else panic("the current file was skipped")
   expect concat([before, after]) == "new\npaid 1000\n{backlog}cut\nthird\n".bytes
@@ -271,7 +278,7 @@ test "no file is skipped that has the name for a turn while the one before it is
     for _ in 0..=generation.more_turns { _ = source.take_turn(edit session) }
   }
 
-  while source.take_turn(edit session) is :busy {}
+  settle(edit source, edit session)
   expect Stdout.out == expected and Log.lines.size == generations.size
 }
 
@@ -378,7 +385,7 @@ test "a rotated log's successor is read without a sleep" {
   var source = new_source(), session = new_session()
   take_turns(edit source, edit session)
   io.save("log", "new\n")
-  while source.take_turn(edit session) is :busy {}
+  settle(edit source, edit session)
   expect Stdout.out == "new\n".bytes
 }
 
@@ -415,7 +422,7 @@ test "a pipe that's stopped in the middle of a line shows the rest, if that has 
   stays_open: Bool,
 ) with Stdin = FakeStdin { input: model.bytes_of(first), stays_open } {
   Stdin.after(1s, model.bytes_of(rest))
-  var source = Source(Label { position: 0, name: "-" }, none), session = new_session()
+  var source = stdin_source(), session = new_session()
   session.count = Int.max_value()
   read_for_a_while(edit source, edit session)
   _ = tasks.sleep(1s)
@@ -427,7 +434,7 @@ test "a pipe that's stopped in the middle of a line shows the rest, if that has 
 
 test "a pipe that's stopped too late to read on still gets the rest of its line"
     with Stdin = FakeStdin { input: copy "paid 10".bytes, stays_open: true } {
-  var source = Source(Label { position: 0, name: "-" }, none), session = new_session()
+  var source = stdin_source(), session = new_session()
   read_for_a_while(edit source, edit session)
   Stdin.input = copy "00\nlater\n".bytes
   source.finish_pipe(until: Clock.monotonic())
@@ -450,9 +457,9 @@ test "a stop says so if the rest of the held line can't be had" {
   expect Log.lines.size == 1 and Log.lines[0].ends_with("; its last line may be cut short")
 }
 
-test "so does a pipe's, if its read fails after the signal"
+test "a stop says that a pipe's line may be cut short, if its read fails after the signal"
     with Stdin = FakeStdin { input: copy "paid 10".bytes, stays_open: true } {
-  var source = Source(Label { position: 0, name: "-" }, none), session = new_session()
+  var source = stdin_source(), session = new_session()
   read_for_a_while(edit source, edit session)
   expect Stdout.out.is_empty() and Log.lines.is_empty()
 
@@ -463,7 +470,7 @@ test "so does a pipe's, if its read fails after the signal"
 }
 
 // Follows the log until the writer has made all its moves, and returns what it then holds.
-fn follow_during(edit writer: RacingWriter) -> List<u8> {
+fn follow_while_racing(edit writer: RacingWriter) -> List<u8> {
   var source = new_source(), session = new_session()
   while not writer.moves.is_empty() and not source.is_done() {
     with Disk = edit writer { take_turns(edit source, edit session) }
@@ -480,7 +487,7 @@ test "a log that only grows is shown from its last line on, whenever it's writte
 ) {
   Fs.files["log"] = if has_lines { copy "1\n2\n".bytes } else { [] }
   var writer = RacingWriter("log", moves.filter(move => move is not :empty) + [:finish])
-  log = follow_during(edit writer)
+  log = follow_while_racing(edit writer)
 
   // The opening is the last line at the moment when the command asked for the size.
   size = writer.sizes_given[0]
@@ -493,7 +500,7 @@ test "a log that's emptied at any moment is still followed, and no line mixes tw
 ) {
   Fs.files["log"] = copy "a\naa".bytes
   var writer = RacingWriter("log", moves + [:finish])
-  log = follow_during(edit writer)
+  log = follow_while_racing(edit writer)
   expect Stdout.out.split('\n').all(line => line.all(letter => letter == line[0]))
   expect Stdout.out.ends_with(model.last_lines(log, 1))
 }
@@ -562,18 +569,18 @@ test "a file that takes the name during a search is shown, even if it's rotated 
   io.save("log", "second\n")
   _ = source.take_turn(edit session)
   io.save("log", "third\n")
-  while source.take_turn(edit session) is :busy {}
+  settle(edit source, edit session)
   expect Stdout.out == "last\nsecond\nha\nthird\n".bytes
 }
 
-test "so is one that took the name before the searched file was emptied" {
+test "a file that took the name before the searched one was emptied is shown" {
   var source = new_source(), session = new_session()
   searched = begin_long_search(edit source, edit session)
   io.save("log", "b1\n")
   _ = source.take_turn(edit session)
   io.save("log", "c1\n")
   searched.resize(0)
-  while source.take_turn(edit session) is :busy {}
+  settle(edit source, edit session)
   expect Stdout.out == "b1\nc1\n".bytes
   expect Log.lines == [
     "logtail: log: it has shrunk; starting it again",
@@ -612,7 +619,7 @@ test "a file that has the name for a turn is shown, whatever happens to the sear
   take_turn_after(during, searched, edit source, edit session)
   io.save("log", "third\n")
   for mishap in after { take_turn_after(mishap, searched, edit source, edit session) }
-  while source.take_turn(edit session) is :busy {}
+  settle(edit source, edit session)
 
   expect Stdout.out.split('\n').filter(line => line == "second".bytes or line == "third".bytes)
     == ["second".bytes, "third".bytes]
@@ -639,7 +646,7 @@ test "a pipe's line is read to its end at a stop, and only then judged"
     with Stdin = FakeStdin { input: copy "aa 1\n2\n3\na".bytes, stays_open: true } {
   (rest, shown) = each(("a 4\naa 5\n", "3\naa 4\n"), ("a", "3\naa"), ("b", "aa 1\n"))
   sim.set_max_delay(0ms)
-  var source = Source(Label { position: 0, name: "-" }, none), session = new_session()
+  var source = stdin_source(), session = new_session()
   session.picking = picking_for(Request { wanted: :two_letters, before: 1 })
   read_for_a_while(edit source, edit session)
   Stdin.after(30ms, rest)  // By then, it's only waiting for the end of the line.

@@ -84,7 +84,7 @@ test "counts give the lines that tail would, or else are refused by name" (given
   })
 }
 
-test "any other argument may begin with +" with scenarios {
+test "any argument but a count for -n may begin with +" with scenarios {
   with_files([("log", numbered(1, 5)), ("+2", "sort -n\nsort -r\n")], () => {
     expect run_once("-n 1 --match 3 -B +1 -A +1 log") == CommandResult { stdout: "2\n3\n4\n" }
     expect run_once("--tag --match -n +2") == CommandResult { stdout: "+2: sort -n\n" }

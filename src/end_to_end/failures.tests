@@ -22,7 +22,7 @@ test "a pipe beside a folder is shown under its header, and the command fails" w
   })
 }
 
-test "it exits once there's nothing left to follow" with scenarios {
+test "the command exits once there's nothing left to follow" with scenarios {
   with_files([("folder/a", "")], () => { expect run_command("folder").exit_code == 1 })
 }
 

@@ -3,7 +3,7 @@ import server/scenarios { CommandResult, run_command, start_command }
 import ../main { numbered, run_once, with_files }
 import ../model { SmallCount, Symbol }
 
-test "it shows ten lines, or as many as are asked for" with scenarios {
+test "the last ten lines are shown, or as many as are asked for" with scenarios {
   with_files([("a", numbered(1, 30_000)), ("torn", "x\ny\nz"), ("empty", "")], () => {
     expect run_once("a") == CommandResult { stdout: numbered(29_991, 30_000) }
     expect run_once("-n 25000 a") == CommandResult { stdout: numbered(5001, 30_000) }
@@ -20,8 +20,10 @@ test "twelve lines give the last ten" with scenarios {
   })
 }
 
-test "a file and a pipe both match the model" (symbols: List<Symbol>, count: SmallCount)
-    with scenarios {
+test "the last lines of a file and of a pipe both match the model" (
+  symbols: List<Symbol>,
+  count: SmallCount,
+) with scenarios {
   log = model.bytes_of(symbols)
   with_files([("a", log)], () => {
     for arguments in ["--no-follow -n {count} a", "-n {count}", "-n {count} -"] {

@@ -51,7 +51,7 @@ test "a name that's UTF-8 loses only its control characters" with scenarios {
   })
 }
 
-test "so does its tag" with scenarios {
+test "the tag of a name that's UTF-8 keeps its letters and backslashes" with scenarios {
   with_files(
     [("logs/веб/café.log", "one\n"), ("logs/кэш/café.log", "two\n"), ("logs/a\\b.log", "three\n")],
     () => {

@@ -27,7 +27,7 @@ test "a tagged input with no lines prints nothing, and ends no other's line" wit
   })
 }
 
-test "context and -- are tagged too" with scenarios {
+test "context lines and -- get tags" with scenarios {
   with_files(
     [
       ("logs/api.log", "ERR 0\na\nERR 1\nb\nc\nERR 2\n"),
