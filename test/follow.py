@@ -1,5 +1,5 @@
 #!/usr/bin/env python3
-"""Follows real files with the built program, $PROGRAM. It runs in an empty folder."""
+"""Follows real files with the built program, $PROGRAM. Each test runs in its own empty folder."""
 import contextlib
 import itertools
 import os
@@ -52,6 +52,16 @@ def append(name, text):
         file.write(text)
 
 
+def append_in_pieces(name, text, sizes, pause):
+    """Draws each piece's size from `sizes`, so that the writes end anywhere in a line."""
+    at = 0
+    while at < len(text):
+        size = sizes.randrange(1, 3000)
+        append(name, text[at:at + size])
+        at += size
+        time.sleep(pause)
+
+
 def run(*arguments, stdout=subprocess.PIPE, **options):
     # subprocess's own time limit never comes if the command takes bytes that were ready for it.
     command = ["timeout", "--foreground", "-s", "KILL", "20", os.environ["PROGRAM"], *arguments]
@@ -97,12 +107,12 @@ def test_a_link_that_is_pointed_elsewhere():
 
 def test_open_pipes_do_not_hold_up_a_file():
     os.mkfifo("fifo")
-    append("beside", "before\n")
-    with following("-n", "2", "fifo", "-", "beside", stdin=subprocess.PIPE) as process:
+    append("log", "before\n")
+    with following("-n", "2", "fifo", "-", "log", stdin=subprocess.PIPE) as process:
         wait_for("before\n")
         with open("fifo", "wb", buffering=0) as fifo:
             fifo.write(b"1\n2\nha")
-            append("beside", "during\n")
+            append("log", "during\n")
             wait_for("during\n")
             fifo.write(b"lf\n")
         wait_for("==> fifo <==\n2\nhalf\n")
@@ -134,22 +144,22 @@ def test_two_pipes_from_one_writer_are_about_as_fast_as_with_two_commands():
     def shell(script):
         return seconds_for(lambda: subprocess.run(script, shell=True, check=True))
 
-    os.mkfifo("teed")
-    feed = 'seq 20000000 | tee teed | "$PROGRAM" --tag -n 1'
-    apart = shell(f'"$PROGRAM" teed > /dev/null & {feed} > /dev/null; wait')
-    together = shell(f"{feed} - teed > out")
+    os.mkfifo("fifo")
+    feed = 'seq 20000000 | tee fifo | "$PROGRAM" --tag -n 1'
+    apart = shell(f'"$PROGRAM" fifo > /dev/null & {feed} > /dev/null; wait')
+    together = shell(f"{feed} - fifo > out")
     shown = sorted(Path("out").read_text().splitlines())
-    assert shown == ["standard input: 20000000", "teed: 20000000"]
+    assert shown == ["fifo: 20000000", "standard input: 20000000"]
     assert together < 3 * apart + 1, (together, apart)
 
 
 def test_quiet_pipes_do_not_slow_a_log_that_is_far_behind():
     def catch_up_beside(pipes):
-        Path("behind").write_text("old\n")
-        with following_with_pipes(pipes, "behind"):
+        Path("log").write_text("old\n")
+        with following_with_pipes(pipes, "log"):
             wait_for("old\n")
-            os.truncate("behind", 2**30)
-            append("behind", "new\n")
+            os.truncate("log", 2**30)
+            append("log", "new\n")
             return seconds_for(lambda: wait_for("new\n"))
 
     alone = catch_up_beside(0)
@@ -163,12 +173,12 @@ def test_quiet_pipes_delay_no_new_line_and_take_no_processor_time():
         fields = Path(f"/proc/{process.pid}/stat").read_text().rsplit(")", 1)[1].split()
         return (int(fields[11]) + int(fields[12])) / os.sysconf("SC_CLK_TCK")
 
-    append("prompt", "ready\n")
-    with following_with_pipes(900, "prompt") as (process, _):
+    append("log", "ready\n")
+    with following_with_pipes(900, "log") as (process, _):
         wait_for("ready\n")
         delays = []
         for number in range(5):
-            append("prompt", f"{number}\n")
+            append("log", f"{number}\n")
             delays.append(seconds_for(lambda: wait_for(f"{number}\n")))
         assert sorted(delays)[2] < 0.2, delays
 
@@ -180,11 +190,11 @@ def test_quiet_pipes_delay_no_new_line_and_take_no_processor_time():
 
 def test_a_busy_log_does_not_slow_a_pipe_to_a_crawl():
     def send_beside(size_at_start, size_later):
-        Path("busy").write_text("old\n")
-        os.truncate("busy", size_at_start)
-        with following_with_pipes(1, "busy") as (_, writers):
+        Path("log").write_text("old\n")
+        os.truncate("log", size_at_start)
+        with following_with_pipes(1, "log") as (_, writers):
             time.sleep(0.3)
-            os.truncate("busy", size_later)
+            os.truncate("log", size_later)
             send = lambda: subprocess.run(["seq", "40000000"], stdout=writers["pipe0"], check=True)
             return seconds_for(send)
 
@@ -195,26 +205,26 @@ def test_a_busy_log_does_not_slow_a_pipe_to_a_crawl():
 
 
 def test_input_that_is_always_ready_does_not_hold_up_a_file():
-    for number, device in enumerate(["-", "/dev/zero"]):
-        name = f"drowned{number}"
-        with open("/dev/zero") as zeros, following("-n", "0", device, name, stdin=zeros):
+    for device in ["-", "/dev/zero"]:
+        with open("/dev/zero") as zeros, following("-n", "0", device, "log", stdin=zeros):
             wait_for("waiting for it\n", "err")
-            append(name, "heard\n")
+            append("log", "heard\n")
             wait_for("heard\n")
+        os.remove("log")
 
 
 def test_redirected_input_is_followed():
-    append("redirected", "1\n2\n")
-    with open("redirected") as file, following("-n", "1", stdin=file):
+    append("log", "1\n2\n")
+    with open("log") as file, following("-n", "1", stdin=file):
         wait_for("2\n")
-        append("redirected", "3\n")
+        append("log", "3\n")
         wait_for("3\n")
     assert Path("out").read_text() == "2\n3\n" and errors() == []
 
 
 def test_a_signal_shows_the_held_line():
-    append("held", "whole\nhalf")
-    with following("held") as process:
+    append("log", "whole\nhalf")
+    with following("log") as process:
         wait_for("whole\n")
         process.terminate()
         assert process.wait(30) == -signal.SIGTERM
@@ -222,11 +232,11 @@ def test_a_signal_shows_the_held_line():
 
 
 def test_a_signal_cuts_no_line_of_a_log_that_is_far_ahead():
-    append("payments", "start\n")
-    process = subprocess.Popen([os.environ["PROGRAM"], "payments"], stdout=subprocess.PIPE)
+    append("log", "start\n")
+    process = subprocess.Popen([os.environ["PROGRAM"], "log"], stdout=subprocess.PIPE)
     try:
         assert process.stdout.readline() == b"start\n"
-        append("payments", "paid 1000000\n" * 1_000_000)
+        append("log", "paid 1000000\n" * 1_000_000)
         assert process.stdout.readline() == b"paid 1000000\n"
         process.terminate()
         assert set(process.stdout.read().splitlines()) == {b"paid 1000000"}
@@ -242,34 +252,34 @@ def stop_by(kind, process):
 
 
 def test_a_signal_loses_no_line_of_a_thousand_inputs_that_are_pipes():
-    append("among pipes", "whole\nhalf")
+    append("log", "whole\nhalf")
     for kind, sent in [(signal.SIGINT, "up\n"), (signal.SIGTERM, "up\nhal")]:
-        with following_with_pipes(999, "among pipes", sent=sent.encode()) as (process, writers):
+        with following_with_pipes(999, "log", sent=sent.encode()) as (process, writers):
             wait_for("whole\n")
             shown, said = stop_by(kind, process)
         piped = [f"{name}: {line}" for name in writers for line in sent.splitlines()]
-        assert shown == sorted(["among pipes: whole", "among pipes: half", *piped]), shown[:5]
+        assert shown == sorted(["log: whole", "log: half", *piped]), shown[:5]
         assert said == [], said[:5]
 
 
 def test_a_signal_loses_no_line_or_notice_of_a_thousand_inputs_that_are_searched():
-    append("among searches", "whole\nhalf")
+    append("log", "whole\nhalf")
     append("health", "GET /health\n" * 2_000_000)
     names = [f"health{number}" for number in range(998)]
     for name in names:
         os.link("health", name)
-    arguments = ["--exclude", "health", "among searches", *names]
+    arguments = ["--exclude", "health", "log", *names]
     with following_with_pipes(1, *arguments, sent=b"up\n") as (process, _):
         wait_for("whole\n")
         shown, said = stop_by(signal.SIGINT, process)
-    assert shown == ["among searches: half", "among searches: whole", "pipe0: up"], shown
+    assert shown == ["log: half", "log: whole", "pipe0: up"], shown
     notices = [f"logtail: {name}: stopped before its last lines were found" for name in names]
     assert said == sorted(notices), said[:5]
 
 
 def test_a_signal_shows_whole_lines_of_pipes_that_are_all_being_written():
-    append("among floods", "whole\nhalf")
-    with following_with_pipes(200, "-n", "1", "among floods") as (process, writers):
+    append("log", "whole\nhalf")
+    with following_with_pipes(200, "-n", "1", "log") as (process, writers):
         floods = [subprocess.Popen(["yes", name], stdout=pipe) for name, pipe in writers.items()]
         try:
             wait_for("whole\n")
@@ -280,13 +290,13 @@ def test_a_signal_shows_whole_lines_of_pipes_that_are_all_being_written():
                 flood.kill()
                 flood.wait()
     piped = [f"{name}: {name}" for name in writers]
-    assert shown == sorted(["among floods: whole", "among floods: half", *piped]), shown[:5]
+    assert shown == sorted(["log: whole", "log: half", *piped]), shown[:5]
     assert said == [], said[:5]
 
 
 def test_a_stalled_or_closed_reader():
-    append("wide", "line\n" * 1_000_000)
-    command = [os.environ["PROGRAM"], "-n", "1000000", "wide"]
+    append("log", "line\n" * 1_000_000)
+    command = [os.environ["PROGRAM"], "-n", "1000000", "log"]
     for stop, code in [(lambda p: p.terminate(), -signal.SIGTERM), (lambda p: p.stdout.close(), 141)]:
         process = subprocess.Popen(command, stdout=subprocess.PIPE)
         try:
@@ -298,22 +308,22 @@ def test_a_stalled_or_closed_reader():
 
 
 def test_its_own_output_is_never_followed():
-    append("input", "line\n")
-    with following("input", "out"):
+    append("log", "line\n")
+    with following("log", "out"):
         wait_for("line\n")
         wait_for("logtail: out: it's also the output\n", "err")
         os.link("out", "moved")
-        os.rename("moved", "input")
-        wait_for("logtail: input: it's now the output; still following the old file\n", "err")
-    assert Path("out").read_text() == "==> input <==\nline\n"
+        os.rename("moved", "log")
+        wait_for("logtail: log: it's now the output; still following the old file\n", "err")
+    assert Path("out").read_text() == "==> log <==\nline\n"
 
 
 def test_a_log_that_is_linked_to_its_own_piped_output():
     # Containers often have such links.
     os.symlink("/dev/stdout", "access")
-    append("other", "line\n")
-    result = run("--no-follow", "other", "access")
-    assert result.stdout == "==> other <==\nline\n" and result.returncode == 1, result
+    append("log", "line\n")
+    result = run("--no-follow", "log", "access")
+    assert result.stdout == "==> log <==\nline\n" and result.returncode == 1, result
     assert result.stderr == "logtail: access: it's also the output\n"
 
 
@@ -324,15 +334,15 @@ def test_standard_input_under_two_names():
 
 
 def test_no_two_names_for_a_pipe_share_its_bytes():
-    os.mkfifo("shared")
-    os.link("shared", "hard")
-    os.symlink("shared", "soft")
-    names = ["shared", "hard", "soft", "/dev/stdin", "/dev/fd/0", "-"]
+    os.mkfifo("fifo")
+    os.link("fifo", "hard")
+    os.symlink("fifo", "soft")
+    names = ["fifo", "hard", "soft", "/dev/stdin", "/dev/fd/0", "-"]
     for first, second in itertools.product(names, names):
         if first == second == "-":
             continue
-        writer = os.open("shared", os.O_RDWR)
-        with open("shared") as stdin, following(first, second, stdin=stdin) as process:
+        writer = os.open("fifo", os.O_RDWR)
+        with open("fifo") as stdin, following(first, second, stdin=stdin) as process:
             wait_for("it's the same pipe as another input\n", "err")
             os.write(writer, b"1\n2\n")
             os.close(writer)
@@ -340,11 +350,11 @@ def test_no_two_names_for_a_pipe_share_its_bytes():
         name = "standard input" if first == "-" else first
         assert Path("out").read_text() == f"==> {name} <==\n1\n2\n" and len(errors()) == 1
 
-    append("plain", "line\n")
-    for name in ["shared", "hard", "soft", "/dev/stdout", "/dev/fd/1"]:
-        with open("shared", "r+b", buffering=0) as output:
-            assert run("--no-follow", "plain", name, stdout=output).returncode == 1
-            assert output.read(100) == b"==> plain <==\nline\n"
+    append("log", "line\n")
+    for name in ["fifo", "hard", "soft", "/dev/stdout", "/dev/fd/1"]:
+        with open("fifo", "r+b", buffering=0) as output:
+            assert run("--no-follow", "log", name, stdout=output).returncode == 1
+            assert output.read(100) == b"==> log <==\nline\n"
 
 
 def test_writers_that_append_and_rotate_at_once():
@@ -352,12 +362,7 @@ def test_writers_that_append_and_rotate_at_once():
         sizes, written = random.Random(name), ""
         for generation in range(6):
             text = "".join(f"{name} {generation} {number}\n" for number in range(20_000))
-            at = 0
-            while at < len(text):
-                size = sizes.randrange(1, 3000)
-                append(name, text[at:at + size])
-                at += size
-                time.sleep(0.002)
+            append_in_pieces(name, text, sizes, pause=0.002)
             written += text
 
             # A file that has come and gone between two looks can't be followed.
@@ -376,35 +381,35 @@ def test_writers_that_append_and_rotate_at_once():
 
 def test_workers_that_reopen_a_rotated_log_one_by_one():
     def work(worker):
-        file = open("workers", "ab", buffering=0)
+        file = open("log", "ab", buffering=0)
         all_have_opened.wait()
         for number in range(150):
             if number == 30 + 25 * worker:
                 file.close()
-                file = open("workers", "ab", buffering=0)
+                file = open("log", "ab", buffering=0)
             file.write(b"%d %d\n" % (worker, number))
             time.sleep(0.02)
         file.close()
 
-    append("workers", "start\n")
-    all_have_opened = threading.Barrier(4, action=lambda: os.rename("workers", "workers.1"))
-    with following("workers"), ThreadPoolExecutor(4) as pool:
+    append("log", "start\n")
+    all_have_opened = threading.Barrier(4, action=lambda: os.rename("log", "log.1"))
+    with following("log"), ThreadPoolExecutor(4) as pool:
         wait_for("start\n")
         list(pool.map(work, range(4)))
-        append("workers", "end\n")
+        append("log", "end\n")
         wait_for("end\n")
 
     shown = Path("out").read_text().splitlines()
     assert len(shown) == 602, len(shown)
-    for name in ["workers.1", "workers"]:
+    for name in ["log.1", "log"]:
         written = Path(name).read_text().splitlines()
         assert [line for line in shown if line in written] == written
 
 
 def test_a_file_that_is_rewritten_while_it_is_read():
     # Each version has its own letter and ends mid-line, so a splice would mix two letters.
-    append("racing", "ready\n")
-    with following("racing"), open("racing", "ab", buffering=0) as file:
+    append("log", "ready\n")
+    with following("log"), open("log", "ab", buffering=0) as file:
         wait_for("ready\n")
         for version in range(2000):
             letter = b"%c" % (ord("a") + version % 26)
@@ -419,22 +424,22 @@ def test_a_file_that_is_rewritten_while_it_is_read():
 
 
 def test_following_takes_no_more_memory_as_the_file_grows():
-    append("growing", "start\n")
-    with following("growing") as process:
+    append("log", "start\n")
+    with following("log") as process:
         wait_for("start\n")
         for _ in range(100):
-            append("growing", ("x" * 99 + "\n") * 10_000)
-        wait_until(lambda: os.path.getsize("out") == os.path.getsize("growing"))
+            append("log", ("x" * 99 + "\n") * 10_000)
+        wait_until(lambda: os.path.getsize("out") == os.path.getsize("log"))
         check_memory(process)
 
 
 def test_a_log_that_is_emptied_under_a_writer_that_keeps_its_place():
-    with open("emptied", "wb", buffering=0) as app:
+    with open("log", "wb", buffering=0) as app:
         app.seek(2**30)
         app.write(b"\nbefore\n")
-        with following("-n", "1", "emptied") as process:
+        with following("-n", "1", "log") as process:
             wait_for("before\n")
-            os.truncate("emptied", 0)
+            os.truncate("log", 0)
             wait_for("it has shrunk; starting it again\n", "err")
             app.write(b"after 1\nafter 2\n")
             wait_until(lambda: os.path.getsize("out") >= len("before\nafter 1\nafter 2\n"))
@@ -475,12 +480,7 @@ def test_a_signal_during_a_search_is_reported_without_following_too():
 
 def test_picking_from_logs_that_are_written_during_their_searches():
     def write(name):
-        sizes, at = random.Random(name), 0
-        while at < len(added):
-            size = sizes.randrange(1, 3000)
-            append(name, added[at:at + size])
-            at += size
-            time.sleep(0.001)
+        append_in_pieces(name, added, random.Random(name), pause=0.001)
 
     names = ["first", "second", "third"]
     for name in names:
@@ -500,13 +500,8 @@ def test_picking_from_logs_that_are_written_during_their_searches():
 
 def test_tagged_logs_that_are_written_at_once():
     def write(name):
-        sizes, at = random.Random(name), 0
         text = "".join(f"{name} {number}\n\n" for number in range(20_000)) + "end\n"
-        while at < len(text):
-            size = sizes.randrange(1, 3000)
-            append(name, text[at:at + size])
-            at += size
-            time.sleep(0.002)
+        append_in_pieces(name, text, random.Random(name), pause=0.002)
         return text
 
     tags = {"var/web/access": "web/access", "var/api/access": "api/access", "var/db/slow": "slow"}
@@ -524,6 +519,9 @@ def test_tagged_logs_that_are_written_at_once():
     assert {tag: "".join(lines) for tag, lines in shown.items()} == expected
 
 
+top = Path.cwd()
 for name, test in list(globals().items()):
     if name.startswith("test_"):
+        (top / name).mkdir()
+        os.chdir(top / name)
         test()
