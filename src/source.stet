@@ -295,6 +295,7 @@ fn Source.show_opening(edit self, take searched: SearchedLog, edit printer: Prin
 
   claim if succeeds { result is not :searched(_) }
 
+  // Zeros are dropped again as it's shown, which changes nothing the second time.
   prove every contents: List<u8> {
     spec shown = opening.opening_of(unpadded(contents), ended.count, ended.follows)
     unpadded(shown) == shown
@@ -343,6 +344,7 @@ fn Source.show_piped(self, take pipe: Pipe, edit printer: Printer) {
     }
   }
 
+  // Zeros are dropped again as it's shown, which changes nothing the second time.
   prove every contents: List<u8> {
     if pipe.fits(contents) {
       spec shown = lines.last_lines(unpadded(contents[..pipe.input.position()]), pipe.count)
